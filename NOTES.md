@@ -1,0 +1,22 @@
+# Notes
+
+## Open questions about the spec
+- **May a guest who walks take a wheelchair space?** We say yes. A wheelchair space is a place with
+  room for a wheelchair, and it keeps its chair unless a wheelchair goes there.
+- **Is a couple "adjacent" across a table?** We say no: they sit side by side. The exception is a
+  table for two.
+- **How far does a voice carry?** The spec gives no figures. Ours count chairs, so that the
+  committee can check them by eye. They are estimates, and nobody has measured them in a room.
+- **What makes a guest less lonely?** We count the people that the guest can talk with, and a friend
+  counts twice. A partner counts like anyone else, so a couple who can talk only with each other
+  aren't named as left out.
+
+## Rules that must always hold
+1. Every guest has exactly one place, and nobody has to share it.
+2. A guest in a wheelchair is at a place with room for it.
+3. A couple who ask to sit together are side by side.
+4. Two people count as able to talk only if they share a language, and each can hear the other from
+   where they sit.
+5. Everyone who has nobody to talk with is named, and nobody else is.
+6. The loneliest guest comes first: nobody is left in silence so that others have more company.
+7. We're told that the guests can't be seated only if there really is no way to seat them.
