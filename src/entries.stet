@@ -1,0 +1,120 @@
+// The layout of the committee's list. Each line is `label: value`. A line labeled table, noise or
+// guest begins an entry, and the lines after it are that entry's details.
+import printf
+import unicode
+
+// Something in the list that the committee should look at.
+pub data Mistake { line_number: Int, message: Text }
+
+pub table Kind | labels: List<Text> {
+  table        | ["shape", "places", "wheelchair spaces"]
+  noise        | ["level", "near"]
+  guest        | ["languages", "hearing", "listens", "wheelchair", "friends", "sits with"]
+}
+
+pub data Line { number: Int, label: Text, value: Text }
+pub data Entry { kind: Kind, heading: Line, details: List<Line> = [] }
+
+pub fn Line.mistake(self, message: Str) -> Mistake { Mistake { line_number: @number, message } }
+
+// Returns the items of a value that's a list with commas.
+pub fn Line.items(self) -> List<Str> {
+  @value.split(',').map(item => item.trim()).filter(item => not item.is_empty())
+}
+
+// Returns the choice whose word is this line's value.
+pub fn Line.choice<T: Copy>(self, choices: [T], word: fn(T) -> Text) -> T {
+  typed = unicode.name_key(@value)
+  if choices.first_where(choice => word(choice) == typed) is some(chosen) { return chosen }
+
+  words = choices.map(choice => word(choice)).join(", ")
+  fail @mistake("{@label} can't be \"{@value}\". The choices are: {words}")
+}
+
+pub fn Entry.name(self) -> Str { @heading.value }
+
+pub fn Entry.detail(self, label: Str) -> read Line? {
+  @details.first_where(line => line.label == label)
+}
+
+pub fn Entry.required(self, label: Str) -> read Line {
+  @detail(label) else fail @heading.mistake("{@name()} needs a \"{label}:\" line")
+}
+
+// A label with nothing after it is left out, like a blank on a form.
+fn Entry.add(edit self, take line: Line) {
+  if not @kind.labels.has(line.label) {
+    labels = @kind.labels.join(", ")
+    fail line.mistake("a {@kind.name} has no \"{line.label}\". It can have: {labels}")
+  }
+
+  if line.value.is_empty() { return }
+  if @detail(line.label) is some(earlier) {
+    fail line.mistake("{@name()} already has \"{line.label}\", on line {earlier.number}")
+  }
+
+  @details.push(line)
+}
+
+// Leaves single spaces between the words, and nothing that could upset a terminal.
+fn tidy(text: Str) -> Text { printf.replace_control_chars(unicode.words(text).join(" ")) }
+
+// Returns none for a blank line or a comment.
+fn read_line(number: Int, bytes: [u8]) -> Line? {
+  text = tidy(bytes.utf8() else fail Mistake {
+    line_number: number,
+    message: "this isn't UTF-8. Save the list as UTF-8 text",
+  })
+
+  if text.is_empty() or text.starts_with("#") { return none }
+  (label, some(value)) = text.cut(':') else fail Mistake {
+    line_number: number,
+    message: "expected a label and a colon, as in \"guest: Ada\"",
+  }
+
+  Line { number, label: unicode.name_key(label), value: value.trim() }
+}
+
+const byte_order_mark = "\u{feff}"
+
+pub fn read_entries(input: [u8]) -> List<Entry> {
+  var entries = List<Entry>()
+  for index, bytes in (input.strip_prefix(byte_order_mark) else input).split('\n').list() {
+    line = read_line(index + 1, bytes) else continue
+    if Kind.from_name(line.label) is some(kind) {
+      if line.value.is_empty() { fail line.mistake("this {kind.name} needs a name") }
+      entries.push(Entry { kind, heading: line })
+    } else {
+      edit entry =
+        entries.last() else fail line.mistake("expected \"table:\", \"noise:\" or \"guest:\" first")
+
+      entry.add(line)
+    }
+  }
+
+  entries
+}
+
+// Finds tables or guests by name, whatever the capitals.
+pub type Names { positions: Map<Text, Size> }
+
+pub fn Names.of(entries: [Entry]) -> Names {
+  var positions = Map<Text, Size>()
+  for position, entry in entries {
+    if entry.name().contains(",") {
+      fail entry.heading.mistake("a name can't have a comma, since commas separate names")
+    }
+
+    key = unicode.name_key(entry.name())
+    if positions.get(key) is some(earlier) {
+      line_number = entries[earlier].heading.number
+      fail entry.heading.mistake("{entry.name()} is already listed, on line {line_number}")
+    }
+
+    positions[key] = position
+  }
+
+  Names { positions }
+}
+
+pub fn Names.find(self, name: Str) -> Size? { @positions.get(unicode.name_key(name)) }
