@@ -1,0 +1,95 @@
+// Reads the tables and the noisy spots.
+import unicode
+import ./entries { Entry, Line, Names }
+import ./room { Shape, Table, TableSize, max_table_size }
+
+// `loss` is how many steps a noise takes off the reach of those who sit near it.
+table Level | loss: Size {
+  mild      | 1
+  loud      | 2
+}
+
+// Reads "3" or "3-5" as the numbers of places at this table.
+fn read_numbers(line: Line, text: Str, at: Table) -> List<Int> {
+  (from, to) = text.cut('-')
+  (some(first), some(last)) = (from.trim().to_int(), (to else from).trim().to_int())
+    else fail line.mistake(
+      "expected a place such as 3, or places such as 3-5, but found \"{text}\""
+    )
+
+  for number in [first, last] {
+    if not 1 <= number <= at.places.size {
+      fail line.mistake("{at.name} has no place {number}. It has 1 to {at.places.size}")
+    }
+  }
+
+  if first > last {
+    fail line.mistake("the lower number comes first, but found \"{text}\"")
+  }
+
+  List.filled_by(last - first + 1, offset => first + offset)
+}
+
+fn read_size(line: Line) -> TableSize {
+  if line.value.to_int() is some(number) and TableSize.of(number) is some(size) { return size }
+  fail line.mistake("places has to be a number from 1 to {max_table_size}")
+}
+
+fn read_table(entry: Entry, index: Size) -> Table {
+  shape = entry.required("shape").choice(Shape.all, choice => choice.name)
+  var new_table = Table(entry.name(), index, shape, read_size(entry.required("places")))
+  if entry.detail("wheelchair spaces") is some(line) {
+    for item in line.items() {
+      for number in read_numbers(line, item, new_table) {
+        new_table.places[number - 1].fits_wheelchair = true
+      }
+    }
+  }
+
+  new_table
+}
+
+// Splits "Rose places 3-5" or "Rose place 3" into the table's name and the numbers.
+fn split_spot(spot: Str) -> (Text, Text)? {
+  words = spot.words().list()
+  at = try words.find_last_where(word => unicode.name_key(word) is "place" | "places")
+  (words[..at].join(" "), words[at + 1..].join(" "))
+}
+
+// Reads a whole table, or some of its places. Returns the table's index and the places' numbers.
+fn read_spot(line: Line, spot: Str, tables: [Table], names: Names) -> (Size, List<Int>) {
+  if names.find(spot) is some(index) {
+    return (index, tables[index].places.map(place => Int(place.number)))
+  }
+
+  if split_spot(spot) is some((name, numbers)) and names.find(name) is some(index) {
+    return (index, read_numbers(line, numbers, tables[index]))
+  }
+
+  fail line.mistake("\"{spot}\" isn't a listed table, or places at one, as in \"Rose places 3-5\"")
+}
+
+// Different noises add up, but one that names a place twice counts once.
+fn add_noise(edit tables: [Table], names: Names, entry: Entry) {
+  level = entry.required("level").choice(Level.all, choice => choice.name)
+  near = entry.required("near")
+  var reached = Set<(Size, Int)>()
+  for spot in near.items() {
+    (index, numbers) = read_spot(near, spot, tables, names)
+    for number in numbers {
+      if reached.add((index, number)) { tables[index].places[number - 1].noise += level.loss }
+    }
+  }
+}
+
+pub fn read_tables(entries: [Entry]) -> List<Table> {
+  table_entries = entries.filter(entry => entry.kind == :table)
+  names = Names.of(table_entries)
+  var tables = List<Table>()
+  for index, entry in table_entries { tables.push(read_table(entry, index)) }
+  for entry in entries {
+    if entry.kind == :noise { add_noise(edit tables, names, entry) }
+  }
+
+  tables
+}
