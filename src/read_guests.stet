@@ -1,0 +1,79 @@
+// Reads the guests, with their languages, friends and partners.
+import unicode
+import ./conversation { Guest, Hearing, Listening }
+import ./entries { Entry, Line, Mistake, Names }
+
+// A warning is about a mistake that doesn't stop the seating.
+pub data GuestList { guests: List<Guest>, warnings: List<Mistake> }
+
+// `spellings` holds the first spelling of each language, which stands for all the later ones.
+fn read_languages(line: Line, edit spellings: Map<Text, Text>) -> List<Text> {
+  var languages = List<Text>()
+  for item in line.items() {
+    _ = languages.push_unique(spellings.get_or_insert(unicode.name_key(item), item))
+  }
+
+  if languages.is_empty() { fail line.mistake("expected at least one language") }
+  languages
+}
+
+fn read_guest(entry: Entry, edit spellings: Map<Text, Text>) -> Guest {
+  languages = read_languages(entry.required("languages"), edit spellings)
+  var guest = Guest { name: entry.name(), languages }
+  if entry.detail("hearing") is some(line) {
+    guest.hearing = line.choice(Hearing.all, choice => choice.name)
+  }
+
+  if entry.detail("listens") is some(line) {
+    guest.listening = line.choice(Listening.all, choice => choice.name.replace("_", " "))
+  }
+
+  if entry.detail("wheelchair") is some(line) {
+    guest.uses_wheelchair = line.choice([true, false], choice => if choice { "yes" } else { "no" })
+  }
+
+  guest
+}
+
+// It's enough for one of two friends to name the other. A friend who isn't listed only gets a
+// warning, since the same list is used each month and not everyone comes.
+fn GuestList.add_friends(edit self, guest: Size, line: Line, names: Names) {
+  for name in line.items() {
+    friend = names.find(name) else {
+      @warnings.push(line.mistake("the friend \"{name}\" isn't on the guest list"))
+      continue
+    }
+
+    if friend == guest { fail line.mistake("{name} can't be their own friend") }
+    _ = @guests[guest].friends.push_unique(friend)
+    _ = @guests[friend].friends.push_unique(guest)
+  }
+}
+
+// It's enough for one of a couple to ask.
+fn GuestList.add_couple(edit self, guest: Size, line: Line, names: Names) {
+  partner = names.find(line.value)
+    else fail line.mistake("expected the name of one guest, but \"{line.value}\" isn't on the list")
+
+  if partner == guest { fail line.mistake("{line.value} can't sit with themselves") }
+  for (one, other) in [(guest, partner), (partner, guest)] {
+    if @guests[one].partner is some(earlier) and earlier != other {
+      fail line.mistake("{@guests[one].name} already sits with {@guests[earlier].name}")
+    }
+
+    @guests[one].partner = other
+  }
+}
+
+pub fn read_guests(entries: [Entry]) -> GuestList {
+  guest_entries = entries.filter(entry => entry.kind == :guest)
+  names = Names.of(guest_entries)
+  var list = GuestList { guests: [], warnings: [] }, spellings = Map<Text, Text>()
+  for entry in guest_entries { list.guests.push(read_guest(entry, edit spellings)) }
+  for guest, entry in guest_entries {
+    if entry.detail("friends") is some(line) { list.add_friends(guest, line, names) }
+    if entry.detail("sits with") is some(line) { list.add_couple(guest, line, names) }
+  }
+
+  list
+}
