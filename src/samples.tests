@@ -1,0 +1,81 @@
+// Luncheons for the tests, and a slow search that tries every seating.
+import random
+import ./conversation { Guest, Hearing, Listening }
+import ./luncheon { Luncheon }
+import ./plan { Plan }
+import ./room { Place, Shape, Table }
+
+fn pick<T: Copy>(edit rng: random.Rng, choices: [T]) -> T { choices[rng.below(choices.size)] }
+
+fn random_tables(edit rng: random.Rng, place_count: Int) -> List<Table> {
+  var tables = List<Table>(), left = place_count
+  while left > 0 {
+    size = 1 + rng.below(min(left, 10))
+    var added = Table("T{tables.size}", tables.size, pick(edit rng, Shape.all), size)
+    for edit place in added.places {
+      place.fits_wheelchair = rng.chance(0.45)
+      place.noise = pick(edit rng, [0, 0, 0, 1, 2])
+    }
+
+    tables.push(added)
+    left -= size
+  }
+
+  tables
+}
+
+fn random_guest(edit rng: random.Rng, name: Str) -> Guest {
+  Guest {
+    name,
+    languages: pick(edit rng, ["a", "a", "a", "b", "a b", "c"]).words().map(word => Text(word)),
+    hearing: pick(edit rng, Hearing.all),
+    listening: if rng.chance(0.5) { :either } else { pick(edit rng, Listening.all) },
+    uses_wheelchair: rng.chance(0.25),
+  }
+}
+
+// Returns a nearly full room, with many couples and wheelchairs. It may be impossible to seat.
+pub fn random_luncheon(seed: Int, place_count: Int) -> Luncheon {
+  var rng = random.new(seed)
+  tables = random_tables(edit rng, place_count)
+  var guests = List<Guest>()
+  for at in 0..place_count - rng.below(3) {
+    guests.push(random_guest(edit rng, "G{at}"))
+    other = rng.below(at + 1)
+    if other != at and guests[other].partner is none and rng.chance(0.6) {
+      (guests[at].partner, guests[other].partner) = (other, at)
+    }
+
+    friend = rng.below(at + 1)
+    if friend != at and rng.chance(0.5) {
+      guests[at].friends.push(friend)
+      guests[friend].friends.push(at)
+    }
+  }
+
+  Luncheon { tables, guests }
+}
+
+fn add_plans(luncheon: Luncheon, edit chosen: List<Place>, edit plans: List<Plan>) {
+  guest = luncheon.guests.get(chosen.size) else {
+    plans.push(Plan.of(luncheon, chosen) else panic("each guest's place was checked"))
+    return
+  }
+
+  for place in luncheon.places() {
+    if chosen.has(place) or (guest.uses_wheelchair and not place.fits_wheelchair) { continue }
+    if guest.partner is some(partner) and partner < chosen.size {
+      if not place.is_beside(chosen[partner]) { continue }
+    }
+
+    chosen.push(place)
+    add_plans(luncheon, edit chosen, edit plans)
+    _ = chosen.pop()
+  }
+}
+
+pub fn every_plan(luncheon: Luncheon) -> List<Plan> {
+  var plans = List<Plan>(), chosen = List<Place>()
+  add_plans(luncheon, edit chosen, edit plans)
+  plans
+}
