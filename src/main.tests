@@ -25,6 +25,21 @@ fn refusal(message: Str) -> CommandResult {
 
 test "prints the plan for a file, or for standard input" with scenarios {
   stdout = """
+    [W] wheelchair: take the chair away   ~ noisy   ~~ noisier   * friend
+
+    Rose (round table for 2)
+    ========================
+          1 Émile
+         .-------.
+        /         \\
+        \\         /
+         '-------'
+         2 Fay [W]
+
+    Place  Guest  Can talk with
+        1  Émile  Fay
+        2  Fay    Émile
+
     Who sits where
     ==============
     Émile  Rose, place 1

@@ -1,6 +1,10 @@
 // Writes out a plan for the committee.
 import unicode
+import ./diagram { draw_table }
 import ./plan { Plan }
+import ./room { Place, Table }
+
+const key = "[W] wheelchair: take the chair away   ~ noisy   ~~ noisier   * friend\n"
 
 fn name_of(plan: Plan, guest: Size) -> Str { plan.luncheon.guests[guest].name }
 
@@ -15,6 +19,39 @@ fn by_name(plan: Plan, guests: [Size]) -> List<Size> {
 }
 
 fn heading(title: Str) -> Text { "{title}\n{"=".repeat(unicode.display_width(title))}\n" }
+
+fn label(plan: Plan, place: Place) -> Text {
+  var text = Text("(empty)")
+  if plan.guest_at(place) is some(guest) {
+    text = name_of(plan, guest)
+    if plan.luncheon.guests[guest].uses_wheelchair { text.add(" [W]") }
+  }
+
+  if place.noise > 0 { text.add(" " + "~".repeat(place.noise)) }
+  text
+}
+
+fn company_of(plan: Plan, guest: Size) -> Text {
+  companions = plan.companions(guest).sorted_by(other => plan.places[other].number)
+  if companions.is_empty() { return "nobody" }
+  friends = plan.luncheon.guests[guest].friends
+  companions
+    .map(other => name_of(plan, other) + if friends.has(other) { "*" } else { "" })
+    .join(", ")
+}
+
+fn table_section(plan: Plan, shown: Table) -> Text {
+  var rows: List<List<Text>> = [["Place", "Guest", "Can talk with"]]
+  for place in shown.places {
+    guest = plan.guest_at(place) else continue
+    rows.push(["{place.number}", name_of(plan, guest), company_of(plan, guest)])
+  }
+
+  title = heading("{shown.name} ({shown.shape.name} table for {shown.places.size})")
+  if rows.size == 1 { return title + "Nobody sits here.\n" }
+  drawing = draw_table(shown.shape, shown.places.map(place => label(plan, place)))
+  "{title}{drawing}\n{unicode.format_table(rows, [:right, :left, :left])}"
+}
 
 // The list for whoever greets the guests at the door.
 fn door_list(plan: Plan) -> Text {
@@ -34,4 +71,10 @@ fn left_out_list(plan: Plan) -> Text {
   text
 }
 
-pub fn report(plan: Plan) -> Text { [door_list(plan), left_out_list(plan)].join("\n") }
+pub fn report(plan: Plan) -> Text {
+  var sections: List<Text> = [key]
+  for shown in plan.luncheon.tables { sections.push(table_section(plan, shown)) }
+  sections.push(door_list(plan))
+  sections.push(left_out_list(plan))
+  sections.join("\n")
+}

@@ -1,0 +1,57 @@
+import ./entries { read_entries }
+import ./luncheon { Luncheon }
+import ./read_guests { read_guests }
+import ./read_room { read_tables }
+
+// Seats the guests at these places, which are counted from 1 through the whole room.
+fn plan_for(list: Str, numbers: [Int]) -> Plan {
+  entries = read_entries(list)
+  luncheon = Luncheon { tables: read_tables(entries), guests: read_guests(entries).guests }
+  places = luncheon.places()
+  Plan.of(luncheon, numbers.map(number => places[number - 1])) else panic("a rule is broken")
+}
+
+test "a table shows its wheelchairs, noise, empty places, friends and who can talk" {
+  list = """
+    table: Rose
+      shape: long
+      places: 6
+      wheelchair spaces: 1, 6
+    table: Lily
+      shape: round
+      places: 4
+    noise: Kitchen
+      level: loud
+      near: Rose places 3-4
+    guest: Ben
+      languages: English
+    guest: Ada
+      languages: English
+      wheelchair: yes
+      friends: Ben
+    guest: Cy
+      languages: English
+    guest: Mei
+      languages: Cantonese
+    """
+  tables = """
+    Rose (long table for 6)
+    =======================
+                   +-----------+
+             Mei 6 |           | 1 Ada [W]
+         (empty) 5 |           | 2 Ben
+      (empty) ~~ 4 |           | 3 Cy ~~
+                   +-----------+
+
+    Place  Guest  Can talk with
+        1  Ada    Ben*
+        2  Ben    Ada*, Cy
+        3  Cy     Ben
+        6  Mei    nobody
+
+    Lily (round table for 4)
+    ========================
+    Nobody sits here.
+    """
+  expect report(plan_for(list, [2, 1, 3, 6])).contains(tables)
+}
