@@ -1,6 +1,7 @@
 // Luncheons for the tests, and a slow search that tries every seating.
 import random
-import ./conversation { Guest, Hearing, Listening }
+import ./conversation { Guest, Hearing, Listening, can_talk }
+import ./fairness { Standing }
 import ./luncheon { Luncheon }
 import ./plan { Plan }
 import ./room { Place, Shape, Table }
@@ -78,4 +79,24 @@ pub fn every_plan(luncheon: Luncheon) -> List<Plan> {
   var plans = List<Plan>(), chosen = List<Place>()
   add_plans(luncheon, edit chosen, edit plans)
   plans
+}
+
+// Works out a standing from scratch, by the rules that the report uses.
+pub fn plain_standing(luncheon: Luncheon, places: [Place]) -> Standing {
+  var standing = Standing {}
+  for at, guest in luncheon.guests {
+    var company = 0
+    for other_at, other in luncheon.guests {
+      if can_talk(guest, places[at], other, places[other_at]) {
+        company += if guest.friends.has(other_at) { 2 } else { 1 }
+      }
+    }
+
+    standing.guests_with[company] += 1
+    if places.count(place => place.table_index == places[at].table_index) == 1 {
+      standing.sitting_alone += 1
+    }
+  }
+
+  standing
 }

@@ -1,0 +1,21 @@
+fn standing(companies: [Int], sitting_alone: Int = 0) -> Standing {
+  var counted = Standing { sitting_alone }
+  for company in companies { counted.guests_with[company] += 1 }
+  counted
+}
+
+test "the loneliest guest comes first" {
+  expect standing([1, 1, 1]).is_better_than(standing([0, 9, 9]))
+  expect standing([2, 2, 2]).is_better_than(standing([1, 9, 9]))
+}
+
+test "a guest who can't be helped doesn't hide the next loneliest" {
+  expect standing([0, 2, 2]).is_better_than(standing([0, 1, 9]))
+}
+
+test "a guest who is left out gets a table with others, unless that leaves someone else out" {
+  expect standing([0, 1, 1]).is_better_than(standing([0, 9, 9], sitting_alone: 1))
+  expect standing([0, 1, 1], sitting_alone: 1).is_better_than(standing([0, 0, 0]))
+}
+
+test "a tie isn't better" { expect not standing([1, 2]).is_better_than(standing([2, 1])) }

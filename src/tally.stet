@@ -1,0 +1,136 @@
+// Keeps a seating's standing up to date as guests change places, by looking only at the few places
+// that are in earshot of a change.
+import ./conversation { Hearing, Listening, can_hear }
+import ./fairness { Standing, company_from }
+import ./floor { Floor }
+import ./luncheon { Luncheon }
+import ./room { Place }
+
+// A set of the kinds of listener, with a bit for each mix of hearing and listening side.
+type Ears = u32
+
+fn ears_of(hearing: Hearing, listening: Listening) -> Ears {
+  u32(1) << (Int(hearing) * Listening.all.size + Int(listening))
+}
+
+fn ears_that_hear(here: Place, there: Place) -> Ears {
+  var ears: Ears = 0
+  for hearing in Hearing.all {
+    for listening in Listening.all {
+      if can_hear(hearing, listening, here, there) { ears |= ears_of(hearing, listening) }
+    }
+  }
+
+  ears
+}
+
+// Another place that allows a conversation with this one, and the ears that it takes at each end.
+data Link { place: Size, ears_here: Ears, ears_there: Ears }
+
+fn links_from(here: Place, places: [Place]) -> List<Link> {
+  var links = List<Link>()
+  for place, there in places {
+    if not here.is_at_table_of(there) { continue }
+    link = Link {
+      place,
+      ears_here: ears_that_hear(here, there),
+      ears_there: ears_that_hear(there, here),
+    }
+
+    if link.ears_here != 0 and link.ears_there != 0 { links.push(link) }
+  }
+
+  links
+}
+
+// What stays the same wherever people sit.
+pub type Acoustics {
+  links: List<List<Link>>,  // for each place
+  table_of: List<Size>,     // for each place
+  table_count: Size,
+  ears: List<Ears>,         // for each guest
+  company: List<List<u8>>,  // for each two guests, what they add to each other's company
+}
+
+pub fn Acoustics.of(luncheon: Luncheon) -> Acoustics {
+  places = luncheon.places()
+  guests = luncheon.guests
+  Acoustics {
+    links: places.map(place => links_from(place, places)),
+    table_of: places.map(place => place.table_index),
+    table_count: luncheon.tables.size,
+    ears: guests.map(guest => ears_of(guest.hearing, guest.listening)),
+    company: guests.map(guest => {
+      List.filled_by(guests.size, other => company_from(guest, guests[other], other))
+    }),
+  }
+}
+
+pub type Tally {
+  acoustics: read Acoustics,
+  guest_at: List<Size?>,
+  company: List<Int>,      // for each guest
+  head_counts: List<Int>,  // for each table
+  pub readonly standing: Standing = Standing {},
+}
+
+pub fn Tally.of(acoustics: Acoustics, floor: Floor) -> Tally {
+  from acoustics
+
+  var tally = Tally {
+    acoustics,
+    guest_at: List.filled(floor.guest_at.size, none),
+    company: List.filled(floor.place_of.size, 0),
+    head_counts: List.filled(acoustics.table_count, 0),
+  }
+
+  tally.standing.guests_with[0] = floor.place_of.size
+  for guest, place in floor.place_of { tally.seat(guest, place) }
+  tally
+}
+
+fn Tally.add_company(edit self, guest: Size, amount: Int) {
+  @standing.guests_with[@company[guest]] -= 1
+  @company[guest] += amount
+  @standing.guests_with[@company[guest]] += 1
+}
+
+// Counts a guest's conversations at a place, or with a `sign` of -1 takes them away.
+fn Tally.count(edit self, guest: Size, place: Size, sign: Int) {
+  acoustics = @acoustics
+  var total = 0
+  for link in acoustics.links[place] {
+    other = @guest_at[link.place] else continue
+    if (link.ears_here & acoustics.ears[guest]) != 0
+        and (link.ears_there & acoustics.ears[other]) != 0 {
+      amount = sign * acoustics.company[guest][other]
+      @add_company(other, amount)
+      total += amount
+    }
+  }
+
+  @add_company(guest, total)
+
+  edit heads = @head_counts[acoustics.table_of[place]]
+  @standing.sitting_alone += Int(heads + sign == 1) - Int(heads == 1)
+  heads += sign
+}
+
+fn Tally.seat(edit self, guest: Size, place: Size) {
+  @guest_at[place] = guest
+  @count(guest, place, 1)
+}
+
+fn Tally.unseat(edit self, place: Size) -> Size? {
+  guest = try @guest_at[place].take()
+  @count(guest, place, -1)
+  guest
+}
+
+// Either place may be empty.
+pub fn Tally.swap(edit self, a: Size, b: Size) {
+  from_a = @unseat(a)
+  from_b = @unseat(b)
+  if from_a is some(guest) { @seat(guest, b) }
+  if from_b is some(guest) { @seat(guest, a) }
+}

@@ -1,0 +1,33 @@
+import random
+import ./conversation { Guest }
+import ./fairness { max_company }
+import ./first_seating { first_seating }
+import ./room { Shape, Table }
+import ./samples
+
+test "after any swaps, the tally is the same as a count from scratch" {
+  seed = each(0..200)
+  luncheon = samples.random_luncheon(seed, 24)
+  places = luncheon.places()
+  acoustics = Acoustics.of(luncheon)
+  var floor = Floor.of(first_seating(luncheon) catch _ { return })
+  var tally = Tally.of(acoustics, floor), rng = random.new(seed)
+  for _ in 0..40 {
+    expect tally.standing == samples.plain_standing(luncheon, floor.place_of.map(at => places[at]))
+    (a, b) = (rng.below(places.size), rng.below(places.size))
+    floor.swap(a, b)
+    tally.swap(a, b)
+  }
+}
+
+test "a full table of friends reaches the most company that there can be, and no more" {
+  shape = each(Shape.all)
+  size = each(1..=30)
+  friends = List.filled_by(size, at => Size(at))
+  guests = List.filled(size, Guest { name: "G", languages: ["English"], friends })
+  luncheon = Luncheon { tables: [Table("Rose", 0, shape, size)], guests }
+  acoustics = Acoustics.of(luncheon)
+  standing = Tally.of(acoustics, Floor.of(first_seating(luncheon))).standing
+  expect standing.guests_with.sum() == size
+  expect (standing.guests_with[max_company] > 0) == (shape == :long and size >= 13)
+}
