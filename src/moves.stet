@@ -1,0 +1,126 @@
+// Makes a random change to a seating that still keeps the rules.
+//
+// A plain swap would often split a couple or strand a wheelchair, and in a full room nearly always.
+// So a move goes on to mend what it broke: a partner follows, whoever that displaces is followed in
+// turn, and so on. If that doesn't settle soon, it's undone.
+import random
+import ./floor { Floor }
+import ./luncheon { Luncheon }
+
+const max_mending_swaps = 10
+
+// The most neighbors that move as a group.
+const max_group = 12
+
+// The places of one table.
+data Span { start: Size, size: Size }
+
+fn Span.around(self, place: Size, steps: Int) -> Size {
+  @start + (place - @start + steps).floor_mod(@size)
+}
+
+pub type Mover {
+  luncheon: read Luncheon,
+  table_of: List<Span>,         // for each place
+  beside: List<List<Size>>,     // for each place
+  fits_wheelchair: List<Bool>,  // for each place
+  wheelchair_spaces: List<Size>,
+  pub readonly floor: Floor,
+  pub readonly swaps: List<(Size, Size)> = [],  // the latest move
+}
+
+pub fn Mover.new(luncheon: Luncheon, take floor: Floor) -> Mover {
+  var table_of = List<Span>(), beside = List<List<Size>>(), wheelchair_spaces = List<Size>()
+  for each_table in luncheon.tables {
+    span = Span { start: table_of.size, size: each_table.places.size }
+    for at, place in each_table.places {
+      var neighbors = List<Size>()
+      for other_at, other in each_table.places {
+        if place.is_beside(other) { neighbors.push(span.start + other_at) }
+      }
+
+      table_of.push(span)
+      beside.push(neighbors)
+      if place.fits_wheelchair { wheelchair_spaces.push(span.start + at) }
+    }
+  }
+
+  fits_wheelchair = luncheon.places().map(place => place.fits_wheelchair)
+  Mover { luncheon, table_of, beside, fits_wheelchair, wheelchair_spaces, floor }
+}
+
+fn Mover.swap(edit self, a: Size, b: Size) {
+  @floor.swap(a, b)
+  @swaps.push((a, b))
+}
+
+// Takes back the latest move.
+pub fn Mover.undo(edit self) {
+  while @swaps.pop() is some((a, b)) { @floor.swap(a, b) }
+}
+
+// In a large room, a place picked at random is seldom at the guest's own table or a friend's,
+// though those are the likeliest to help.
+fn Mover.destination(self, guest: Size, edit rng: random.Rng) -> Size {
+  near = match rng.below(4) {
+    0 => guest
+    1 => rng.choice(@luncheon.guests[guest].friends) else return rng.below(@table_of.size)
+    else => return rng.below(@table_of.size)
+  }
+
+  span = @table_of[@floor.place_of[near]]
+  span.start + rng.below(span.size)
+}
+
+// Swaps one guest, or a row of neighbors who may do well only together.
+fn Mover.swap_at_random(edit self, edit rng: random.Rng) {
+  guest = rng.below(@floor.place_of.size)
+  from = @floor.place_of[guest]
+  to = @destination(guest, edit rng)
+  (here, there) = (@table_of[from], @table_of[to])
+  group = if rng.below(6) > 0 {
+    1
+  } else {
+    1 + rng.below(min(min(here.size, there.size), max_group))
+  }
+
+  direction = if rng.below(2) == 0 { 1 } else { -1 }
+  for step in 0..group {
+    @swap(here.around(from, step), there.around(to, step * direction))
+  }
+}
+
+// If the guest at this place breaks a rule, makes one swap toward keeping it. Returns false if
+// there's no such swap.
+fn Mover.mend(edit self, place: Size, edit rng: random.Rng) -> Bool {
+  at = @floor.guest_at[place] else return true
+  guest = @luncheon.guests[at]
+  if guest.uses_wheelchair and not @fits_wheelchair[place] {
+    @swap(place, rng.choice(@wheelchair_spaces) else return false)
+  } else if guest.partner is some(partner) and not @beside[place].has(@floor.place_of[partner]) {
+    @swap(@floor.place_of[partner], rng.choice(@beside[place]) else return false)
+  }
+
+  true
+}
+
+// Returns false, with the seating unchanged, if the move came to nothing.
+pub fn Mover.try_move(edit self, edit rng: random.Rng) -> Bool {
+  @swaps.clear()
+  @swap_at_random(edit rng)
+
+  // Only a swap can break a rule, so once both ends of every swap are in order, everything is.
+  limit = @swaps.size + max_mending_swaps
+  var checked = 0
+  while checked < @swaps.size {
+    (a, b) = @swaps[checked]
+    if @swaps.size > limit or not @mend(b, edit rng) or not @mend(a, edit rng) {
+      @undo()
+      return false
+    }
+
+    checked += 1
+  }
+
+  true
+}

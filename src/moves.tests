@@ -1,0 +1,42 @@
+import ./first_seating { first_seating }
+import ./samples
+
+test "a move keeps the rules, is made of its swaps, and can be undone" {
+  seed = each(0..200)
+  luncheon = samples.random_luncheon(seed, each(5, 20))
+  var mover = Mover(luncheon, Floor.of(first_seating(luncheon) catch _ { return }))
+  var rng = random.new(seed)
+  for _ in 0..100 {
+    before = copy mover.floor
+    if not mover.try_move(edit rng) {
+      expect mover.floor == before
+      continue
+    }
+
+    expect mover.floor.to_plan(luncheon) is not none
+
+    var replayed = copy before
+    for (a, b) in mover.swaps { replayed.swap(a, b) }
+    expect replayed == mover.floor
+
+    if rng.chance(0.3) {
+      mover.undo()
+      expect mover.floor == before
+    }
+  }
+}
+
+test "in a small room, moves reach every seating that keeps the rules" {
+  seed = each(0..150)
+  luncheon = samples.random_luncheon(seed, each(4, 5, 6))
+  var mover = Mover(luncheon, Floor.of(first_seating(luncheon) catch _ { return }))
+  var rng = random.new(seed), seen = Set<List<Size>>()
+  plan_count = samples.every_plan(luncheon).size
+  for _ in 0..200_000 {
+    _ = seen.add(mover.floor.place_of)
+    if seen.size == plan_count { break }
+    _ = mover.try_move(edit rng)
+  }
+
+  expect seen.size == plan_count
+}
