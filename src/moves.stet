@@ -25,6 +25,7 @@ pub type Mover {
   beside: List<List<Size>>,     // for each place
   fits_wheelchair: List<Bool>,  // for each place
   wheelchair_spaces: List<Size>,
+  speakers: Map<Text, List<Size>>,  // for each language
   pub readonly floor: Floor,
   pub readonly swaps: List<(Size, Size)> = [],  // the latest move
 }
@@ -45,8 +46,13 @@ pub fn Mover.new(luncheon: Luncheon, take floor: Floor) -> Mover {
     }
   }
 
+  var speakers = Map<Text, List<Size>>()
+  for at, guest in luncheon.guests {
+    for language in guest.languages { speakers.get_or_insert(language, []).push(at) }
+  }
+
   fits_wheelchair = luncheon.places().map(place => place.fits_wheelchair)
-  Mover { luncheon, table_of, beside, fits_wheelchair, wheelchair_spaces, floor }
+  Mover { luncheon, table_of, beside, fits_wheelchair, wheelchair_spaces, speakers, floor }
 }
 
 fn Mover.swap(edit self, a: Size, b: Size) {
@@ -59,22 +65,29 @@ pub fn Mover.undo(edit self) {
   while @swaps.pop() is some((a, b)) { @floor.swap(a, b) }
 }
 
-// In a large room, a place picked at random is seldom at the guest's own table or a friend's,
-// though those are the likeliest to help.
-fn Mover.destination(self, guest: Size, edit rng: random.Rng) -> Size {
-  near = match rng.below(4) {
+// Picks the guest, a friend of theirs or someone who speaks their language.
+fn Mover.someone_to_join(self, guest: Size, edit rng: random.Rng) -> Size? {
+  listed = @luncheon.guests[guest]
+  match rng.below(3) {
     0 => guest
-    1 => rng.choice(@luncheon.guests[guest].friends) else return rng.below(@table_of.size)
-    else => return rng.below(@table_of.size)
+    1 => rng.choice(listed.friends)
+    else => {
+      language = try rng.choice(listed.languages)
+      rng.choice(@speakers.get(language) else panic("every guest's languages were listed"))
+    }
   }
+}
 
+// In a large room, few places would help a guest, so most moves go to a table that's likely to.
+fn Mover.destination(self, guest: Size, edit rng: random.Rng) -> Size {
+  if rng.below(4) == 0 { return rng.below(@table_of.size) }
+  near = @someone_to_join(guest, edit rng) else return rng.below(@table_of.size)
   span = @table_of[@floor.place_of[near]]
   span.start + rng.below(span.size)
 }
 
 // Swaps one guest, or a row of neighbors who may do well only together.
-fn Mover.swap_at_random(edit self, edit rng: random.Rng) {
-  guest = rng.below(@floor.place_of.size)
+fn Mover.swap_at_random(edit self, guest: Size, edit rng: random.Rng) {
   from = @floor.place_of[guest]
   to = @destination(guest, edit rng)
   (here, there) = (@table_of[from], @table_of[to])
@@ -104,10 +117,10 @@ fn Mover.mend(edit self, place: Size, edit rng: random.Rng) -> Bool {
   true
 }
 
-// Returns false, with the seating unchanged, if the move came to nothing.
-pub fn Mover.try_move(edit self, edit rng: random.Rng) -> Bool {
+// Moves this guest. Returns false, with the seating unchanged, if the move came to nothing.
+pub fn Mover.try_move(edit self, guest: Size, edit rng: random.Rng) -> Bool {
   @swaps.clear()
-  @swap_at_random(edit rng)
+  @swap_at_random(guest, edit rng)
 
   // Only a swap can break a rule, so once both ends of every swap are in order, everything is.
   limit = @swaps.size + max_mending_swaps

@@ -8,7 +8,7 @@ test "a move keeps the rules, is made of its swaps, and can be undone" {
   var rng = random.new(seed)
   for _ in 0..100 {
     before = copy mover.floor
-    if not mover.try_move(edit rng) {
+    if not mover.try_move(rng.below(luncheon.guests.size), edit rng) {
       expect mover.floor == before
       continue
     }
@@ -35,7 +35,7 @@ test "in a small room, moves reach every seating that keeps the rules" {
   for _ in 0..200_000 {
     _ = seen.add(mover.floor.place_of)
     if seen.size == plan_count { break }
-    _ = mover.try_move(edit rng)
+    _ = mover.try_move(rng.below(luncheon.guests.size), edit rng)
   }
 
   expect seen.size == plan_count
