@@ -1,4 +1,4 @@
-// luncheon FILE
+// luncheon FILE [--seed N] [--effort N]
 //
 // Reads the committee's list of tables, noisy spots and guests, and prints a seating plan.
 import cli
@@ -10,10 +10,18 @@ import ./luncheon { Luncheon }
 import ./read_guests { read_guests }
 import ./read_room { read_tables }
 import ./report { report }
+import ./search { improve }
+
+const moves_per_guest = 10_000
+
+// At the top of this range, a search takes hours.
+type Effort = Int where 1 <= it <= 10_000
 
 // Seats the guests of a luncheon so that everyone has someone to talk with.
 data Options {
   file: cli.FileOrDash,  // the list of tables, noisy spots and guests, or - for standard input
+  seed: Int = 1,         // another number starts the search afresh, for another plan
+  effort: Effort = 1,    // search N times as long
 }
 
 Options is cli.Cli { file as "FILE" }
@@ -57,7 +65,7 @@ fn stop(exit_code: u8, message: Str) -> u8 {
 fn main() -> u8 {
   options = cli.read<Options>("luncheon") catch e { return cli.report(e) }
   input = io.reader_or_stdin(options.file.path()).read_all() catch e { return stop(2, "{e}") }
-  plan = first_seating(read_luncheon(input)) catch e {
+  start = first_seating(read_luncheon(input)) catch e {
     return match e {
       Mistake(mistake) => stop(1, "line {mistake.line_number}: {mistake.message}")
       NothingToSeat(_) => stop(1, "the list has no guests")
@@ -65,6 +73,7 @@ fn main() -> u8 {
     }
   }
 
+  plan = improve(start, options.seed, options.effort * moves_per_guest)
   io.with_stdout(add => add(report(plan))) catch e {
     return stop(3, "the output is incomplete: {e}")
   }

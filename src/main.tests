@@ -90,6 +90,20 @@ test "a list with a mistake, or that can't be seated, gets no plan" with scenari
   })
 }
 
+test "a seed repeats its plan, and other seeds give others" with scenarios {
+  // The first seating puts Fay alone at Lily, and there are many equally good ways to mend that.
+  roomy = pair.replace("places: 2", "places: 12").replace("spaces: 2", "spaces: 1-12")
+    + "hearing: poor\ntable: Lily\nshape: round\nplaces: 1\nwheelchair spaces: 1"
+  with_tool(() => {
+    first = run_command("-", input: roomy)
+    expect first.stdout.ends_with("Every guest has someone to talk with.\n")
+    expect run_command("- --seed 1", input: roomy) == first
+    expect [2, 3, 4].any(seed => run_command("- --seed {seed}", input: roomy) != first)
+    expect run_command("pair --effort 2") == run_command("pair")
+    expect run_command("pair --effort 0").exit_code == 2
+  })
+}
+
 test "a missing file, a missing argument and help" with scenarios {
   with_tool(() => {
     expect run_command("x")

@@ -69,8 +69,8 @@ pub fn Acoustics.of(luncheon: Luncheon) -> Acoustics {
 pub type Tally {
   acoustics: read Acoustics,
   guest_at: List<Size?>,
-  company: List<Int>,      // for each guest
-  head_counts: List<Int>,  // for each table
+  pub readonly company: List<Int>,  // for each guest
+  head_counts: List<Int>,           // for each table
   pub readonly standing: Standing = Standing {},
 }
 

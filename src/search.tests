@@ -1,0 +1,68 @@
+import ./conversation { Guest }
+import ./first_seating { first_seating }
+import ./luncheon { Luncheon }
+import ./room { Table }
+import ./samples
+
+fn standing_of(plan: Plan) -> Standing { samples.plain_standing(plan.luncheon, plan.places) }
+
+fn seat(tables: List<Table>, guests: List<Guest>) -> Plan {
+  improve(first_seating(Luncheon { tables, guests }), 1, 1000)
+}
+
+fn speakers(languages: Str) -> List<Guest> {
+  languages.words().map(language => Guest { name: "G", languages: [language] })
+}
+
+test "in a small room, no seating is better than the one that's found" {
+  set_time_limit(120s)
+  luncheon = samples.random_luncheon(each(0..100), each(3..=7))
+  found = standing_of(improve(first_seating(luncheon) catch _ { return }, 1, 1000))
+  expect not samples.every_plan(luncheon).any(plan => standing_of(plan).is_better_than(found))
+}
+
+test "even a short search keeps the rules, and makes nothing worse" (seed: u32) {
+  start = first_seating(samples.random_luncheon(seed, 16)) catch _ { return }
+  expect not standing_of(start).is_better_than(standing_of(improve(start, seed, 5)))
+}
+
+test "a guest who hears only on the left gets their one companion on that side" {
+  var guests = speakers("Czech English English Czech English English")
+  guests[0].listening = :left_only
+  guests[0].hearing = :poor
+  plan = seat([Table("Rose", 0, :round, 6)], guests)
+  expect plan.places[3].number == plan.places[0].number % 6 + 1
+}
+
+test "a guest with poor hearing gets a quiet place" {
+  var rose = Table("Rose", 0, :round, 6), guests = speakers("a a a a a a")
+  for edit place in rose.places {
+    place.noise = if place.number == 4 { 0 } else { 1 }
+  }
+
+  guests[2].hearing = :poor
+  expect seat([rose], guests).places[2].number == 4
+}
+
+test "friends are put in earshot, but not if that leaves someone out" {
+  tables = List.filled_by(2, index => Table("T", index, :round, 2))
+  var guests = speakers("a a a a")
+  guests[0].friends = [3]
+  guests[3].friends = [0]
+  expect seat(tables, guests).companions(0) == [3]
+
+  guests[0].languages = ["a", "b"]
+  guests[1].languages = ["b"]
+  expect seat(tables, guests).companions(0) == [1]
+}
+
+test "a guest whom nobody can talk with isn't sent to a table alone" {
+  plan = seat(List.filled_by(2, index => Table("T", index, :round, 4)), speakers("a a a a b"))
+  expect plan.left_out() == [4] and standing_of(plan).sitting_alone == 0
+}
+
+test "ten languages sort themselves into ten tables" {
+  set_time_limit(120s)
+  tables = List.filled_by(10, index => Table("T", index, :round, 4))
+  expect standing_of(seat(tables, speakers("a b c d e f g h i j ".repeat(4)))).guests_with[3] == 40
+}
