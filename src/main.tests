@@ -60,7 +60,11 @@ test "a plan with someone left out is still a plan" with scenarios {
   with_tool(() => {
     result = run_command("-", input: pair.replace("French, English", "French"))
     expect result.exit_code == 0
-    expect result.stdout.ends_with("========\nÉmile (Rose, place 1)\nFay (Rose, place 2)\n")
+    expect result.stdout.lines().last_items(3) == [
+      "========",
+      "Émile (Rose, place 1): no other guest speaks French.",
+      "Fay (Rose, place 2): no other guest speaks English.",
+    ]
   })
 }
 

@@ -6,6 +6,8 @@ import ./room { Place, Table }
 
 const key = "[W] wheelchair: take the chair away   ~ noisy   ~~ noisier   * friend\n"
 
+fn everyone(plan: Plan) -> List<Size> { List.filled_by(plan.places.size, guest => guest) }
+
 fn name_of(plan: Plan, guest: Size) -> Str { plan.luncheon.guests[guest].name }
 
 fn seat_of(plan: Plan, guest: Size) -> Text {
@@ -55,9 +57,32 @@ fn table_section(plan: Plan, shown: Table) -> Text {
 
 // The list for whoever greets the guests at the door.
 fn door_list(plan: Plan) -> Text {
-  everyone = by_name(plan, List.filled_by(plan.places.size, guest => guest))
-  rows: List<List<Text>> = everyone.map(guest => [Text(name_of(plan, guest)), seat_of(plan, guest)])
+  guests = by_name(plan, everyone(plan))
+  rows: List<List<Text>> = guests.map(guest => [Text(name_of(plan, guest)), seat_of(plan, guest)])
   heading("Who sits where") + unicode.format_table(rows, [:left, :left])
+}
+
+// Says what stands in the way, so that the committee can do something about it.
+fn why_left_out(plan: Plan, at: Size) -> Text {
+  guests = plan.luncheon.guests
+  guest = guests[at]
+  place = plan.places[at]
+  languages = guest.languages.join(" or ")
+
+  speakers =
+    everyone(plan).filter(other => other != at and guest.shares_language_with(guests[other]))
+  if speakers.is_empty() { return "no other guest speaks {languages}" }
+
+  at_table = speakers.filter(other => place.is_at_table_of(plan.places[other]))
+  if at_table.is_empty() { return "nobody else at this table speaks {languages}" }
+
+  heard = at_table.filter(other => guest.hears(place, plan.places[other]))
+  if heard.is_empty() {
+    noisy = if place.noise > 0 { "noisy " } else { "" }
+    return "from this {noisy}place, can't hear anyone who speaks {languages}"
+  }
+
+  "can hear {heard.map(other => name_of(plan, other)).join(" and ")}, but can't be heard in return"
 }
 
 fn left_out_list(plan: Plan) -> Text {
@@ -65,7 +90,7 @@ fn left_out_list(plan: Plan) -> Text {
   var text = heading("Left out")
   if left_out.is_empty() { text.add("Nobody. Every guest has someone to talk with.\n") }
   for guest in left_out {
-    text.add("{name_of(plan, guest)} ({seat_of(plan, guest)})\n")
+    text.add("{name_of(plan, guest)} ({seat_of(plan, guest)}): {why_left_out(plan, guest)}.\n")
   }
 
   text

@@ -55,3 +55,36 @@ test "a table shows its wheelchairs, noise, empty places, friends and who can ta
     """
   expect report(plan_for(list, [2, 1, 3, 6])).contains(tables)
 }
+
+test "each guest who is left out is named, with the reason" {
+  list = """
+    table: Rose
+      shape: round
+      places: 6
+    table: Lily
+      shape: round
+      places: 2
+    noise: Fan
+      level: mild
+      near: Rose place 2
+    guest: Ada
+      languages: English
+    guest: Ben
+      languages: English
+      hearing: poor
+    guest: Mei
+      languages: Cantonese, Hakka
+    guest: Ivan
+      languages: Russian
+    guest: Olga
+      languages: Russian, Polish
+    guest: Pia
+      languages: Polish
+    """
+  expect left_out_list(plan_for(list, [1, 2, 3, 4, 7, 8])).lines()[2..] == [
+    "Ada (Rose, place 1): can hear Ben, but can't be heard in return.",
+    "Ben (Rose, place 2): from this noisy place, can't hear anyone who speaks English.",
+    "Ivan (Rose, place 4): nobody else at this table speaks Russian.",
+    "Mei (Rose, place 3): no other guest speaks Cantonese or Hakka.",
+  ]
+}
