@@ -116,3 +116,19 @@ test "a missing file, a missing argument and help" with scenarios {
     expect run_command("--help").stdout.contains("usage")
   })
 }
+
+const january: [u8] = embed "../samples/january.txt"
+
+test "in the sample, only the one speaker of Amharic is left out" {
+  plan = improve(first_seating(read_luncheon(january)), 1, 500)
+  expect plan.left_out().map(guest => plan.luncheon.guests[guest].name) == ["Selam Bekele"]
+}
+
+// Changes one byte of the sample, or cuts the sample off there.
+test "a damaged list gets a plan or a message, and never a panic" (position: u32, new_byte: u8?) {
+  var input = copy january
+  index = Int(position) % input.size
+  if new_byte is some(byte) { input[index] = byte } else { input.truncate(index) }
+  start = first_seating(read_luncheon(input)) catch _ { return }
+  expect report(start).contains("Left out")
+}
