@@ -8,6 +8,7 @@ import ./room { Place }
 pub type NoSeating =
   | too_few_places(guests: Int, places: Int)
   | too_few_spaces(wheelchairs: Int, spaces: Int)
+  | no_spaces_together(one: Text, other: Text)
   | couples_dont_fit
 
 // If just one of a couple uses a wheelchair, that one is first.
@@ -27,6 +28,14 @@ fn couples_in(guests: [Guest]) -> List<Couple> {
   couples.sorted_by(couple => -couple.wheelchairs)
 }
 
+// Names the couple if the cause is plain: both use wheelchairs, and no two spaces are together.
+fn why_couples_dont_fit(luncheon: Luncheon, couples: [Couple]) -> NoSeating {
+  couple = couples.first_where(listed => listed.wheelchairs == 2) else return :couples_dont_fit
+  spaces = luncheon.places().filter(place => place.fits_wheelchair)
+  if spaces.any(one => spaces.any(other => one.is_beside(other))) { return :couples_dont_fit }
+  :no_spaces_together(luncheon.guests[couple.first].name, luncheon.guests[couple.second].name)
+}
+
 // Returns the place of each guest who has a partner.
 fn seat_couples(luncheon: Luncheon, spaces: Int) -> Map<Size, Place> {
   couples = couples_in(luncheon.guests)
@@ -38,7 +47,7 @@ fn seat_couples(luncheon: Luncheon, spaces: Int) -> Map<Size, Place> {
     spaces_for_couples: spaces - on_their_own,
   }
 
-  pairs = find_pairs(luncheon.tables, needs) else fail NoSeating.couples_dont_fit
+  pairs = find_pairs(luncheon.tables, needs) else fail why_couples_dont_fit(luncheon, couples)
   var seated = Map<Size, Place>()
   for at, couple in couples {
     pair = pairs[at]

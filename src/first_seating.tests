@@ -40,7 +40,8 @@ test "too few places, or too few wheelchair spaces" {
 test "there can be enough places, and still no room for the couples" {
   expect first_seating(sketch(:round, "... ...", ".. .. ..")) fails :couples_dont_fit
   expect first_seating(sketch(:long, "......", ".. .. ..")) fails :couples_dont_fit
-  expect first_seating(sketch(:round, "W.W.", "WW")) fails :couples_dont_fit
+  expect first_seating(sketch(:round, "W.W.", "WW")) fails :no_spaces_together("G", "G")
+  expect first_seating(sketch(:round, "WW W.W.", "WW WW")) fails :couples_dont_fit
   expect first_seating(sketch(:round, "W.W.", "W W ..")) fails :couples_dont_fit
 }
 

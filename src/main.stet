@@ -51,6 +51,9 @@ fn explain(reason: NoSeating) -> Text {
       "the list has {wheelchairs.with_noun("wheelchair", "wheelchairs")} and "
         + spaces.with_noun("wheelchair space", "wheelchair spaces")
     }
+    :no_spaces_together(one, other) => {
+      "{one} and {other} need two wheelchair spaces side by side, and no table has them"
+    }
     :couples_dont_fit => {
       "there's no way to put every couple side by side, with any wheelchairs in their spaces. "
         + "Add places or wheelchair spaces, or remove a \"sits with\" request"

@@ -86,6 +86,12 @@ test "a list with a mistake, or that can't be seated, gets no plan" with scenari
     expect run_command("-", input: pair + "wheelchair: yes")
       == refusal("can't seat everyone: the list has 2 wheelchairs and 1 wheelchair space")
 
+    spaces_apart = pair.replace("places: 2", "places: 4").replace("spaces: 2", "spaces: 2, 4")
+    expect run_command("-", input: spaces_apart + "wheelchair: yes\nsits with: Fay") == refusal(
+      "can't seat everyone: Fay and Émile need two wheelchair spaces side by side, and no table "
+        + "has them"
+    )
+
     apart = "table: Lily\nshape: round\nplaces: 1\n" + pair.replace("2", "1") + "sits with: Fay"
     expect run_command("-", input: apart) == refusal(
       "can't seat everyone: there's no way to put every couple side by side, with any wheelchairs "

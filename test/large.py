@@ -19,7 +19,7 @@ while sum(table["size"] for table in tables.values()) < GUEST_COUNT:
     table = {"shape": rng.choice(["round", "long"]), "size": size, "noise": {}}
     tables[name] = table
     lines += [f"table: {name}", f"shape: {table['shape']}", f"places: {size}"]
-    lines += ["wheelchair spaces: 1, 4"]
+    lines += ["wheelchair spaces: 1-2"]
     if rng.random() < 0.3:
         level = rng.choice(["mild", "loud"])
         table["noise"] = {number: 1 if level == "mild" else 2 for number in (2, 3)}
@@ -84,7 +84,7 @@ printed = {
 for name, guest in guests.items():
     table, number = seats[name]
     assert 1 <= number <= tables[table]["size"], name
-    assert guest["wheelchair"] == "no" or number in (1, 4), f"{name} has no room"
+    assert guest["wheelchair"] == "no" or number in (1, 2), f"{name} has no room"
     assert printed[name] == (number, {other for other in guests if can_talk(name, other)}), name
     if guest["sits with"]:
         partner_table, partner_number = seats[guest["sits with"]]
