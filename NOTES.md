@@ -20,3 +20,18 @@
 5. Everyone who has nobody to talk with is named, and nobody else is.
 6. The loneliest guest comes first: nobody is left in silence so that others have more company.
 7. We're told that the guests can't be seated only if there really is no way to seat them.
+
+## Other rules
+- A friend who isn't on the guest list gets a warning, since not everyone comes each month. A partner
+  who isn't on it is a mistake, and no plan is printed.
+- A guest can sit with only one partner. Two guests, or two tables, can't have the same name, and a
+  name can't hold a comma.
+- A detail with nothing after its colon counts as left out. The same detail twice is a mistake.
+- Only the first mistake in a list is reported. A list with no guests is a mistake.
+- A table has 1 to 1,000 places. There's no limit on tables or guests.
+- A long table with an odd number of places has the extra one at place 1, facing nobody.
+- A noise reaches only the places that it names.
+- A guest whom nobody can talk with gets a table with others if that leaves nobody else out, but may
+  get a noisy place there, since the quiet ones help other guests.
+- Guests aren't spread evenly, so a spare table may stay empty.
+- A file of `-` means standard input.
