@@ -44,3 +44,37 @@ test "places that are drawn across a long table from each other are straight ahe
     }
   }
 }
+
+// Where a number is drawn: on which line, and on which side of the table.
+data Spot { line: Int, is_on_the_right: Bool }
+
+fn spots_at_long_table(size: Size) -> Map<Int, Spot> {
+  var spots = Map<Int, Spot>()
+  for line, text in draw_table(:long, List.filled(size, Text(""))).lines() {
+    for column, cell in text.split('|').list() {
+      if cell.trim().to_int() is some(number) {
+        spots[number] = Spot { line, is_on_the_right: column > 0 }
+      }
+    }
+  }
+
+  spots
+}
+
+test "steps and sides at a long table are what you'd count on its drawing" {
+  size = each(1..=25)
+  spots = spots_at_long_table(size)
+  places = room.Table("Rose", 0, :long, size).places
+  for here in places {
+    for there in places {
+      (from, to) = (spots[here.number], spots[there.number])
+      down = to.line - from.line
+      expect here.steps_to(there) == down.abs() + Int(from.is_on_the_right != to.is_on_the_right)
+
+      // Someone on the right of the page faces left, so their left hand is down the page.
+      expect (here.direction_to(there) == :ahead) == (down == 0)
+      expect (here.direction_to(there) == :left)
+        == if from.is_on_the_right { down > 0 } else { down < 0 }
+    }
+  }
+}

@@ -6,6 +6,7 @@
 //        1          6 | | 1
 //     4 ( ) 2       5 | | 2
 //        3          4 | | 3
+part proofs/room
 
 // This is far more than any real table. It stops a slip of the keys from using up all memory.
 pub const max_table_size = 1000
@@ -89,28 +90,4 @@ pub fn Place.is_beside(self, other: Place) -> Bool {
   @is_at_table_of(other)
     and @steps_to(other) == 1
     and (@direction_to(other) != :ahead or @table_size == 2)
-}
-
-// Places that are beside each other have numbers that follow each other around one table, and never
-// around the end of a long one.
-pub proof fn beside_means_the_next_chair(a: Place, b: Place) {
-  require a.number <= b.number
-
-  claim a.is_beside(b) == b.is_beside(a)
-  claim if a.is_beside(b) { a.table_index == b.table_index }
-  claim if a.is_at_table_of(b) {
-    a.is_beside(b) == match a.shape {
-      :round => b.number == a.number + 1 or (a.number == 1 and b.number == a.table_size > 1)
-      :long =>
-        b.number == a.number + 1 and (a.table_size == 2 or a.number != (a.table_size + 1) / 2)
-    }
-  }
-}
-
-// At a table for three or more, the neighbor with the next number is on your left, and has you on
-// their right.
-pub proof fn the_next_chair_is_on_the_left(a: Place, b: Place) {
-  require a.is_beside(b), a.table_size > 2, b.number == a.number + 1
-
-  claim a.direction_to(b) == :left and b.direction_to(a) == :right
 }
