@@ -3,28 +3,23 @@ import ./samples
 
 // Each table is drawn as its places in order, with W for a wheelchair space. Each party is one
 // guest or a couple, with W for a wheelchair.
-fn sketch(shape: Shape, tables: Str, parties: Str) -> Luncheon {
-  var luncheon = Luncheon { tables: [], guests: [] }
-  for index, drawing in tables.words().list() {
+fn sketch(shape: Shape, drawings: Str, parties: Str) -> Luncheon {
+  var tables = List<Table>(), guests = List<Guest>()
+  for index, drawing in drawings.words().list() {
     var added = Table("T{index}", index, shape, drawing.size)
     for at, edit place in added.places { place.fits_wheelchair = drawing[at] == 'W' }
-    luncheon.tables.push(added)
+    tables.push(added)
   }
 
   for party in parties.words() {
-    first = luncheon.guests.size
+    first = guests.size
     for at, mark in party.bytes {
       partner: Size? = if party.size == 2 { first + 1 - at } else { none }
-      luncheon.guests.push(Guest {
-        name: "G",
-        languages: [],
-        uses_wheelchair: mark == 'W',
-        partner,
-      })
+      guests.push(Guest { name: "G", languages: [], uses_wheelchair: mark == 'W', partner })
     }
   }
 
-  luncheon
+  Luncheon(tables, guests)
 }
 
 fn can_seat(luncheon: Luncheon) -> Bool {

@@ -2,7 +2,48 @@
 import ./conversation { Guest }
 import ./room { Place, Table }
 
-pub data Luncheon { tables: List<Table>, guests: List<Guest> }
+// The places are numbered from 1, and each agrees with its table's position, shape and size.
+pub spec fn is_laid_out(its_table: Table, index: Int) -> Bool {
+  every at, place in its_table.places {
+    place.table_index == index
+      and place.shape == its_table.shape
+      and place.table_size == its_table.places.size
+      and place.number == at + 1
+  }
+}
+
+pub spec fn places_match_tables(tables: [Table]) -> Bool {
+  every index, its_table in tables { is_laid_out(its_table, index) }
+}
+
+// Each friend is another guest on the list, who has this one as a friend too.
+pub spec fn friends_go_both_ways(guests: [Guest]) -> Bool {
+  every at, guest in guests {
+    every friend in guest.friends {
+      friend < guests.size and friend != at and guests[friend].friends.has(at)
+    }
+  }
+}
+
+pub spec fn partners_go_both_ways(guests: [Guest]) -> Bool {
+  every at, guest in guests {
+    if guest.partner is some(partner) {
+      partner < guests.size and partner != at and guests[partner].partner == at
+    }
+  }
+}
+
+pub type Luncheon { pub readonly tables: List<Table>, pub readonly guests: List<Guest> }
+  claim places_match_tables(@tables)
+  claim friends_go_both_ways(@guests)
+  claim partners_go_both_ways(@guests)
+
+pub fn Luncheon.new(take tables: List<Table>, take guests: List<Guest>) -> Luncheon {
+  proved require places_match_tables(tables)
+  proved require friends_go_both_ways(guests) and partners_go_both_ways(guests)
+
+  Luncheon { tables, guests }
+}
 
 // Returns every place in the room, table by table.
 pub fn Luncheon.places(self) -> List<Place> { @tables.flat_map(each_table => each_table.places) }

@@ -39,7 +39,7 @@ fn read_luncheon(input: [u8]) -> Luncheon {
   }
 
   if list.guests.is_empty() { fail NothingToSeat {} }
-  Luncheon { tables, guests: list.guests }
+  Luncheon(tables, list.guests)
 }
 
 fn explain(reason: NoSeating) -> Text {

@@ -11,7 +11,7 @@ fn sample() -> Luncheon {
     Guest { name: "Mei", languages: ["Cantonese"] },
   ]
 
-  Luncheon { tables: [rose], guests }
+  Luncheon([rose], guests)
 }
 
 fn plan_at(numbers: [Int]) -> Plan? {

@@ -2,9 +2,14 @@
 import unicode
 import ./conversation { Guest, Hearing, Listening }
 import ./entries { Entry, Line, Mistake, Names }
+import ./luncheon { friends_go_both_ways, partners_go_both_ways }
 
 // A warning is about a mistake that doesn't stop the seating.
 pub data GuestList { guests: List<Guest>, warnings: List<Mistake> }
+
+pub spec fn GuestList.goes_both_ways(self) -> Bool {
+  friends_go_both_ways(@guests) and partners_go_both_ways(@guests)
+}
 
 // `spellings` holds the first spelling of each language, which stands for all the later ones.
 fn read_languages(line: Line, edit spellings: Map<Text, Text>) -> List<Text> {
@@ -18,6 +23,8 @@ fn read_languages(line: Line, edit spellings: Map<Text, Text>) -> List<Text> {
 }
 
 fn read_guest(entry: Entry, edit spellings: Map<Text, Text>) -> Guest {
+  claim if succeeds { result.friends.is_empty() and result.partner is none }
+
   languages = read_languages(entry.required("languages"), edit spellings)
   var guest = Guest { name: entry.name(), languages }
   if entry.detail("hearing") is some(line) {
@@ -38,6 +45,10 @@ fn read_guest(entry: Entry, edit spellings: Map<Text, Text>) -> Guest {
 // It's enough for one of two friends to name the other. A friend who isn't listed only gets a
 // warning, since the same list is used each month and not everyone comes.
 fn GuestList.add_friends(edit self, guest: Size, line: Line, names: Names) {
+  proved require @goes_both_ways()
+
+  claim if succeeds { @goes_both_ways() }
+
   for name in line.items() {
     friend = names.find(name) else {
       @warnings.push(line.mistake("the friend \"{name}\" isn't on the guest list"))
@@ -52,6 +63,10 @@ fn GuestList.add_friends(edit self, guest: Size, line: Line, names: Names) {
 
 // It's enough for one of a couple to ask.
 fn GuestList.add_couple(edit self, guest: Size, line: Line, names: Names) {
+  proved require @goes_both_ways()
+
+  claim if succeeds { @goes_both_ways() }
+
   partner = names.find(line.value)
     else fail line.mistake("expected the name of one guest, but \"{line.value}\" isn't on the list")
 
@@ -66,6 +81,8 @@ fn GuestList.add_couple(edit self, guest: Size, line: Line, names: Names) {
 }
 
 pub fn read_guests(entries: [Entry]) -> GuestList {
+  claim if succeeds { result.goes_both_ways() }
+
   guest_entries = entries.filter(entry => entry.kind == :guest)
   names = Names.of(guest_entries)
   var list = GuestList { guests: [], warnings: [] }, spellings = Map<Text, Text>()

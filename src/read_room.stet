@@ -1,6 +1,7 @@
 // Reads the tables and the noisy spots.
 import unicode
 import ./entries { Entry, Line, Names }
+import ./luncheon { is_laid_out, places_match_tables }
 import ./room { Shape, Table, TableSize, max_table_size }
 
 // `loss` is how many steps a noise takes off the reach of those who sit near it.
@@ -36,6 +37,8 @@ fn read_size(line: Line) -> TableSize {
 }
 
 fn read_table(entry: Entry, index: Size) -> Table {
+  claim if succeeds { is_laid_out(result, index) }
+
   shape = entry.required("shape").choice(Shape.all, choice => choice.name)
   var new_table = Table(entry.name(), index, shape, read_size(entry.required("places")))
   if entry.detail("wheelchair spaces") is some(line) {
@@ -71,6 +74,10 @@ fn read_spot(line: Line, spot: Str, tables: [Table], names: Names) -> (Size, Lis
 
 // Different noises add up, but one that names a place twice counts once.
 fn add_noise(edit tables: [Table], names: Names, entry: Entry) {
+  proved require places_match_tables(tables)
+
+  claim places_match_tables(tables)
+
   level = entry.required("level").choice(Level.all, choice => choice.name)
   near = entry.required("near")
   var reached = Set<(Size, Int)>()
@@ -83,6 +90,8 @@ fn add_noise(edit tables: [Table], names: Names, entry: Entry) {
 }
 
 pub fn read_tables(entries: [Entry]) -> List<Table> {
+  claim if succeeds { places_match_tables(result) }
+
   table_entries = entries.filter(entry => entry.kind == :table)
   names = Names.of(table_entries)
   var tables = List<Table>()

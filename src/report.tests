@@ -6,7 +6,7 @@ import ./read_room { read_tables }
 // Seats the guests at these places, which are counted from 1 through the whole room.
 fn plan_for(list: Str, numbers: [Int]) -> Plan {
   entries = read_entries(list)
-  luncheon = Luncheon { tables: read_tables(entries), guests: read_guests(entries).guests }
+  luncheon = Luncheon(read_tables(entries), read_guests(entries).guests)
   places = luncheon.places()
   Plan.of(luncheon, numbers.map(number => places[number - 1])) else panic("a rule is broken")
 }

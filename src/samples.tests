@@ -54,7 +54,7 @@ pub fn random_luncheon(seed: Int, place_count: Int) -> Luncheon {
     }
   }
 
-  Luncheon { tables, guests }
+  Luncheon(tables, guests)
 }
 
 fn add_plans(luncheon: Luncheon, edit chosen: List<Place>, edit plans: List<Plan>) {

@@ -7,7 +7,7 @@ import ./samples
 fn standing_of(plan: Plan) -> Standing { samples.plain_standing(plan.luncheon, plan.places) }
 
 fn seat(tables: List<Table>, guests: List<Guest>) -> Plan {
-  improve(first_seating(Luncheon { tables, guests }), 1, 1000)
+  improve(first_seating(Luncheon(tables, guests)), 1, 1000)
 }
 
 fn speakers(languages: Str) -> List<Guest> {

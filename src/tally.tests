@@ -23,9 +23,12 @@ test "after any swaps, the tally is the same as a count from scratch" {
 test "a full table of friends reaches the most company that there can be, and no more" {
   shape = each(Shape.all)
   size = each(1..=30)
-  friends = List.filled_by(size, at => Size(at))
-  guests = List.filled(size, Guest { name: "G", languages: ["English"], friends })
-  luncheon = Luncheon { tables: [Table("Rose", 0, shape, size)], guests }
+  everyone = List.filled_by(size, at => Size(at))
+  guests = everyone.map(at => {
+    Guest { name: "G", languages: ["English"], friends: everyone.filter(other => other != at) }
+  })
+
+  luncheon = Luncheon([Table("Rose", 0, shape, size)], guests)
   acoustics = Acoustics.of(luncheon)
   standing = Tally.of(acoustics, Floor.of(first_seating(luncheon))).standing
   expect standing.guests_with.sum() == size
