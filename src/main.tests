@@ -1,5 +1,9 @@
 // These tests run the real main on a simulated machine.
+import random
 import server/scenarios { CommandResult, run_command }
+import ./conversation { Guest }
+import ./room { Table }
+import ./samples
 
 // There's only one way to seat these two.
 const pair = """
@@ -137,4 +141,60 @@ test "a damaged list gets a plan or a message, and never a panic" (position: u32
   if new_byte is some(byte) { input[index] = byte } else { input.truncate(index) }
   start = first_seating(read_luncheon(input)) catch _ { return }
   expect report(start).contains("Left out")
+}
+
+fn table_entries(written: Table) -> Text {
+  spaces = written.places.filter(place => place.fits_wheelchair).map(place => "{place.number}")
+  var text = """
+    table: {written.name}
+      shape: {written.shape.name}
+      places: {written.places.size}
+      wheelchair spaces: {spaces.join(", ")}
+
+    """
+  for place in written.places.filter(listed => listed.noise > 0) {
+    level = ["mild", "loud"][place.noise - 1]
+    text.add("noise: Fan\nlevel: {level}\nnear: {written.name} place {place.number}\n")
+  }
+
+  text
+}
+
+// Of two friends or partners, the first may name the other, or the second may, or both.
+fn names_the_other(guest: Int, other: Int, seed: Int) -> Bool {
+  var rng = random.stream(seed, guest + other)
+  rng.below(3) != Int(guest < other)
+}
+
+fn guest_entry(guests: [Guest], at: Size, seed: Int) -> Text {
+  guest = guests[at]
+  friends = guest.friends.filter(friend => names_the_other(at, friend, seed))
+  var text = """
+    guest: {guest.name}
+      languages: {guest.languages.join(", ")}
+      hearing: {guest.hearing.name}
+      listens: {guest.listening.name.replace("_", " ")}
+      wheelchair: {if guest.uses_wheelchair { "yes" } else { "no" }}
+      friends: {friends.map(friend => guests[friend].name).join(", ")}
+
+    """
+  if guest.partner is some(partner) and names_the_other(at, partner, seed) {
+    text.add("sits with: {guests[partner].name}\n")
+  }
+
+  text
+}
+
+fn with_sorted_friends(guests: [Guest]) -> List<Guest> {
+  guests.map(guest => Guest { ..guest, friends: guest.friends.sorted() })
+}
+
+test "a luncheon that's written out reads back the same" (seed: u32) {
+  luncheon = samples.random_luncheon(seed, 30)
+  var list = luncheon.tables.map(table_entries).join("")
+  for at in 0..luncheon.guests.size { list.add(guest_entry(luncheon.guests, at, seed)) }
+
+  read_back = read_luncheon(list)
+  expect read_back.tables == luncheon.tables
+  expect with_sorted_friends(read_back.guests) == with_sorted_friends(luncheon.guests)
 }
