@@ -19,3 +19,8 @@ test "a guest who is left out gets a table with others, unless that leaves someo
 }
 
 test "a tie isn't better" { expect not standing([1, 2]).is_better_than(standing([2, 1])) }
+
+test "each step of company counts for more than all the steps above it" {
+  least = each(0..max_company)
+  expect standing([least + 1; 3]).is_better_than(standing([least, max_company, max_company]))
+}
