@@ -2,11 +2,28 @@
 //
 // A guest's company is the number of people that they can talk with, and a friend counts twice.
 import ./conversation { Guest }
+import ./plan { Plan }
 
 part proofs/fairness
 
 // At most 11 places are in reach of one, at a long table, and each may hold a friend.
 pub const max_company = 22
+
+// What `other` adds to this guest's company in a plan.
+pub spec fn worth(plan: Plan, guest: Int, other: Int) -> Int {
+  if not (0 <= guest < plan.places.size and 0 <= other < plan.places.size) { return 0 }
+  if not plan.can_talk(guest, other) { return 0 }
+  if plan.luncheon.guests[guest].friends.has(other) { 2 } else { 1 }
+}
+
+pub spec fn company(plan: Plan, guest: Int) -> Int {
+  range_list(0, plan.places.size).sum(other => worth(plan, guest, other))
+}
+
+pub spec fn sits_alone(plan: Plan, guest: Int) -> Bool {
+  own = plan.places.get(guest) else return false
+  every other, place in plan.places { other == guest or place.table_index != own.table_index }
+}
 
 // Returns what `other`, who is at `other_index` in the guest list, adds to this guest's company
 // when each can hear the other.
@@ -18,9 +35,59 @@ pub fn company_from(guest: Guest, other: Guest, other_index: Size) -> u8 {
   if guest.friends.has(other_index) { 2 } else { 1 }
 }
 
+fn company_in(plan: Plan, guest: Size) -> Int {
+  require guest < plan.places.size
+
+  claim result == company(plan, guest)
+
+  guests = plan.luncheon.guests
+  var total = 0
+  for other in 0..plan.places.size {
+    invariant total == range_list(0, other).sum(done => worth(plan, guest, done))
+
+    if plan.can_talk(guest, other) { total += company_from(guests[guest], guests[other], other) }
+  }
+
+  total
+}
+
 pub data Standing {
   guests_with: [Int; max_company + 1] = [0; max_company + 1],  // indexed by company
   sitting_alone: Int = 0,  // guests who have a table to themselves
+}
+
+pub spec fn Standing.describes(self, plan: Plan) -> Bool {
+  everyone = range_list(0, plan.places.size)
+  @sitting_alone == everyone.count(guest => sits_alone(plan, guest))
+    and (every guest in 0..plan.places.size { company(plan, guest) <= max_company })
+    and every amount in 0..=max_company {
+      @guests_with[amount] == everyone.count(guest => company(plan, guest) == amount)
+    }
+}
+
+// Counts from scratch, by the same rule for talking that the printed plan uses.
+pub fn Standing.of(plan: Plan) -> Standing {
+  claim result.describes(plan)
+
+  var standing = Standing {}
+  for at, own in plan.places {
+    invariant every amount in 0..=max_company {
+      standing.guests_with[amount]
+        == range_list(0, at).count(guest => company(plan, guest) == amount)
+    }
+
+    invariant every guest in 0..at { company(plan, guest) <= max_company }
+    invariant standing.sitting_alone == range_list(0, at).count(guest => sits_alone(plan, guest))
+
+    standing.guests_with[company_in(plan, at)] += 1
+    is_alone = every other, place in plan.places {
+      other == at or place.table_index != own.table_index
+    }
+
+    if is_alone { standing.sitting_alone += 1 }
+  }
+
+  standing
 }
 
 // The better seating leaves fewer guests out. If that's a tie, it has fewer at a table by
@@ -36,13 +103,28 @@ pub fn Standing.is_better_than(self, other: Standing) -> Bool {
 
   // Otherwise it's settled at the least company that they have different numbers of guests with.
   claim if @sitting_alone == other.sitting_alone {
-    result == any company in 0..=max_company {
-      @guests_with[company] < other.guests_with[company]
-        and every less in 0..company { @guests_with[less] == other.guests_with[less] }
+    result == any amount in 0..=max_company {
+      @guests_with[amount] < other.guests_with[amount]
+        and every less in 0..amount { @guests_with[less] == other.guests_with[less] }
     }
   }
 
   if @guests_with[0] != other.guests_with[0] { return @guests_with[0] < other.guests_with[0] }
   if @sitting_alone != other.sitting_alone { return @sitting_alone < other.sitting_alone }
   @guests_with[1..] < other.guests_with[1..]
+}
+
+// Each plan is counted afresh, so that no slip in a search's own counts can make a worse plan win.
+// A tie goes to the earlier one.
+pub fn best_of(start: Plan, proposed: [Plan]) -> Plan {
+  claim result == start or proposed.has(result)
+  claim not Standing.of(start).is_better_than(Standing.of(result))
+  claim every other in proposed { not Standing.of(other).is_better_than(Standing.of(result)) }
+
+  var best = copy start
+  for other in proposed {
+    if Standing.of(other).is_better_than(Standing.of(best)) { best = other }
+  }
+
+  best
 }

@@ -1,3 +1,6 @@
+import ./first_seating { first_seating }
+import ./samples
+
 fn standing(companies: [Int], sitting_alone: Int = 0) -> Standing {
   var counted = Standing { sitting_alone }
   for company in companies { counted.guests_with[company] += 1 }
@@ -23,4 +26,9 @@ test "a tie isn't better" { expect not standing([1, 2]).is_better_than(standing(
 test "each step of company counts for more than all the steps above it" {
   least = each(0..max_company)
   expect standing([least + 1; 3]).is_better_than(standing([least, max_company, max_company]))
+}
+
+test "a plan's standing is the same as the plain count" (seed: u32) {
+  plan = first_seating(samples.random_luncheon(seed, 24)) catch _ { return }
+  expect Standing.of(plan) == samples.plain_standing(plan.luncheon, plan.places)
 }

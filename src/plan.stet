@@ -63,7 +63,11 @@ pub fn Plan.guest_at(self, place: Place) -> Size? {
   @places.find_where(own => own.is_same_as(place))
 }
 
-fn Plan.can_talk(self, a: Size, b: Size) -> Bool {
+pub fn Plan.can_talk(self, a: Size, b: Size) -> Bool {
+  require a < @places.size, b < @places.size
+
+  claim never panics
+
   can_talk(@luncheon.guests[a], @places[a], @luncheon.guests[b], @places[b])
 }
 

@@ -3,7 +3,7 @@
 // guests.
 import parallel
 import random
-import ./fairness { Standing, max_company }
+import ./fairness { Standing, best_of, max_company }
 import ./floor { Floor }
 import ./moves { Mover }
 import ./plan { Plan }
@@ -73,7 +73,7 @@ fn Walk.step(edit self, edit rng: random.Rng, should_keep: fn(Standing, Standing
   }
 }
 
-fn run(plan: Plan, acoustics: Acoustics, moves: Int, edit rng: random.Rng) -> Found {
+fn run(plan: Plan, acoustics: Acoustics, moves: Int, edit rng: random.Rng) -> Floor {
   var walk = Walk(plan, acoustics, Floor.of(plan)), temperature = first_temperature
   for _ in 0..stages {
     for _ in 0..moves.ceil_div(stages) {
@@ -93,12 +93,13 @@ fn run(plan: Plan, acoustics: Acoustics, moves: Int, edit rng: random.Rng) -> Fo
     finish.step(edit rng, (before, after) => not before.is_better_than(after))
   }
 
-  finish.best
+  finish.best.floor
 }
 
 // Returns the best plan that it finds, which is no worse than the one that it's given.
 pub fn improve(plan: Plan, seed: Int, moves_per_guest: Int) -> Plan {
   claim result.luncheon == plan.luncheon
+  claim not Standing.of(plan).is_better_than(Standing.of(result))
 
   acoustics = Acoustics.of(plan.luncheon)
   found = parallel.filled_by(independent_runs, index => {
@@ -106,10 +107,6 @@ pub fn improve(plan: Plan, seed: Int, moves_per_guest: Int) -> Plan {
     run(plan, acoustics, moves_per_guest * plan.places.size, edit rng)
   })
 
-  var best = found[0]
-  for other in found {
-    if other.standing.is_better_than(best.standing) { best = other }
-  }
-
-  best.floor.to_plan(plan.luncheon) else panic("a move broke a rule")
+  proposed = found.map(floor => floor.to_plan(plan.luncheon) else panic("a move broke a rule"))
+  best_of(plan, proposed)
 }

@@ -30,7 +30,9 @@ test "a full table of friends reaches the most company that there can be, and no
 
   luncheon = Luncheon([Table("Rose", 0, shape, size)], guests)
   acoustics = Acoustics.of(luncheon)
-  standing = Tally.of(acoustics, Floor.of(first_seating(luncheon))).standing
+  plan = first_seating(luncheon)
+  standing = Tally.of(acoustics, Floor.of(plan)).standing
+  expect standing == Standing.of(plan)
   expect standing.guests_with.sum() == size
   expect (standing.guests_with[max_company] > 0) == (shape == :long and size >= 13)
 }

@@ -9,3 +9,48 @@ pub proof fn of_two_different_standings_just_one_is_better(a: Standing, b: Stand
 pub proof fn better_than_better_is_better(a: Standing, b: Standing, c: Standing) {
   claim if a.is_better_than(b) and b.is_better_than(c) { a.is_better_than(c) }
 }
+
+pub proof fn no_company_means_left_out(plan: Plan, guest: Size) {
+  require guest < plan.places.size
+
+  claim company(plan, guest) >= 0
+  claim (company(plan, guest) == 0) == plan.is_left_out(guest)
+}
+
+// If everyone in one plan has more company than some guest has in another, the first plan wins,
+// however well the rest do in the second.
+pub proof fn the_loneliest_guest_comes_first(
+  fair: Plan,
+  unfair: Plan,
+  lonely: Size,
+  of_fair: Standing,
+  of_unfair: Standing,
+) {
+  require of_fair.describes(fair), of_unfair.describes(unfair)
+  require lonely < unfair.places.size
+  require every guest in 0..fair.places.size { company(fair, guest) > company(unfair, lonely) }
+
+  claim of_fair.is_better_than(of_unfair)
+
+  least = company(unfair, lonely)
+  no_company_means_left_out(unfair, lonely)
+  prove every guest in 0..fair.places.size { not sits_alone(fair, guest) } by {
+    no_company_means_left_out(fair, guest)
+  }
+
+  prove of_fair.sitting_alone == 0
+  prove every amount in 0..=least { of_fair.guests_with[amount] == 0 }
+  prove range_list(0, unfair.places.size)[lonely] == lonely
+  prove of_unfair.guests_with[least] > 0
+  having_nobody_that_lonely_wins(of_fair, of_unfair, least)
+}
+
+proof fn having_nobody_that_lonely_wins(a: Standing, b: Standing, least: Int) {
+  require 0 <= least <= max_company, b.guests_with[least] > 0
+  require a.sitting_alone == 0 <= b.sitting_alone
+  require every amount in 0..=least { a.guests_with[amount] == 0 <= b.guests_with[amount] }
+
+  claim a.is_better_than(b)
+
+  of_two_different_standings_just_one_is_better(a, b)
+}
