@@ -1,3 +1,4 @@
+import random
 import ./room { Shape, Table }
 import ./samples
 
@@ -51,8 +52,107 @@ test "tight rooms that have a way" {
 test "everyone is seated whenever some seating keeps the rules" {
   luncheon = samples.random_luncheon(each(0..500), each(1..=7))
   expect can_seat(luncheon) == not samples.every_plan(luncheon).is_empty()
+  expect can_seat(luncheon) == has_a_seating(luncheon)
 }
 
-test "a larger room is seated or refused, and no rule is broken" (seed: u32) {
-  _ = can_seat(samples.random_luncheon(seed, 40))
+// A seating that's partly made. `waiting` counts the couples with no wheelchair, with one and with
+// two. `taken` has the places further on that a partner already sits in.
+data Partial { waiting: [Int; 3] = [0; 3], lone_wheelchairs: Int = 0, taken: List<Int> = [] }
+
+// Returns each way to use one place. Guests who walk and come alone can have whatever is left.
+fn ways_to_fill(places: [Place], at: Int, before: Partial) -> List<Partial> {
+  if before.taken.has(at) {
+    return [Partial { ..before, taken: before.taken.filter(other => other != at) }]
+  }
+
+  var ways: List<Partial> = [before]
+  if places[at].fits_wheelchair and before.lone_wheelchairs > 0 {
+    ways.push(Partial { ..before, lone_wheelchairs: before.lone_wheelchairs - 1 })
+  }
+
+  for other in at + 1..=at + places[at].table_size - places[at].number {
+    if before.taken.has(other) or not places[at].is_beside(places[other]) { continue }
+    for wheelchairs in 0..=Int(places[at].fits_wheelchair) + Int(places[other].fits_wheelchair) {
+      if before.waiting[wheelchairs] == 0 { continue }
+      var after = Partial { ..before, taken: before.taken + [other] }
+      after.waiting[wheelchairs] -= 1
+      ways.push(after)
+    }
+  }
+
+  ways
+}
+
+// Tries every seating, but doesn't tell apart guests with the same needs, so it suits larger rooms
+// than `every_plan` does.
+fn has_a_seating(luncheon: Luncheon) -> Bool {
+  var start = Partial {}
+  for at, guest in luncheon.guests {
+    if guest.partner is some(partner) {
+      wheelchairs = Int(guest.uses_wheelchair) + Int(luncheon.guests[partner].uses_wheelchair)
+      if at < partner { start.waiting[wheelchairs] += 1 }
+    } else if guest.uses_wheelchair {
+      start.lone_wheelchairs += 1
+    }
+  }
+
+  places = luncheon.places()
+  var partials = Set.of([start])
+  for at in 0..places.size {
+    partials = Set.of(partials.keys().flat_map(partial => ways_to_fill(places, at, partial)))
+  }
+
+  luncheon.guests.size <= places.size and partials.has(Partial {})
+}
+
+test "a larger room is refused only if it has no seating" (seed: u32) {
+  luncheon = samples.random_luncheon(seed, 40)
+  expect can_seat(luncheon) == has_a_seating(luncheon)
+}
+
+// Invents a guest to suit each place, so the room is full and has a seating. In some rooms every
+// wheelchair space is needed, or nearly everyone is in a couple.
+fn full_room(edit rng: random.Rng, place_count: Int) -> Luncheon {
+  tables = samples.random_tables(edit rng, place_count)
+  places = tables.flat_map(each_table => each_table.places)
+  wheelchair_chance = samples.pick(edit rng, [0.5, 0.9, 1.0])
+  couple_chance = samples.pick(edit rng, [0.5, 0.9, 1.0])
+
+  var seats = copy places
+  rng.shuffle(edit seats)
+  var guests = List<Guest>()
+  for at, seat in seats {
+    uses_wheelchair = seat.fits_wheelchair and rng.chance(wheelchair_chance)
+    guests.push(Guest { name: "G{at}", languages: [], uses_wheelchair })
+    for other in 0..at {
+      if guests[other].partner is none
+          and seat.is_beside(seats[other])
+          and rng.chance(couple_chance) {
+        (guests[at].partner, guests[other].partner) = (other, at)
+        break
+      }
+    }
+  }
+
+  Luncheon(tables, guests)
+}
+
+test "a full room that was made from a seating is seated" (seed: u32) {
+  var rng = random.new(seed)
+  for place_count in [12, 40, 150] { expect can_seat(full_room(edit rng, place_count)) }
+}
+
+test "as more couples ask to sit together, a full room is refused just when it has to be" {
+  var rng = random.new(each(0..100))
+  full = full_room(edit rng, 24)
+  var guests = copy full.guests
+  singles = List.filled_by(guests.size, at => Size(at)).filter(at => guests[at].partner is none)
+  for pair in singles.chunks(2) {
+    [one, other] = pair else break
+    (guests[one].partner, guests[other].partner) = (other, one)
+    luncheon = Luncheon(full.tables, guests)
+    is_seated = can_seat(luncheon)
+    expect is_seated == has_a_seating(luncheon)
+    if not is_seated { break }
+  }
 }

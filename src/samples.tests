@@ -6,9 +6,9 @@ import ./luncheon { Luncheon }
 import ./plan { Plan }
 import ./room { Place, Shape, Table }
 
-fn pick<T: Copy>(edit rng: random.Rng, choices: [T]) -> T { choices[rng.below(choices.size)] }
+pub fn pick<T: Copy>(edit rng: random.Rng, choices: [T]) -> T { choices[rng.below(choices.size)] }
 
-fn random_tables(edit rng: random.Rng, place_count: Int) -> List<Table> {
+pub fn random_tables(edit rng: random.Rng, place_count: Int) -> List<Table> {
   var tables = List<Table>(), left = place_count
   while left > 0 {
     size = 1 + rng.below(min(left, 10))
