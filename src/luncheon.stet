@@ -4,7 +4,7 @@ import ./room { Place, Table }
 
 // The places are numbered from 1, and each agrees with its table's position, shape and size.
 pub spec fn is_laid_out(its_table: Table, index: Int) -> Bool {
-  every at, place in its_table.places {
+  its_table.places.size > 0 and every at, place in its_table.places {
     place.table_index == index
       and place.shape == its_table.shape
       and place.table_size == its_table.places.size

@@ -4,7 +4,10 @@
 // wheelchair spaces. But what's left for other couples depends only on how many pairs have two
 // wheelchair spaces, how many have one and how many have none. So this goes around the room once,
 // and for each of the first two counts it keeps the choice that has the most pairs.
+import ./luncheon { is_laid_out, places_match_tables }
 import ./room { Place, Table }
+
+part proofs/pairing
 
 pub data Pair { first: Place, second: Place }
 
@@ -15,6 +18,55 @@ pub data Needs {
   with_one_wheelchair: Int,
   with_two_wheelchairs: Int,
   spaces_for_couples: Int,  // the wheelchair spaces that guests on their own don't need
+}
+
+pub spec fn with_spaces(pairs: [Pair], spaces: Int) -> Int {
+  pairs.count(pair => pair.spaces() == spaces)
+}
+
+// Both places are this table's, and the second comes next after the first, clockwise.
+pub spec fn lies_at(pair: Pair, places: [Place]) -> Bool {
+  number = pair.second.number
+  number <= places.size
+    and pair.second == places[number - 1]
+    and if number == 1 {
+      places.size > 2 and pair.first == places[places.size - 1]
+    } else {
+      pair.first == places[number - 2]
+    }
+}
+
+pub spec fn lie_in(pairs: [Pair], tables: [Table]) -> Bool {
+  every pair in pairs {
+    pair.second.table_index < tables.size and lies_at(pair, tables[pair.second.table_index].places)
+  }
+}
+
+// No pair ends at a place that another one uses.
+pub spec fn are_apart(pairs: [Pair]) -> Bool {
+  every a, one in pairs {
+    every b, other in pairs {
+      not one.second.is_same_as(other.first) and (a == b or not one.second.is_same_as(other.second))
+    }
+  }
+}
+
+// Any pairs at all, which the search may never have looked at.
+pub spec data Way { pairs: List<Pair> }
+
+pub spec fn is_allowed(pairs: [Pair], needs: Needs) -> Bool {
+  pairs.size == needs.couples
+    and are_apart(pairs)
+    and (every pair in pairs { pair.first.is_beside(pair.second) })
+    and with_spaces(pairs, 1) + 2 * with_spaces(pairs, 2) <= needs.spaces_for_couples
+}
+
+pub spec fn seats_the_couples(way: Way, tables: [Table], needs: Needs) -> Bool {
+  lie_in(way.pairs, tables)
+    and is_allowed(way.pairs, needs)
+    and with_spaces(way.pairs, 2) >= needs.with_two_wheelchairs
+    and with_spaces(way.pairs, 1) + with_spaces(way.pairs, 2)
+      >= needs.with_one_wheelchair + needs.with_two_wheelchairs
 }
 
 // How many of the chosen pairs have one wheelchair space, and how many have two.
@@ -44,7 +96,9 @@ fn Needs.are_met_by(self, counts: Counts, choice: Choice) -> Bool {
     and counts.one_space + counts.two_spaces >= @with_one_wheelchair + @with_two_wheelchairs
 }
 
-fn keep_larger(edit choices: Choices, take others: Choices) {
+fn keep_larger(edit choices: Choices, others: Choices) {
+  claim covers(choices, old choices) and covers(choices, others)
+
   for counts, choice in others {
     if choices.get(counts) is some(kept) and kept.size >= choice.size { continue }
     choices[counts] = choice
@@ -53,6 +107,8 @@ fn keep_larger(edit choices: Choices, take others: Choices) {
 
 // Adds the pair to each choice that can take it.
 fn with_pair(choices: Choices, pair: Pair, needs: Needs) -> Choices {
+  claim extends(result, choices, pair, needs)
+
   var longer = Choices()
   if not pair.first.is_beside(pair.second) { return longer }
   for counts, choice in choices {
@@ -67,11 +123,19 @@ fn with_pair(choices: Choices, pair: Pair, needs: Needs) -> Choices {
 
 // Each place is either left alone, or paired with the one before it.
 fn along_row(choices: Choices, row: [Place], needs: Needs) -> Choices {
+  claim keeps_up_along(choices, result, row, row.size, needs)
+
   var with_previous_free = copy choices, best = copy choices
+  proof start_of_row(choices, row, needs)
   for at in 1..row.size {
+    invariant keeps_up_along(choices, best, row, at, needs)
+    invariant keeps_up_if_free(choices, with_previous_free, row, at, needs)
+
+    spec free_before = with_previous_free
     paired = with_pair(with_previous_free, Pair { first: row[at - 1], second: row[at] }, needs)
     with_previous_free = best
     keep_larger(edit best, paired)
+    proof next_place(choices, free_before, with_previous_free, paired, best, row, at, needs)
   }
 
   best
@@ -79,11 +143,18 @@ fn along_row(choices: Choices, row: [Place], needs: Needs) -> Choices {
 
 // At a round table, the last place may also be paired with the first.
 fn around_table(choices: Choices, places: [Place], needs: Needs) -> Choices {
+  claim keeps_up_around(choices, result, places, needs)
+
   var best = along_row(choices, places, needs)
+  spec open = best
   if places.size > 2 {
     last = places.size - 1
     closed = with_pair(choices, Pair { first: places[last], second: places[0] }, needs)
-    keep_larger(edit best, along_row(closed, places[1..last], needs))
+    between = along_row(closed, places[1..last], needs)
+    keep_larger(edit best, between)
+    proof large_table(choices, open, closed, between, best, places, needs)
+  } else {
+    proof small_table(choices, best, places, needs)
   }
 
   best
@@ -101,9 +172,24 @@ fn Choice.list(self) -> List<Pair> {
 
 // Returns a pair for each couple, in order from the most wheelchair spaces to the fewest.
 pub fn find_pairs(tables: [Table], needs: Needs) -> List<Pair>? {
+  proved require places_match_tables(tables)
+
+  claim if result is none {
+    every way: Way { not seats_the_couples(way, tables, needs) }
+  }
+
   var choices = Choices()
   choices[Counts {}] = Choice { size: 0, pairs: Frozen.of(Chain.empty) }
-  for each_table in tables { choices = around_table(choices, each_table.places, needs) }
+  proof start_of_room(choices, tables, needs)
+  for index, each_table in tables {
+    invariant keeps_up_in_room(choices, tables, index, needs)
+
+    spec before = choices
+    choices = around_table(choices, each_table.places, needs)
+    proof next_table(before, choices, tables, index, needs)
+  }
+
+  proof end_of_room(choices, tables, needs)
   for counts, choice in choices {
     if needs.are_met_by(counts, choice) {
       return choice.list().sorted_by(pair => -pair.spaces()).first_items(needs.couples)

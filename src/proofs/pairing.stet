@@ -1,0 +1,406 @@
+// Why `find_pairs` misses nothing. Take any way to seat the couples, and go around the room. At
+// each place, some choice has the same counts as the pairs of that way which have ended so far, and
+// at least as many pairs. We say that the choices keep up with it.
+part of pairing
+
+spec data Totals { size: Int, one_space: Int, two_spaces: Int }
+
+spec fn plus(totals: Totals, pair: Pair) -> Totals {
+  Totals {
+    size: totals.size + 1,
+    one_space: totals.one_space + Int(pair.spaces() == 1),
+    two_spaces: totals.two_spaces + Int(pair.spaces() == 2),
+  }
+}
+
+spec fn is_within(totals: Totals, needs: Needs) -> Bool {
+  totals.one_space + totals.two_spaces <= needs.couples
+    and totals.one_space + 2 * totals.two_spaces <= needs.spaces_for_couples
+}
+
+spec fn offers(choices: Choices, totals: Totals) -> Bool {
+  opaque
+
+  any counts, choice in choices {
+    counts.one_space == totals.one_space
+      and counts.two_spaces == totals.two_spaces
+      and choice.size >= totals.size
+  }
+}
+
+spec fn covers(larger: Choices, smaller: Choices) -> Bool {
+  every counts, choice in smaller {
+    larger.get(counts) is some(kept) and kept.size >= choice.size
+  }
+}
+
+spec fn extends(longer: Choices, choices: Choices, pair: Pair, needs: Needs) -> Bool {
+  every counts, choice in choices {
+    totals = plus(
+      Totals { size: choice.size, one_space: counts.one_space, two_spaces: counts.two_spaces },
+      pair,
+    )
+    if pair.first.is_beside(pair.second) and is_within(totals, needs) { offers(longer, totals) }
+  }
+}
+
+proof fn still_offered(larger: Choices, smaller: Choices, totals: Totals) {
+  require covers(larger, smaller), offers(smaller, totals)
+
+  claim offers(larger, totals)
+}
+
+proof fn offered_with_pair(
+  longer: Choices,
+  choices: Choices,
+  pair: Pair,
+  needs: Needs,
+  totals: Totals,
+) {
+  require extends(longer, choices, pair, needs), offers(choices, totals)
+  require pair.first.is_beside(pair.second), is_within(plus(totals, pair), needs)
+
+  claim offers(longer, plus(totals, pair))
+}
+
+// A pair ends at its second place. Here `index` is a table's, and `number` is a place's.
+spec fn ends_by(pair: Pair, index: Int, number: Int) -> Bool {
+  pair.second.table_index < index
+    or (pair.second.table_index == index and pair.second.number <= number)
+}
+
+spec fn ends_at(pair: Pair, index: Int, number: Int) -> Bool {
+  pair.second.table_index == index and pair.second.number == number
+}
+
+spec fn is_free(pairs: [Pair], index: Int, number: Int) -> Bool {
+  every pair in pairs { not ends_at(pair, index, number) }
+}
+
+spec fn so_far(pairs: [Pair], index: Int, number: Int) -> Totals {
+  opaque
+
+  Totals {
+    size: pairs.count(pair => ends_by(pair, index, number)),
+    one_space: pairs.count(pair => ends_by(pair, index, number) and pair.spaces() == 1),
+    two_spaces: pairs.count(pair => ends_by(pair, index, number) and pair.spaces() == 2),
+  }
+}
+
+proof fn past_a_free_place(pairs: [Pair], index: Int, number: Int) {
+  require is_free(pairs, index, number)
+
+  claim so_far(pairs, index, number) == so_far(pairs, index, number - 1)
+}
+
+proof fn past_a_pair(pairs: [Pair], at: Int, index: Int, number: Int, needs: Needs) {
+  require is_allowed(pairs, needs), 0 <= at < pairs.size, ends_at(pairs[at], index, number)
+
+  claim so_far(pairs, index, number) == plus(so_far(pairs, index, number - 1), pairs[at])
+  claim is_within(so_far(pairs, index, number), needs)
+  claim pairs[at].first.is_beside(pairs[at].second)
+  claim is_free(pairs, pairs[at].first.table_index, pairs[at].first.number)
+
+  count_differs_at(
+    pairs,
+    at,
+    pair => ends_by(pair, index, number),
+    pair => ends_by(pair, index, number - 1),
+  )
+  count_differs_at(
+    pairs,
+    at,
+    pair => ends_by(pair, index, number) and pair.spaces() == 1,
+    pair => ends_by(pair, index, number - 1) and pair.spaces() == 1,
+  )
+  count_differs_at(
+    pairs,
+    at,
+    pair => ends_by(pair, index, number) and pair.spaces() == 2,
+    pair => ends_by(pair, index, number - 1) and pair.spaces() == 2,
+  )
+}
+
+// The row's places follow each other at one table, and a pair that ends inside it lies in it.
+spec fn runs_along(pairs: [Pair], row: [Place]) -> Bool {
+  row.size > 0
+    and (every at, place in row {
+      place.table_index == row[0].table_index and place.number == row[0].number + at
+    })
+    and every pair in pairs {
+      at = pair.second.number - row[0].number
+      if pair.second.table_index == row[0].table_index and 1 <= at < row.size {
+        pair.first == row[at - 1] and pair.second == row[at]
+      }
+    }
+}
+
+spec fn enters_row(way: Way, start: Choices, row: [Place], needs: Needs) -> Bool {
+  opaque
+
+  runs_along(way.pairs, row)
+    and is_allowed(way.pairs, needs)
+    and offers(start, so_far(way.pairs, row[0].table_index, row[0].number))
+}
+
+// `best` keeps up through the first `done` places of the row.
+spec fn keeps_up_along(
+  start: Choices,
+  best: Choices,
+  row: [Place],
+  done: Int,
+  needs: Needs,
+) -> Bool {
+  opaque
+
+  every way: Way {
+    if row.size > 0 and enters_row(way, start, row, needs) {
+      offers(best, so_far(way.pairs, row[0].table_index, row[0].number + done - 1))
+    }
+  }
+}
+
+// The same, for just the ways that end no pair at the last of those places.
+spec fn keeps_up_if_free(
+  start: Choices,
+  free: Choices,
+  row: [Place],
+  done: Int,
+  needs: Needs,
+) -> Bool {
+  opaque
+
+  every way: Way {
+    if row.size > 0
+        and enters_row(way, start, row, needs)
+        and is_free(way.pairs, row[0].table_index, row[0].number + done - 1) {
+      offers(free, so_far(way.pairs, row[0].table_index, row[0].number + done - 1))
+    }
+  }
+}
+
+proof fn start_of_row(start: Choices, row: [Place], needs: Needs) {
+  claim keeps_up_along(start, start, row, 1, needs)
+    and keeps_up_if_free(start, start, row, 1, needs)
+}
+
+proof fn next_place(
+  start: Choices,
+  free: Choices,
+  best: Choices,
+  paired: Choices,
+  merged: Choices,
+  row: [Place],
+  at: Int,
+  needs: Needs,
+) {
+  require 1 <= at < row.size
+  require keeps_up_along(start, best, row, at, needs), keeps_up_if_free(start, free, row, at, needs)
+  require extends(paired, free, Pair { first: row[at - 1], second: row[at] }, needs)
+  require covers(merged, best), covers(merged, paired)
+
+  claim keeps_up_along(start, merged, row, at + 1, needs)
+  claim keeps_up_if_free(start, best, row, at + 1, needs)
+
+  index = row[0].table_index
+  number = row[0].number + at
+  prove every way: Way {
+    if enters_row(way, start, row, needs) {
+      offers(merged, so_far(way.pairs, index, number))
+        and if is_free(way.pairs, index, number) { offers(best, so_far(way.pairs, index, number)) }
+    }
+  } by {
+    prove runs_along(way.pairs, row) and is_allowed(way.pairs, needs)
+    if way.pairs.find_where(pair => ends_at(pair, index, number)) is some(found) {
+      past_a_pair(way.pairs, found, index, number, needs)
+      prove way.pairs[found] == Pair { first: row[at - 1], second: row[at] }
+      prove is_free(way.pairs, index, number - 1)
+      offered_with_pair(paired, free, way.pairs[found], needs, so_far(way.pairs, index, number - 1))
+      still_offered(merged, paired, so_far(way.pairs, index, number))
+    } else {
+      past_a_free_place(way.pairs, index, number)
+      still_offered(merged, best, so_far(way.pairs, index, number))
+    }
+  }
+}
+
+spec fn enters_table(way: Way, start: Choices, places: [Place], needs: Needs) -> Bool {
+  opaque
+
+  places.size > 0
+    and (every at, place in places {
+      place.table_index == places[0].table_index and place.number == at + 1
+    })
+    and (every pair in way.pairs {
+      if pair.second.table_index == places[0].table_index { lies_at(pair, places) }
+    })
+    and is_allowed(way.pairs, needs)
+    and offers(start, so_far(way.pairs, places[0].table_index, 0))
+}
+
+spec fn keeps_up_around(start: Choices, best: Choices, places: [Place], needs: Needs) -> Bool {
+  opaque
+
+  every way: Way {
+    if places.size > 0 and enters_table(way, start, places, needs) {
+      offers(best, so_far(way.pairs, places[0].table_index, places.size))
+    }
+  }
+}
+
+// A way that doesn't pair the last place with the first.
+proof fn open_way(way: Way, start: Choices, open: Choices, places: [Place], needs: Needs) {
+  require places.size > 0,
+    enters_table(way, start, places, needs),
+    is_free(way.pairs, places[0].table_index, 1)
+  require keeps_up_along(start, open, places, places.size, needs)
+
+  claim offers(open, so_far(way.pairs, places[0].table_index, places.size))
+
+  past_a_free_place(way.pairs, places[0].table_index, 1)
+  prove places[0].number == 1
+  prove runs_along(way.pairs, places)
+  prove enters_row(way, start, places, needs)
+}
+
+// A way whose pair at `found` does. No other pair ends at place 2, or at the last place.
+proof fn closed_way(
+  way: Way,
+  found: Int,
+  start: Choices,
+  closed: Choices,
+  between: Choices,
+  places: [Place],
+  needs: Needs,
+) {
+  require places.size > 2, enters_table(way, start, places, needs)
+  require 0 <= found < way.pairs.size, ends_at(way.pairs[found], places[0].table_index, 1)
+  require extends(closed, start, Pair { first: places[places.size - 1], second: places[0] }, needs)
+  require keeps_up_along(closed, between, places[1..places.size - 1], places.size - 2, needs)
+
+  claim offers(between, so_far(way.pairs, places[0].table_index, places.size))
+
+  index = places[0].table_index
+  row = places[1..places.size - 1]
+  prove way.pairs[found] == Pair { first: places[places.size - 1], second: places[0] }
+  past_a_pair(way.pairs, found, index, 1, needs)
+  offered_with_pair(closed, start, way.pairs[found], needs, so_far(way.pairs, index, 0))
+  past_a_free_place(way.pairs, index, 2)
+  past_a_free_place(way.pairs, index, places.size)
+  prove row[0].number == 2 and row[0].table_index == index
+  prove runs_along(way.pairs, row)
+  prove enters_row(way, closed, row, needs)
+}
+
+proof fn small_table(start: Choices, open: Choices, places: [Place], needs: Needs) {
+  require places.size <= 2, keeps_up_along(start, open, places, places.size, needs)
+
+  claim keeps_up_around(start, open, places, needs)
+
+  prove every way: Way {
+    if places.size > 0 and enters_table(way, start, places, needs) {
+      offers(open, so_far(way.pairs, places[0].table_index, places.size))
+    }
+  } by {
+    open_way(way, start, open, places, needs)
+  }
+}
+
+proof fn large_table(
+  start: Choices,
+  open: Choices,
+  closed: Choices,
+  between: Choices,
+  merged: Choices,
+  places: [Place],
+  needs: Needs,
+) {
+  require places.size > 2, keeps_up_along(start, open, places, places.size, needs)
+  require extends(closed, start, Pair { first: places[places.size - 1], second: places[0] }, needs)
+  require keeps_up_along(closed, between, places[1..places.size - 1], places.size - 2, needs)
+  require covers(merged, open), covers(merged, between)
+
+  claim keeps_up_around(start, merged, places, needs)
+
+  index = places[0].table_index
+  prove every way: Way {
+    if enters_table(way, start, places, needs) {
+      offers(merged, so_far(way.pairs, index, places.size))
+    }
+  } by {
+    if way.pairs.find_where(pair => ends_at(pair, index, 1)) is some(found) {
+      closed_way(way, found, start, closed, between, places, needs)
+      still_offered(merged, between, so_far(way.pairs, index, places.size))
+    } else {
+      open_way(way, start, open, places, needs)
+      still_offered(merged, open, so_far(way.pairs, index, places.size))
+    }
+  }
+}
+
+// The choices keep up through the first `done` tables.
+spec fn keeps_up_in_room(choices: Choices, tables: [Table], done: Int, needs: Needs) -> Bool {
+  opaque
+
+  every way: Way {
+    if seats_the_couples(way, tables, needs) { offers(choices, so_far(way.pairs, done, 0)) }
+  }
+}
+
+proof fn start_of_room(choices: Choices, tables: [Table], needs: Needs) {
+  require choices.get(Counts {}) is some(choice) and choice.size == 0
+
+  claim keeps_up_in_room(choices, tables, 0, needs)
+
+  nothing = Totals { size: 0, one_space: 0, two_spaces: 0 }
+  prove offers(choices, nothing)
+  prove every way: Way { so_far(way.pairs, 0, 0) == nothing }
+}
+
+proof fn past_a_table(pairs: [Pair], index: Int, size: Int) {
+  require every pair in pairs {
+    if pair.second.table_index == index { pair.second.number <= size }
+  }
+
+  claim so_far(pairs, index + 1, 0) == so_far(pairs, index, size)
+}
+
+proof fn next_table(before: Choices, after: Choices, tables: [Table], index: Int, needs: Needs) {
+  require 0 <= index < tables.size, is_laid_out(tables[index], index)
+  require keeps_up_in_room(before, tables, index, needs)
+  require keeps_up_around(before, after, tables[index].places, needs)
+
+  claim keeps_up_in_room(after, tables, index + 1, needs)
+
+  places = tables[index].places
+  prove places[0].table_index == index
+  prove every way: Way {
+    if seats_the_couples(way, tables, needs) { offers(after, so_far(way.pairs, index + 1, 0)) }
+  } by {
+    prove enters_table(way, before, places, needs)
+    past_a_table(way.pairs, index, places.size)
+  }
+}
+
+proof fn past_the_room(pairs: [Pair], table_count: Int) {
+  require every pair in pairs { pair.second.table_index < table_count }
+
+  claim so_far(pairs, table_count, 0) == Totals {
+    size: pairs.size,
+    one_space: with_spaces(pairs, 1),
+    two_spaces: with_spaces(pairs, 2),
+  }
+}
+
+proof fn end_of_room(choices: Choices, tables: [Table], needs: Needs) {
+  require keeps_up_in_room(choices, tables, tables.size, needs)
+
+  claim every way: Way {
+    if seats_the_couples(way, tables, needs) {
+      any counts, choice in choices { needs.are_met_by(counts, choice) }
+    }
+  } by {
+    past_the_room(way.pairs, tables.size)
+    prove offers(choices, so_far(way.pairs, tables.size, 0))
+  }
+}
