@@ -1,9 +1,11 @@
 // Finds some way to seat everyone that keeps the rules, with no thought for conversation.
 import ./conversation { Guest }
 import ./luncheon { Luncheon }
-import ./pairing { Needs, find_pairs }
-import ./plan { Plan }
+import ./pairing { Needs, Pair, Way, find_pairs, seats_the_couples, with_spaces }
+import ./plan { Plan, keeps_the_rules }
 import ./room { Place }
+
+part proofs/first_seating
 
 pub type NoSeating =
   | too_few_places(guests: Int, places: Int)
@@ -16,8 +18,13 @@ data Couple { first: Size, second: Size, wheelchairs: Int }
 
 // Returns each couple once, in order from the most wheelchairs to the fewest.
 fn couples_in(guests: [Guest]) -> List<Couple> {
+  claim are_couples_of(result, guests)
+
   var couples = List<Couple>()
   for at, guest in guests {
+    invariant are_couples_of(couples, guests)
+    invariant every couple in couples { min(couple.first, couple.second) < at }
+
     if guest.partner is some(partner) and at < partner {
       wheelchairs = Int(guest.uses_wheelchair) + Int(guests[partner].uses_wheelchair)
       (first, second) = if guest.uses_wheelchair { (at, partner) } else { (partner, at) }
@@ -38,6 +45,12 @@ fn why_couples_dont_fit(luncheon: Luncheon, couples: [Couple]) -> NoSeating {
 
 // Returns the place of each guest who has a partner.
 fn seat_couples(luncheon: Luncheon, spaces: Int) -> Map<Size, Place> {
+  proved require spaces == spaces_in(all_places(luncheon))
+
+  claim if fails {
+    every places: List<Place> { not keeps_the_rules(luncheon, places) }
+  }
+
   couples = couples_in(luncheon.guests)
   on_their_own = luncheon.guests.count(guest => guest.uses_wheelchair and guest.partner is none)
   needs = Needs {
@@ -47,6 +60,7 @@ fn seat_couples(luncheon: Luncheon, spaces: Int) -> Map<Size, Place> {
     spaces_for_couples: spaces - on_their_own,
   }
 
+  proof a_seating_gives_a_way(luncheon, couples, needs)
   pairs = find_pairs(luncheon.tables, needs) else fail why_couples_dont_fit(luncheon, couples)
   var seated = Map<Size, Place>()
   for at, couple in couples {
@@ -59,8 +73,15 @@ fn seat_couples(luncheon: Luncheon, spaces: Int) -> Map<Size, Place> {
   seated
 }
 
-// Fails only if there's no way at all to seat everyone.
 pub fn first_seating(luncheon: Luncheon) -> Plan {
+  // It fails only if there's no way at all to seat everyone.
+  claim if fails {
+    every seating: List<Place> { not keeps_the_rules(luncheon, seating) }
+  }
+
+  claim if succeeds { result.luncheon == luncheon }
+
+  proof a_seating_needs_enough_places(luncheon)
   guests = luncheon.guests
   places = luncheon.places()
   if guests.size > places.size { fail NoSeating.too_few_places(guests.size, places.size) }

@@ -29,6 +29,12 @@ spec fn couples_sit_together(guests: [Guest], places: [Place]) -> Bool {
   }
 }
 
+pub spec fn keeps_the_rules(luncheon: Luncheon, places: [Place]) -> Bool {
+  everyone_has_their_own_place(luncheon, places)
+    and wheelchairs_have_room(luncheon.guests, places)
+    and couples_sit_together(luncheon.guests, places)
+}
+
 pub type Plan { pub readonly luncheon: Luncheon, pub readonly places: List<Place> }
   claim everyone_has_their_own_place(@luncheon, @places)
   claim wheelchairs_have_room(@luncheon.guests, @places)
@@ -36,10 +42,7 @@ pub type Plan { pub readonly luncheon: Luncheon, pub readonly places: List<Place
 
 // Returns none if the places break a rule.
 pub fn Plan.of(luncheon: Luncheon, places: [Place]) -> Plan? {
-  claim (result is not none)
-    == (everyone_has_their_own_place(luncheon, places)
-      and wheelchairs_have_room(luncheon.guests, places)
-      and couples_sit_together(luncheon.guests, places))
+  claim (result is not none) == keeps_the_rules(luncheon, places)
   claim if result is some(plan) { plan.luncheon == luncheon and plan.places == places }
 
   if places.size != luncheon.guests.size { return none }
