@@ -1,7 +1,9 @@
 import ./entries { read_entries }
+import ./first_seating { first_seating }
 import ./luncheon { Luncheon }
 import ./read_guests { read_guests }
 import ./read_room { read_tables }
+import ./samples
 
 // Seats the guests at these places, which are counted from 1 through the whole room.
 fn plan_for(list: Str, numbers: [Int]) -> Plan {
@@ -87,4 +89,28 @@ test "each guest who is left out is named, with the reason" {
     "Ivan (Rose, place 4): nobody else at this table speaks Russian.",
     "Mei (Rose, place 3): no other guest speaks Cantonese or Hakka.",
   ]
+}
+
+// A first seating leaves many guests out, unlike the plans that the search returns.
+test "any plan is printed with each guest in their place, and just the silent ones named" (
+  seed: u32,
+) {
+  plan = first_seating(samples.random_luncheon(seed, 24)) catch _ { return }
+  words = report(plan).words().list().join(" ") + " "
+  (tables, some(lists)) = words.cut_text("Who sits where") else panic("there's no door list")
+  (door, some(left_out)) = lists.cut_text("Left out") else panic("there's no left-out list")
+
+  for at, guest in plan.luncheon.guests {
+    (name, index, number) = (guest.name, plan.places[at].table_index, plan.places[at].number)
+    expect door.count(" {name} ") == 1 and door.contains(" {name} T{index}, place {number} ")
+    expect left_out.count(" {name} (") == Int(plan.companions(at).is_empty())
+
+    section = tables.cut_text(" T{index} (").1 else panic("the table isn't shown")
+    drawing = section.cut_text("Place Guest").0
+    marked = ["[W]", "~~", "~"]
+    labels = " " + drawing.words().filter(word => not marked.has(word)).join(" ") + " "
+    expect labels.count(" {name} ") == 1
+    expect labels.contains(" {number} {name} ") or labels.contains(" {name} {number} |")
+    expect drawing.contains(" {name} [W]") == guest.uses_wheelchair
+  }
 }
