@@ -43,8 +43,6 @@ fn company_in(plan: Plan, guest: Size) -> Int {
   guests = plan.luncheon.guests
   var total = 0
   for other in 0..plan.places.size {
-    invariant total == range_list(0, other).sum(done => worth(plan, guest, done))
-
     if plan.can_talk(guest, other) { total += company_from(guests[guest], guests[other], other) }
   }
 
@@ -76,7 +74,6 @@ pub fn Standing.of(plan: Plan) -> Standing {
         == range_list(0, at).count(guest => company(plan, guest) == amount)
     }
 
-    invariant every guest in 0..at { company(plan, guest) <= max_company }
     invariant standing.sitting_alone == range_list(0, at).count(guest => sits_alone(plan, guest))
 
     standing.guests_with[company_in(plan, at)] += 1

@@ -22,7 +22,6 @@ fn couples_in(guests: [Guest]) -> List<Couple> {
 
   var couples = List<Couple>()
   for at, guest in guests {
-    invariant are_couples_of(couples, guests)
     invariant every couple in couples { min(couple.first, couple.second) < at }
 
     if guest.partner is some(partner) and at < partner {

@@ -126,9 +126,11 @@ fn along_row(choices: Choices, row: [Place], needs: Needs) -> Choices {
   claim keeps_up_along(choices, result, row, row.size, needs)
 
   var with_previous_free = copy choices, best = copy choices
-  proof start_of_row(choices, row, needs)
   for at in 1..row.size {
+    // `best` does as well as any way to pair the places before this one.
     invariant keeps_up_along(choices, best, row, at, needs)
+
+    // `with_previous_free` does as well as any that leaves the last of them free.
     invariant keeps_up_if_free(choices, with_previous_free, row, at, needs)
 
     spec free_before = with_previous_free
@@ -153,8 +155,6 @@ fn around_table(choices: Choices, places: [Place], needs: Needs) -> Choices {
     between = along_row(closed, places[1..last], needs)
     keep_larger(edit best, between)
     proof large_table(choices, open, closed, between, best, places, needs)
-  } else {
-    proof small_table(choices, best, places, needs)
   }
 
   best
@@ -182,6 +182,7 @@ pub fn find_pairs(tables: [Table], needs: Needs) -> List<Pair>? {
   choices[Counts {}] = Choice { size: 0, pairs: Frozen.of(Chain.empty) }
   proof start_of_room(choices, tables, needs)
   for index, each_table in tables {
+    // `choices` does as well as any way to pair the places of the earlier tables.
     invariant keeps_up_in_room(choices, tables, index, needs)
 
     spec before = choices

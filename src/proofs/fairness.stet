@@ -34,14 +34,9 @@ pub proof fn the_loneliest_guest_comes_first(
 
   least = company(unfair, lonely)
   no_company_means_left_out(unfair, lonely)
-  prove every guest in 0..fair.places.size { not sits_alone(fair, guest) } by {
-    no_company_means_left_out(fair, guest)
-  }
+  prove every guest in 0..fair.places.size { not sits_alone(fair, guest) }
 
-  prove of_fair.sitting_alone == 0
-  prove every amount in 0..=least { of_fair.guests_with[amount] == 0 }
   prove range_list(0, unfair.places.size)[lonely] == lonely
-  prove of_unfair.guests_with[least] > 0
   having_nobody_that_lonely_wins(of_fair, of_unfair, least)
 }
 
@@ -51,6 +46,4 @@ proof fn having_nobody_that_lonely_wins(a: Standing, b: Standing, least: Int) {
   require every amount in 0..=least { a.guests_with[amount] == 0 <= b.guests_with[amount] }
 
   claim a.is_better_than(b)
-
-  of_two_different_standings_just_one_is_better(a, b)
 }

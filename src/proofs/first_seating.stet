@@ -14,8 +14,6 @@ proof fn no_more_than_the_room_has(used: [Place], luncheon: Luncheon) {
   claim used.size <= all_places(luncheon).size
   claim spaces_in(used) <= spaces_in(all_places(luncheon))
 
-  prove every place in used { all_places(luncheon).has(place) }
-
   pigeonhole(used, place => place, all_places(luncheon))
   pigeonhole(
     used.filter(place => place.fits_wheelchair),
@@ -32,7 +30,6 @@ proof fn a_seating_needs_enough_places(luncheon: Luncheon) {
     }
   } by {
     no_more_than_the_room_has(places, luncheon)
-    prove luncheon.guests.count(guest => guest.uses_wheelchair) <= spaces_in(places)
   }
 }
 
@@ -53,13 +50,6 @@ spec fn clockwise(a: Place, b: Place) -> Pair {
   } else {
     Pair { first: b, second: a }
   }
-}
-
-proof fn neighbors_make_a_pair(luncheon: Luncheon, a: Place, b: Place) {
-  require luncheon.has_place(a), luncheon.has_place(b), a.is_beside(b)
-
-  claim a.table_index == b.table_index < luncheon.tables.size and b.is_beside(a)
-  claim pairing.lies_at(clockwise(a, b), luncheon.tables[a.table_index].places)
 }
 
 spec fn pairs_of(couples: [Couple], places: [Place]) -> [Pair] {
@@ -103,7 +93,6 @@ proof fn couples_leave_enough_spaces(luncheon: Luncheon, couples: [Couple], plac
   paired = couples_places(couples, places)
   lone = lone_wheelchairs(luncheon.guests).map(at => places[at])
   prove spaces_in(lone) == lone.size
-  prove paired.all_distinct(place => place)
   prove lone.all_distinct(place => place)
   no_more_than_the_room_has(paired + lone, luncheon)
 }
@@ -113,16 +102,6 @@ proof fn couples_sit_in_pairs(luncheon: Luncheon, couples: [Couple], places: [Pl
 
   claim pairing.lie_in(pairs_of(couples, places), luncheon.tables)
   claim every pair in pairs_of(couples, places) { pair.first.is_beside(pair.second) }
-
-  prove every couple in couples {
-    pair = clockwise(places[couple.first], places[couple.second])
-    pair.first.is_beside(pair.second)
-      and pair.second.table_index < luncheon.tables.size
-      and pairing.lies_at(pair, luncheon.tables[pair.second.table_index].places)
-  } by {
-    prove luncheon.guests[couple.first].partner == couple.second
-    neighbors_make_a_pair(luncheon, places[couple.first], places[couple.second])
-  }
 }
 
 proof fn couples_share_no_place(luncheon: Luncheon, couples: [Couple], places: [Place]) {

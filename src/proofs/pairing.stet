@@ -179,11 +179,6 @@ spec fn keeps_up_if_free(
   }
 }
 
-proof fn start_of_row(start: Choices, row: [Place], needs: Needs) {
-  claim keeps_up_along(start, start, row, 1, needs)
-    and keeps_up_if_free(start, start, row, 1, needs)
-}
-
 proof fn next_place(
   start: Choices,
   free: Choices,
@@ -210,16 +205,12 @@ proof fn next_place(
         and if is_free(way.pairs, index, number) { offers(best, so_far(way.pairs, index, number)) }
     }
   } by {
-    prove runs_along(way.pairs, row) and is_allowed(way.pairs, needs)
     if way.pairs.find_where(pair => ends_at(pair, index, number)) is some(found) {
       past_a_pair(way.pairs, found, index, number, needs)
-      prove way.pairs[found] == Pair { first: row[at - 1], second: row[at] }
-      prove is_free(way.pairs, index, number - 1)
       offered_with_pair(paired, free, way.pairs[found], needs, so_far(way.pairs, index, number - 1))
       still_offered(merged, paired, so_far(way.pairs, index, number))
     } else {
       past_a_free_place(way.pairs, index, number)
-      still_offered(merged, best, so_far(way.pairs, index, number))
     }
   }
 }
@@ -259,11 +250,10 @@ proof fn open_way(way: Way, start: Choices, open: Choices, places: [Place], need
 
   past_a_free_place(way.pairs, places[0].table_index, 1)
   prove places[0].number == 1
-  prove runs_along(way.pairs, places)
-  prove enters_row(way, start, places, needs)
 }
 
-// A way whose pair at `found` does. No other pair ends at place 2, or at the last place.
+// A way whose pair at `found` joins the last place to the first, so that none ends at place 2 or at
+// the last place.
 proof fn closed_way(
   way: Way,
   found: Int,
@@ -282,28 +272,9 @@ proof fn closed_way(
 
   index = places[0].table_index
   row = places[1..places.size - 1]
-  prove way.pairs[found] == Pair { first: places[places.size - 1], second: places[0] }
   past_a_pair(way.pairs, found, index, 1, needs)
-  offered_with_pair(closed, start, way.pairs[found], needs, so_far(way.pairs, index, 0))
   past_a_free_place(way.pairs, index, 2)
-  past_a_free_place(way.pairs, index, places.size)
-  prove row[0].number == 2 and row[0].table_index == index
-  prove runs_along(way.pairs, row)
   prove enters_row(way, closed, row, needs)
-}
-
-proof fn small_table(start: Choices, open: Choices, places: [Place], needs: Needs) {
-  require places.size <= 2, keeps_up_along(start, open, places, places.size, needs)
-
-  claim keeps_up_around(start, open, places, needs)
-
-  prove every way: Way {
-    if places.size > 0 and enters_table(way, start, places, needs) {
-      offers(open, so_far(way.pairs, places[0].table_index, places.size))
-    }
-  } by {
-    open_way(way, start, open, places, needs)
-  }
 }
 
 proof fn large_table(
@@ -330,10 +301,8 @@ proof fn large_table(
   } by {
     if way.pairs.find_where(pair => ends_at(pair, index, 1)) is some(found) {
       closed_way(way, found, start, closed, between, places, needs)
-      still_offered(merged, between, so_far(way.pairs, index, places.size))
     } else {
       open_way(way, start, open, places, needs)
-      still_offered(merged, open, so_far(way.pairs, index, places.size))
     }
   }
 }
@@ -351,10 +320,6 @@ proof fn start_of_room(choices: Choices, tables: [Table], needs: Needs) {
   require choices.get(Counts {}) is some(choice) and choice.size == 0
 
   claim keeps_up_in_room(choices, tables, 0, needs)
-
-  nothing = Totals { size: 0, one_space: 0, two_spaces: 0 }
-  prove offers(choices, nothing)
-  prove every way: Way { so_far(way.pairs, 0, 0) == nothing }
 }
 
 proof fn past_a_table(pairs: [Pair], index: Int, size: Int) {
@@ -373,11 +338,9 @@ proof fn next_table(before: Choices, after: Choices, tables: [Table], index: Int
   claim keeps_up_in_room(after, tables, index + 1, needs)
 
   places = tables[index].places
-  prove places[0].table_index == index
   prove every way: Way {
     if seats_the_couples(way, tables, needs) { offers(after, so_far(way.pairs, index + 1, 0)) }
   } by {
-    prove enters_table(way, before, places, needs)
     past_a_table(way.pairs, index, places.size)
   }
 }
@@ -401,6 +364,5 @@ proof fn end_of_room(choices: Choices, tables: [Table], needs: Needs) {
     }
   } by {
     past_the_room(way.pairs, tables.size)
-    prove offers(choices, so_far(way.pairs, tables.size, 0))
   }
 }

@@ -31,10 +31,7 @@ pub proof fn no_walk_is_shorter(walk: [Place]) {
   claim walk[0].is_at_table_of(walk[walk.size - 1])
   claim walk[0].steps_to(walk[walk.size - 1]) <= walk.size - 1
 
-  if walk.size > 1 {
-    no_walk_is_shorter(walk[..walk.size - 1])
-    a_step_adds_at_most_one(walk[0], walk[walk.size - 2], walk[walk.size - 1])
-  }
+  if walk.size > 1 { no_walk_is_shorter(walk[..walk.size - 1]) }
 }
 
 pub proof fn some_step_leads_closer(here: Place, goal: Place) {
@@ -57,12 +54,6 @@ spec fn number_toward(here: Place, goal: Place) -> Int {
   }
 
   if here.number == here.table_size { 1 } else { here.number + 1 }
-}
-
-proof fn a_step_adds_at_most_one(start: Place, a: Place, b: Place) {
-  require start.is_at_table_of(a), is_one_step(a, b)
-
-  claim start.steps_to(b) <= start.steps_to(a) + 1
 }
 
 // How far clockwise it is from one number to another, in a ring of this size.
