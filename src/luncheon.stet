@@ -49,5 +49,19 @@ pub fn Luncheon.new(take tables: List<Table>, take guests: List<Guest>) -> Lunch
 pub fn Luncheon.places(self) -> List<Place> { @tables.flat_map(each_table => each_table.places) }
 
 pub fn Luncheon.has_place(self, place: Place) -> Bool {
+  claim result == any listed in @tables { listed.places.has(place) }
+
   @tables.get(place.table_index) is some(its_table) and its_table.places.has(place)
+}
+
+// The rules compare places by what they hold, and that agrees with where they are in the room.
+pub proof fn places_are_told_apart(luncheon: Luncheon, one_table: Size, other_table: Size) {
+  require one_table < luncheon.tables.size, other_table < luncheon.tables.size
+
+  claim every one_at, one in luncheon.tables[one_table].places {
+    every other_at, other in luncheon.tables[other_table].places {
+      one.is_at_table_of(other) == (one_table == other_table)
+        and one.is_same_as(other) == (one_table == other_table and one_at == other_at)
+    }
+  }
 }

@@ -70,6 +70,7 @@ pub fn Plan.can_talk(self, a: Size, b: Size) -> Bool {
   require a < @places.size, b < @places.size
 
   claim never panics
+  claim result == can_talk(@luncheon.guests[b], @places[b], @luncheon.guests[a], @places[a])
 
   can_talk(@luncheon.guests[a], @places[a], @luncheon.guests[b], @places[b])
 }
