@@ -99,6 +99,12 @@ pub fn read_entries(input: [u8]) -> List<Entry> {
 pub type Names { positions: Map<Text, Size> }
 
 pub fn Names.of(entries: [Entry]) -> Names {
+  claim if succeeds {
+    every key, position in result.positions {
+      position < entries.size and key == unicode.name_key(entries[position].name())
+    }
+  }
+
   var positions = Map<Text, Size>()
   for position, entry in entries {
     if entry.name().contains(",") {

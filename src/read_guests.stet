@@ -11,6 +11,12 @@ pub spec fn GuestList.goes_both_ways(self) -> Bool {
   friends_go_both_ways(@guests) and partners_go_both_ways(@guests)
 }
 
+spec fn GuestList.keeps_couples_of(self, earlier: GuestList) -> Bool {
+  @guests.size == earlier.guests.size and every at, guest in earlier.guests {
+    guest.partner is none or @guests[at].partner == guest.partner
+  }
+}
+
 // `spellings` holds the first spelling of each language, which stands for all the later ones.
 fn read_languages(line: Line, edit spellings: Map<Text, Text>) -> List<Text> {
   var languages = List<Text>()
@@ -48,6 +54,7 @@ fn GuestList.add_friends(edit self, guest: Size, line: Line, names: Names) {
   proved require @goes_both_ways()
 
   claim if succeeds { @goes_both_ways() }
+  claim if succeeds { @keeps_couples_of(old self) }
 
   for name in line.items() {
     friend = names.find(name) else {
@@ -66,6 +73,10 @@ fn GuestList.add_couple(edit self, guest: Size, line: Line, names: Names) {
   proved require @goes_both_ways()
 
   claim if succeeds { @goes_both_ways() }
+  claim if succeeds { @keeps_couples_of(old self) }
+  claim if succeeds {
+    names.find(line.value) is some(named) and @guests[guest].partner == named
+  }
 
   partner = names.find(line.value)
     else fail line.mistake("expected the name of one guest, but \"{line.value}\" isn't on the list")
@@ -83,11 +94,29 @@ fn GuestList.add_couple(edit self, guest: Size, line: Line, names: Names) {
 pub fn read_guests(entries: [Entry]) -> GuestList {
   claim if succeeds { result.goes_both_ways() }
 
+  // No guest is lost, and nor is anyone's request to sit together.
+  claim if succeeds {
+    listed = entries.filter(entry => entry.kind == :guest)
+    result.guests.size == listed.size and every at, entry in listed {
+      if entry.detail("sits with") is some(line) {
+        result.guests[at].partner is some(partner)
+          and unicode.name_key(listed[partner].name()) == unicode.name_key(line.value)
+      }
+    }
+  }
+
   guest_entries = entries.filter(entry => entry.kind == :guest)
   names = Names.of(guest_entries)
   var list = GuestList { guests: [], warnings: [] }, spellings = Map<Text, Text>()
   for entry in guest_entries { list.guests.push(read_guest(entry, edit spellings)) }
   for guest, entry in guest_entries {
+    // Each request so far has been recorded.
+    invariant list.guests.size == guest_entries.size and every done in 0..guest {
+      if guest_entries[done].detail("sits with") is some(asked) {
+        names.find(asked.value) is some(named) and list.guests[done].partner == named
+      }
+    }
+
     if entry.detail("friends") is some(line) { list.add_friends(guest, line, names) }
     if entry.detail("sits with") is some(line) { list.add_couple(guest, line, names) }
   }
