@@ -20,6 +20,8 @@
 5. Everyone who has nobody to talk with is named, and nobody else is.
 6. The loneliest guest comes first: nobody is left in silence so that others have more company.
 7. We're told that the guests can't be seated only if there really is no way to seat them.
+8. The search never returns a worse plan than the one that it started from.
+9. Friends and partners go both ways, and each place agrees with its table's position, shape and size.
 
 ## Other rules
 - A friend who isn't on the guest list gets a warning, since not everyone comes each month. A partner

@@ -81,16 +81,34 @@ counts as two people. The search is random, so in a large room a better plan may
 no place is shared, each wheelchair has room, and each couple is side by side. That check is proved
 to accept just the plans that keep those rules.
 
-**Proved.**
-- Two guests count as able to talk exactly when they share a language and each can hear the other, by
-  the reaches above. Counting the steps, and telling left from right beyond the next chair, are only
-  tested.
-- The guests found to be left out are exactly those who can talk with nobody.
-- Of two plans, the one that leaves fewer guests out always ranks higher.
+**Proved,** for rooms of any size.
+- *Who can talk.* Two guests count as able to talk exactly when they share a language and each can
+  hear the other, by the reaches above. The steps between two places are the shortest walk from chair
+  to chair, or across a long table. Going clockwise, everyone before the point straight across is on
+  the left, and everyone after it is on the right. That includes a long table with an odd number of
+  places.
+- *Who is left out.* The guests found to be left out are exactly those who can talk with nobody.
+- *The order of plans.* Plans rank in just the order above, and a friend counts as two. If everyone
+  in one plan has more company than the loneliest guest in another, the first ranks higher.
+- *The search.* The plan that's chosen ranks no lower than the seating that the search started from,
+  or than any that its four runs propose. That the search improves on its start is only tested.
+- *Refusals.* The committee is told "can't seat everyone" only if no seating keeps the rules. Which
+  reason it's given is only tested.
+- *The list as it was read.* Friends and partners go both ways, and are other guests on the list.
+  Each table's places are numbered from 1, and agree with its position, shape and size. Each guest
+  entry becomes one guest, and its "sits with" makes a couple with the guest of that name. Splitting
+  the text into entries, and reading the other details, are only tested.
+
+These proofs are about runs that finish. None of them rules out stopping with an internal error, as
+the program would if a seating that it had built failed the check.
 
 **Only tested.**
-- A list is refused only if no seating keeps the rules, and the search finds the best plan in a small
-  room. Both are compared with trying every seating, in rooms of up to 7 places.
-- The counts that the search ranks plans by, which are compared with counting from scratch.
-- Reading the list, and drawing and printing the plan. A printed plan for 300 guests is checked
-  against a separate copy of the rules.
+- A list that has a seating gets one, with no internal error. That's compared with trying every
+  seating in rooms of up to 7 places, and with an exact model in rooms of 24 and 40. It's also tried
+  on full rooms of up to 150 places that are known to have a seating.
+- The search finds the best plan in a room of up to 7 places, compared with trying every seating.
+- The running counts that guide each run, which are compared with counting from scratch, and that
+  nobody's company can be more than the 22 that the counts have room for.
+- Reading the list: generated luncheons are written out, and have to read back the same.
+- Drawing and printing the plan, including that steps and sides at a long table match its drawing. A
+  printed plan for 300 guests is checked against a separate copy of the rules.

@@ -180,7 +180,6 @@ pub fn find_pairs(tables: [Table], needs: Needs) -> List<Pair>? {
 
   var choices = Choices()
   choices[Counts {}] = Choice { size: 0, pairs: Frozen.of(Chain.empty) }
-  proof start_of_room(choices, tables, needs)
   for index, each_table in tables {
     // `choices` does as well as any way to pair the places of the earlier tables.
     invariant keeps_up_in_room(choices, tables, index, needs)

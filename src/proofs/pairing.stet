@@ -316,12 +316,6 @@ spec fn keeps_up_in_room(choices: Choices, tables: [Table], done: Int, needs: Ne
   }
 }
 
-proof fn start_of_room(choices: Choices, tables: [Table], needs: Needs) {
-  require choices.get(Counts {}) is some(choice) and choice.size == 0
-
-  claim keeps_up_in_room(choices, tables, 0, needs)
-}
-
 proof fn past_a_table(pairs: [Pair], index: Int, size: Int) {
   require every pair in pairs {
     if pair.second.table_index == index { pair.second.number <= size }
