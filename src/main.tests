@@ -104,6 +104,11 @@ test "a list with a mistake, or that can't be seated, gets no plan" with scenari
   })
 }
 
+test "a wheelchair isn't lost in the comment above it, when that ends in a soft line break" {
+  list = pair + "# New this month\u{2028}wheelchair: yes"
+  expect first_seating(read_luncheon(list)) fails NoSeating.too_few_spaces(2, 1)
+}
+
 test "a seed repeats its plan, and other seeds give others" with scenarios {
   // The first seating puts Fay alone at Lily, and there are many equally good ways to mend that.
   roomy = pair.replace("places: 2", "places: 12").replace("spaces: 2", "spaces: 1-12")
