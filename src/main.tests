@@ -194,12 +194,30 @@ fn with_sorted_friends(guests: [Guest]) -> List<Guest> {
   guests.map(guest => Guest { ..guest, friends: guest.friends.sorted() })
 }
 
-test "a luncheon that's written out reads back the same" (seed: u32) {
-  luncheon = samples.random_luncheon(seed, 30)
+fn written_out(luncheon: Luncheon, seed: Int) -> Text {
   var list = luncheon.tables.map(table_entries).join("")
   for at in 0..luncheon.guests.size { list.add(guest_entry(luncheon.guests, at, seed)) }
+  list
+}
 
-  read_back = read_luncheon(list)
+test "a luncheon that's written out reads back the same" (seed: u32) {
+  luncheon = samples.random_luncheon(seed, 30)
+  read_back = read_luncheon(written_out(luncheon, seed))
   expect read_back.tables == luncheon.tables
   expect with_sorted_friends(read_back.guests) == with_sorted_friends(luncheon.guests)
+}
+
+// These are the mandatory breaks of Unicode's line breaking rules (UAX #14).
+const line_endings = ["\n", "\r\n", "\r", "\u{b}", "\u{c}", "\u{85}", "\u{2028}", "\u{2029}"]
+
+test "a list reads the same, with the same line numbers, however each line ends" (seed: u32) {
+  var rng = random.new(seed), plain = "", mixed = ""
+  for line in written_out(samples.random_luncheon(seed, 12), seed).lines() {
+    for written in ["# A remark", line] {
+      plain.add(written + "\n")
+      mixed.add(written + samples.pick(edit rng, line_endings))
+    }
+  }
+
+  expect read_entries(mixed) == read_entries(plain)
 }
