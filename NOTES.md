@@ -28,6 +28,7 @@
   who isn't on it is a mistake, and no plan is printed.
 - A guest can sit with only one partner. Two guests, or two tables, can't have the same name, and a
   name can't hold a comma.
+- A line ends at any kind of line break, including the soft ones in text pasted from other programs.
 - A detail with nothing after its colon counts as left out. The same detail twice is a mistake.
 - Only the first mistake in a list is reported. A list with no guests is a mistake.
 - A table has 1 to 1,000 places. There's no limit on tables or guests.

@@ -77,9 +77,20 @@ fn read_line(number: Int, bytes: [u8]) -> Line? {
 
 const byte_order_mark = "\u{feff}"
 
+// Text that's pasted from other programs can end a line with any of these. CR LF has to come before
+// CR, so that it counts once.
+const other_line_breaks = ["\r\n", "\r", "\u{b}", "\u{c}", "\u{85}", "\u{2028}", "\u{2029}"]
+
+fn with_newlines(input: [u8]) -> List<u8> {
+  var text = copy input
+  for line_break in other_line_breaks { text = text.replace(line_break, "\n") }
+  text
+}
+
 pub fn read_entries(input: [u8]) -> List<Entry> {
   var entries = List<Entry>()
-  for index, bytes in (input.strip_prefix(byte_order_mark) else input).split('\n').list() {
+  text = with_newlines(input.strip_prefix(byte_order_mark) else input)
+  for index, bytes in text.split('\n').list() {
     line = read_line(index + 1, bytes) else continue
     if Kind.from_name(line.label) is some(kind) {
       if line.value.is_empty() { fail line.mistake("this {kind.name} needs a name") }
