@@ -109,6 +109,16 @@ test "a wheelchair isn't lost in the comment above it, when that ends in a soft 
   expect first_seating(read_luncheon(list)) fails NoSeating.too_few_spaces(2, 1)
 }
 
+test "an invisible character doesn't make a language into another one" {
+  list = pair.replace("French, English", "French, English{each("\u{200b}", "\u{200e}")}")
+  expect first_seating(read_luncheon(list)).left_out() == []
+}
+
+test "two files can be joined, even if each begins with a byte order mark" {
+  joined = "\u{feff}" + pair.replace("guest: Fay", "\u{feff}guest: Fay")
+  expect read_luncheon(joined).guests == read_luncheon(pair).guests
+}
+
 test "a seed repeats its plan, and other seeds give others" with scenarios {
   // The first seating puts Fay alone at Lily, and there are many equally good ways to mend that.
   roomy = pair.replace("places: 2", "places: 12").replace("spaces: 2", "spaces: 1-12")
