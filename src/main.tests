@@ -1,5 +1,6 @@
 // These tests run the real main on a simulated machine.
 import random
+import unicode
 import server/scenarios { CommandResult, run_command }
 import ./conversation { Guest }
 import ./room { Table }
@@ -230,4 +231,36 @@ test "a list reads the same, with the same line numbers, however each line ends"
   }
 
   expect read_entries(mixed) == read_entries(plain)
+}
+
+// Puts characters that Unicode calls invisible anywhere in the text, even inside words and numbers.
+fn with_invisibles(text: Str, edit rng: random.Rng) -> Text {
+  bounds = unicode.property_ranges("Default_Ignorable_Code_Point") else panic("it's in Unicode")
+  var result = ""
+  for char in text.chars {
+    while rng.chance(0.1) {
+      at = 2 * rng.below(bounds.size / 2)
+      code = bounds[at] + rng.below(bounds[at + 1] - bounds[at] + 1)
+      result.push_char(Char.of(u32(code)) else panic("the ranges hold only characters"))
+    }
+
+    result.push_char(char)
+  }
+
+  result
+}
+
+fn as_seen(name: Str) -> Text {
+  name.char_list()
+    .filter(char => not unicode.is_default_ignorable(char))
+    .map(char => "{char}")
+    .join("")
+}
+
+test "lists that look the same mean the same" (seed: u32) {
+  var rng = random.new(seed)
+  list = "# A remark\n\n" + written_out(samples.random_luncheon(seed, 12), seed)
+  (plain, pasted) = (read_luncheon(list), read_luncheon(with_invisibles(list, edit rng)))
+  expect pasted.tables.map(listed => Table { ..listed, name: as_seen(listed.name) }) == plain.tables
+  expect pasted.guests.map(guest => Guest { ..guest, name: as_seen(guest.name) }) == plain.guests
 }
