@@ -29,6 +29,8 @@
 - A guest can sit with only one partner. Two guests, or two tables, can't have the same name, and a
   name can't hold a comma.
 - A line ends at any kind of line break, including the soft ones in text pasted from other programs.
+- Invisible characters, such as zero-width spaces and direction marks, don't change what a list
+  means. A name is printed with just the ones that shape its letters, as in Persian.
 - A detail with nothing after its colon counts as left out. The same detail twice is a mistake.
 - Only the first mistake in a list is reported. A list with no guests is a mistake.
 - A table has 1 to 1,000 places. There's no limit on tables or guests.

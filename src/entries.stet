@@ -1,7 +1,7 @@
 // The layout of the committee's list. Each line is `label: value`. A line labeled table, noise or
 // guest begins an entry, and the lines after it are that entry's details.
-import printf
 import unicode
+import ./spelling
 
 // Something in the list that the committee should look at.
 pub data Mistake { line_number: Int, message: Text }
@@ -12,8 +12,9 @@ pub table Kind | labels: List<Text> {
   guest        | ["languages", "hearing", "listens", "wheelchair", "friends", "sits with"]
 }
 
+// A line holds only the characters that can be seen.
 pub data Line { number: Int, label: Text, value: Text }
-pub data Entry { kind: Kind, heading: Line, details: List<Line> = [] }
+pub data Entry { kind: Kind, heading: Line, printed_name: Text, details: List<Line> = [] }
 
 pub fn Line.mistake(self, message: Str) -> Mistake { Mistake { line_number: @number, message } }
 
@@ -56,16 +57,9 @@ fn Entry.add(edit self, take line: Line) {
   @details.push(line)
 }
 
-// Leaves single spaces between the words, and nothing that could upset a terminal.
-fn tidy(text: Str) -> Text { printf.replace_control_chars(unicode.words(text).join(" ")) }
-
 // Returns none for a blank line or a comment.
-fn read_line(number: Int, bytes: [u8]) -> Line? {
-  text = tidy(bytes.utf8() else fail Mistake {
-    line_number: number,
-    message: "this isn't UTF-8. Save the list as UTF-8 text",
-  })
-
+fn read_line(number: Int, typed: Str) -> Line? {
+  text = spelling.visible(typed)
   if text.is_empty() or text.starts_with("#") { return none }
   (label, some(value)) = text.cut(':') else fail Mistake {
     line_number: number,
@@ -74,8 +68,6 @@ fn read_line(number: Int, bytes: [u8]) -> Line? {
 
   Line { number, label: unicode.name_key(label), value: value.trim() }
 }
-
-const byte_order_mark = "\u{feff}"
 
 // Text that's pasted from other programs can end a line with any of these. CR LF has to come before
 // CR, so that it counts once.
@@ -89,12 +81,18 @@ fn with_newlines(input: [u8]) -> List<u8> {
 
 pub fn read_entries(input: [u8]) -> List<Entry> {
   var entries = List<Entry>()
-  text = with_newlines(input.strip_prefix(byte_order_mark) else input)
+  text = with_newlines(input)
   for index, bytes in text.split('\n').list() {
-    line = read_line(index + 1, bytes) else continue
+    typed = bytes.utf8() else fail Mistake {
+      line_number: index + 1,
+      message: "this isn't UTF-8. Save the list as UTF-8 text",
+    }
+
+    line = read_line(index + 1, typed) else continue
     if Kind.from_name(line.label) is some(kind) {
       if line.value.is_empty() { fail line.mistake("this {kind.name} needs a name") }
-      entries.push(Entry { kind, heading: line })
+      typed_name = typed.cut(':').1 else panic("the line has a label")
+      entries.push(Entry { kind, heading: line, printed_name: spelling.printable(typed_name) })
     } else {
       edit entry =
         entries.last() else fail line.mistake("expected \"table:\", \"noise:\" or \"guest:\" first")

@@ -18,7 +18,13 @@ test "capitals, spacing, blanks and Windows text files make no difference" {
 }
 
 test "a name can't send commands to a terminal" {
-  expect read_entries("guest: A\u{1b}[2J")[0].name() == "A\u{fffd}[2J"
+  entries = read_entries("guest: A\u{1b}[2J")
+  expect entries[0].name() == "A\u{fffd}[2J" and entries[0].printed_name == "A\u{fffd}[2J"
+}
+
+test "a name is printed with the invisible characters that shape its letters, and no others" {
+  shaped = each("علی\u{200c}رضا", "辻\u{e0100}")
+  expect read_entries("guest: \u{200b} \u{200c} \u{202e}{shaped}\u{200f}")[0].printed_name == shaped
 }
 
 test "a choice has to be one of its words" {
@@ -41,6 +47,7 @@ test "each mistake is reported with its line" {
     == "2: a noise has no \"loud\". It can have: level, near"
   expect mistake_in("table: A\nplaces: 4\nplaces: 5") == "3: A already has \"places\", on line 2"
   expect mistake_in("guest: Ada\nguest: ada") == "2: ada is already listed, on line 1"
+  expect mistake_in("guest: Ada\nguest: Ada\u{200d}") == "2: Ada is already listed, on line 1"
   expect mistake_in("guest: Al, Jr.") == "1: a name can't have a comma, since commas separate names"
   expect mistake_in(['\n', 0xe9]) == "2: this isn't UTF-8. Save the list as UTF-8 text"
 }

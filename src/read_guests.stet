@@ -32,7 +32,7 @@ fn read_guest(entry: Entry, edit spellings: Map<Text, Text>) -> Guest {
   claim if succeeds { result.friends.is_empty() and result.partner is none }
 
   languages = read_languages(entry.required("languages"), edit spellings)
-  var guest = Guest { name: entry.name(), languages }
+  var guest = Guest { name: entry.printed_name, languages }
   if entry.detail("hearing") is some(line) {
     guest.hearing = line.choice(Hearing.all, choice => choice.name)
   }

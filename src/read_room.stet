@@ -40,7 +40,7 @@ fn read_table(entry: Entry, index: Size) -> Table {
   claim if succeeds { is_laid_out(result, index) }
 
   shape = entry.required("shape").choice(Shape.all, choice => choice.name)
-  var new_table = Table(entry.name(), index, shape, read_size(entry.required("places")))
+  var new_table = Table(entry.printed_name, index, shape, read_size(entry.required("places")))
   if entry.detail("wheelchair spaces") is some(line) {
     for item in line.items() {
       for number in read_numbers(line, item, new_table) {

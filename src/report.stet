@@ -3,6 +3,7 @@ import unicode
 import ./diagram { draw_table }
 import ./plan { Plan }
 import ./room { Place, Table }
+import ./spelling
 
 const key = "[W] wheelchair: take the chair away   ~ noisy   ~~ noisier   * friend\n"
 
@@ -17,7 +18,7 @@ fn seat_of(plan: Plan, guest: Size) -> Text {
 
 // Accents are split from their letters, so that Émile is filed under E.
 fn by_name(plan: Plan, guests: [Size]) -> List<Size> {
-  guests.sorted_by(guest => unicode.nfd(unicode.name_key(name_of(plan, guest))))
+  guests.sorted_by(guest => unicode.nfd(unicode.name_key(spelling.visible(name_of(plan, guest)))))
 }
 
 fn heading(title: Str) -> Text { "{title}\n{"=".repeat(unicode.display_width(title))}\n" }
