@@ -114,3 +114,12 @@ test "any plan is printed with each guest in their place, and just the silent on
     expect drawing.contains(" {name} [W]") == guest.uses_wheelchair
   }
 }
+
+test "the lists of names are in alphabetical order, whatever the accents" {
+  names = "Ángel Azar Émile Eva Łucja Lucy María Mario Øyvind Zoe".words().list()
+  list = "table: Rose\nshape: round\nplaces: 10\n"
+    + names.reversed().map(name => "guest: {name}\nlanguages: {name}\n").join("")
+  plan = plan_for(list, List.filled_by(10, at => at + 1))
+  printed = each(door_list(plan), left_out_list(plan))
+  expect printed.lines()[2..].map(line => line.cut(' ').0) == names
+}
