@@ -39,4 +39,6 @@
 - A guest whom nobody can talk with gets a table with others if that leaves nobody else out, but may
   get a noisy place there, since the quiet ones help other guests.
 - Guests aren't spread evenly, so a spare table may stay empty.
+- The door list and the left-out list are in alphabetical order of the names as written, ignoring
+  accents.
 - A file of `-` means standard input.

@@ -1,4 +1,5 @@
 // Writes out a plan for the committee.
+import text_search
 import unicode
 import ./diagram { draw_table }
 import ./plan { Plan }
@@ -16,9 +17,9 @@ fn seat_of(plan: Plan, guest: Size) -> Text {
   "{plan.luncheon.tables[place.table_index].name}, place {place.number}"
 }
 
-// Accents are split from their letters, so that Émile is filed under E.
+// Accents don't count, so Émile comes before Eva, and Łucja is filed under L.
 fn by_name(plan: Plan, guests: [Size]) -> List<Size> {
-  guests.sorted_by(guest => unicode.nfd(unicode.name_key(spelling.visible(name_of(plan, guest)))))
+  guests.sorted_by(guest => text_search.fold(spelling.visible(name_of(plan, guest))))
 }
 
 fn heading(title: Str) -> Text { "{title}\n{"=".repeat(unicode.display_width(title))}\n" }
