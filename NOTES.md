@@ -10,6 +10,18 @@
 - **What makes a guest less lonely?** We count the people that the guest can talk with, and a friend
   counts twice. A partner counts like anyone else, so a couple who can talk only with each other
   aren't named as left out.
+- **Where should guests sit whom nobody can talk with?** We only avoid a table for one. With 7
+  English speakers, an Amharic speaker, a Thai speaker and two tables for 8, the last two get a table
+  to themselves. They could be put among guests who are talking, at some cost to those guests.
+- **If tables are named by numbers, what does `near: 1 places 2, 3` mean?** We read it as place 2 of
+  table 1, and all of table 3, with no warning. So place 3 of table 1 counts as quiet. It could be
+  refused as unclear.
+- **Should an odd-looking language be questioned?** We take whatever is between the commas. So
+  `Espanol` isn't `Español`, and `English and Spanish` or `English # mostly` is a language of its
+  own. In `English, wheelchair: yes`, the wheelchair is lost. None gets a warning. We could refuse
+  `:` and `#` there, and warn of a language that only one guest speaks.
+- **Is a noise that's listed twice a mistake?** We count it twice, since a room may have two fans. It
+  could be refused, as a repeated guest or table is.
 
 ## Rules that must always hold
 1. Every guest has exactly one place, and nobody has to share it.
@@ -32,7 +44,8 @@
 - Invisible characters, such as zero-width spaces and direction marks, don't change what a list
   means. A name is printed with just the ones that shape its letters, as in Persian.
 - A detail with nothing after its colon counts as left out. The same detail twice is a mistake.
-- Only the first mistake in a list is reported. A list with no guests is a mistake.
+- Only one mistake is reported at a time, and it may not be the earliest in the list. A list with no
+  guests is a mistake.
 - A table has 1 to 1,000 places. There's no limit on tables or guests.
 - A long table with an odd number of places has the extra one at place 1, facing nobody.
 - A noise reaches only the places that it names.
