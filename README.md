@@ -86,12 +86,12 @@ to accept just the plans that keep those rules.
   hear the other, by the reaches above. The steps between two places are the shortest walk from chair
   to chair, or across a long table. Going clockwise, everyone before the point straight across is on
   the left, and everyone after it is on the right. That includes a long table with an odd number of
-  places.
+  places. That `ENGLISH` and `English` are read as one language is only tested.
 - *Who is left out.* The guests found to be left out are exactly those who can talk with nobody.
 - *The order of plans.* Plans rank in just the order above, and a friend counts as two. If everyone
   in one plan has more company than the loneliest guest in another, the first ranks higher.
-- *The search.* The plan that's chosen ranks no lower than the seating that the search started from,
-  or than any that its four runs propose. That the search improves on its start is only tested.
+- *The search.* The plan that's chosen ranks no lower than the seating that the search started from.
+  That the search improves on its start is only tested.
 - *Refusals.* The committee is told "can't seat everyone" only if no seating keeps the rules. Which
   reason it's given is only tested.
 - *The list as it was read.* Friends and partners go both ways, and are other guests on the list.
@@ -107,8 +107,9 @@ the program would if a seating that it had built failed the check.
   seating in rooms of up to 7 places, and with an exact model in rooms of 24 and 40. It's also tried
   on full rooms of up to 150 places that are known to have a seating.
 - The search finds the best plan in a room of up to 7 places, compared with trying every seating.
-- The running counts that guide each run, which are compared with counting from scratch, and that
+- The running counts that guide the search, which are compared with counting from scratch, and that
   nobody's company can be more than the 22 that the counts have room for.
-- Reading the list: generated luncheons are written out, and have to read back the same.
+- Reading the list: generated luncheons are written out, and have to read back the same,
+  whatever their line breaks and invisible characters.
 - Drawing and printing the plan, including that steps and sides at a long table match its drawing. A
   printed plan for 300 guests is checked against a separate copy of the rules.
