@@ -1,15 +1,6 @@
 # Notes
 
 ## Open questions about the spec
-- **May a guest who walks take a wheelchair space?** We say yes. A wheelchair space is a place with
-  room for a wheelchair, and it keeps its chair unless a wheelchair goes there.
-- **Is a couple "adjacent" across a table?** We say no: they sit side by side. The exception is a
-  table for two.
-- **How far does a voice carry?** The spec gives no figures. Ours count chairs, so that the
-  committee can check them by eye. They are estimates, and nobody has measured them in a room.
-- **What makes a guest less lonely?** We count the people that the guest can talk with, and a friend
-  counts twice. A partner counts like anyone else, so a couple who can talk only with each other
-  aren't named as left out.
 - **Where should guests sit whom nobody can talk with?** We only avoid a table for one. With 7
   English speakers, an Amharic speaker, a Thai speaker and two tables for 8, the last two get a table
   to themselves. They could be put among guests who are talking, at some cost to those guests.
@@ -20,8 +11,6 @@
   `Espanol` isn't `Español`, and `English and Spanish` or `English # mostly` is a language of its
   own. In `English, wheelchair: yes`, the wheelchair is lost. None gets a warning. We could refuse
   `:` and `#` there, and warn of a language that only one guest speaks.
-- **Is a noise that's listed twice a mistake?** We count it twice, since a room may have two fans. It
-  could be refused, as a repeated guest or table is.
 
 ## Rules that must always hold
 1. Every guest has exactly one place, and nobody has to share it.
@@ -36,6 +25,12 @@
 9. Friends and partners go both ways, and each place agrees with its table's position, shape and size.
 
 ## Other rules
+- A guest who walks may take a wheelchair space. It keeps its chair unless a wheelchair goes there.
+- A couple sit side by side, and not across from each other, except at a table for two.
+- The figures for hearing in README.md are settled. They count chairs, so that the committee can
+  check them by eye.
+- A partner counts as company like anyone else, so a couple who can talk only with each other aren't
+  left out.
 - A friend who isn't on the guest list gets a warning, since not everyone comes each month. A partner
   who isn't on it is a mistake, and no plan is printed.
 - A guest can sit with only one partner. Two guests, or two tables, can't have the same name, and a
@@ -46,9 +41,11 @@
 - A detail with nothing after its colon counts as left out. The same detail twice is a mistake.
 - Only one mistake is reported at a time, and it may not be the earliest in the list. A list with no
   guests is a mistake.
-- A table has 1 to 1,000 places. There's no limit on tables or guests.
+- A table has 1 to 1,000 places. There's no limit on tables or guests. A room with tables that large
+  may be slow.
 - A long table with an odd number of places has the extra one at place 1, facing nobody.
-- A noise reaches only the places that it names.
+- A noise reaches only the places that it names. One that's listed twice counts twice, since a room
+  may have two fans.
 - A guest whom nobody can talk with gets a table with others if that leaves nobody else out, but may
   get a noisy place there, since the quiet ones help other guests.
 - Guests aren't spread evenly, so a spare table may stay empty.
