@@ -54,3 +54,30 @@ test "mistakes in a noise" {
   expect mistake_in(rose + "noise: Fan\nlevel: mild\nnear: Rose 3")
     == "6: \"Rose 3\" isn't a listed table, or places at one, as in \"Rose places 3-5\""
 }
+
+const numbered = "table: 1\nshape: round\nplaces: 6\ntable: 3\nshape: round\nplaces: 2\n"
+
+fn with_fan_near(spots: Str) -> Text { numbered + "noise: Fan\nlevel: mild\nnear: {spots}" }
+
+test "a bare number after some places is unclear, whether or not a table has that name" {
+  expect mistake_in(with_fan_near("1 places 2, 3"))
+    == "9: \"3\" is unclear after \"1 places 2\". For more places at that table, write "
+      + "\"1 place 3\". For all of a table named 3, put it first, as in \"3, 1 places 2\""
+  expect mistake_in(with_fan_near("3, 1 place 2, 4-5"))
+    == "9: \"4-5\" is unclear after \"1 place 2\". For more places at that table, write "
+      + "\"1 places 4-5\". For all of a table named 4-5, put it first, as in \"4-5, 1 place 2\""
+}
+
+test "a numbered table can come first, and places can each name their table" {
+  (spots, expected) = each(
+    ("3, 1 place 2", [0, 1, 0, 0, 0, 0, 1, 1]),
+    ("1 place 2, 1 place 3", [0, 1, 1, 0, 0, 0, 0, 0]),
+  )
+
+  tables = read_tables(read_entries(with_fan_near(spots)))
+  expect tables.flat_map(listed => listed.places).map(place => Int(place.noise)) == expected
+}
+
+test "a noise has to be near something" {
+  expect mistake_in(with_fan_near(each(",", ", ,,"))) == "9: near needs at least one table or place"
+}
