@@ -1,4 +1,6 @@
+import random
 import ./entries { read_entries }
+import ./samples
 
 const rose = "table: Rose\nshape: round\nplaces: 6\n"
 
@@ -80,4 +82,52 @@ test "a numbered table can come first, and places can each name their table" {
 
 test "a noise has to be near something" {
   expect mistake_in(with_fan_near(each(",", ", ,,"))) == "9: near needs at least one table or place"
+}
+
+// The writer means some tables and places, and may go on with more places at a table without naming
+// it again. Such a line is refused, as is one that could be taken for it, or that names nothing.
+test "a noise reaches just the places that were meant, or the list is refused" {
+  var rng = random.new(each(0..1000))
+  like_places = ["1", "2", "3", "1-2", "2 - 3", "12"]
+  names = like_places.filter(_ => rng.chance(0.6)) + ["Rose", "2b", "Bay 1", "Elm Place 2"]
+
+  var items = List<Text>(), meant = Set<(Int, Int)>(), follows_places = false, is_unclear = false
+  for _ in 0..rng.below(5) {
+    index = rng.below(names.size)
+    first = 1 + rng.below(3)
+    last = first + rng.below(2)
+    numbers = if first == last {
+      "{first}"
+    } else {
+      "{first}{samples.pick(edit rng, ["-", " - "])}{last}"
+    }
+
+    if follows_places and rng.chance(0.2) {
+      items.push(numbers)
+      is_unclear = true
+    } else if rng.chance(0.5) {
+      items.push("{names[index]} {samples.pick(edit rng, ["place", "Places"])} {numbers}")
+      for number in first..=last { _ = meant.add((index, number)) }
+      follows_places = true
+    } else {
+      items.push(names[index])
+      for number in 1..=4 { _ = meant.add((index, number)) }
+      if follows_places and like_places.has(names[index]) { is_unclear = true }
+      follows_places = false
+    }
+  }
+
+  list =
+    "noise: Fan\nlevel: mild\nnear: {items.join(samples.pick(edit rng, [",", ", ", ", ,"]))},\n"
+      + names.map(name => "table: {name}\nshape: round\nplaces: 4\n").join("")
+  if items.is_empty() or is_unclear {
+    mistake = mistake_in(list)
+    expect mistake.starts_with("3: ")
+      and mistake.contains(if is_unclear { "unclear" } else { "near" })
+    return
+  }
+
+  for place in read_tables(read_entries(list)).flat_map(listed => listed.places) {
+    expect place.noise == Int(meant.has((place.table_index, place.number)))
+  }
 }
