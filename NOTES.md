@@ -4,9 +4,6 @@
 - **Where should guests sit whom nobody can talk with?** We only avoid a table for one. With 7
   English speakers, an Amharic speaker, a Thai speaker and two tables for 8, the last two get a table
   to themselves. They could be put among guests who are talking, at some cost to those guests.
-- **If tables are named by numbers, what does `near: 1 places 2, 3` mean?** We read it as place 2 of
-  table 1, and all of table 3, with no warning. So place 3 of table 1 counts as quiet. It could be
-  refused as unclear.
 - **Should an odd-looking language be questioned?** We take whatever is between the commas. So
   `Espanol` isn't `Español`, and `English and Spanish` or `English # mostly` is a language of its
   own. In `English, wheelchair: yes`, the wheelchair is lost. None gets a warning. We could refuse

@@ -54,6 +54,10 @@ and a line that begins with `#` is a comment.
 | | friends | other guests, with commas. It's enough for one of two friends to say so |
 | | sits with | one guest to sit side by side with. It's enough for one of a couple to ask |
 
+In `near`, name the table each time: `1 place 2, 1 place 3`. A bare number or range straight after
+some places, as in `1 places 2, 3`, is refused as unclear. For all of table 3, put it first:
+`3, 1 place 2`. A `near` that names nothing is a mistake too.
+
 Places are numbered clockwise, as seen from above. Choose where place 1 is at each real table. A long
 table has no places at its ends.
 
@@ -110,6 +114,7 @@ the program would if a seating that it had built failed the check.
 - The running counts that guide the search, which are compared with counting from scratch, and that
   nobody's company can be more than the 22 that the counts have room for.
 - Reading the list: generated luncheons are written out, and have to read back the same,
-  whatever their line breaks and invisible characters.
+  whatever their line breaks and invisible characters. A generated `near` has to reach just the
+  places that were meant, or be refused if it's unclear or empty.
 - Drawing and printing the plan, including that steps and sides at a long table match its drawing. A
   printed plan for 300 guests is checked against a separate copy of the rules.

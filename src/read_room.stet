@@ -72,6 +72,26 @@ fn read_spot(line: Line, spot: Str, tables: [Table], names: Names) -> (Size, Lis
   fail line.mistake("\"{spot}\" isn't a listed table, or places at one, as in \"Rose places 3-5\"")
 }
 
+// Whether this is only a number or a range, as in "3" or "3-5".
+fn is_bare_number(spot: Str) -> Bool {
+  (from, to) = spot.cut('-')
+  [from.trim(), (to else from).trim()].all(number => {
+    not number.is_empty() and number.char_list().all(unicode.is_digit)
+  })
+}
+
+// In "1 places 2, 3", the 3 could be another place at table 1, or all of table 3.
+fn refuse_if_unclear(line: Line, before: Str, spot: Str, names: Names) {
+  if not is_bare_number(spot) or names.find(before) is not none { return }
+  (name, _) = split_spot(before) else return
+  places = if spot.contains("-") { "places" } else { "place" }
+  fail line.mistake(
+    "\"{spot}\" is unclear after \"{before}\". "
+      + "For more places at that table, write \"{name} {places} {spot}\". "
+      + "For all of a table named {spot}, put it first, as in \"{spot}, {before}\""
+  )
+}
+
 // Different noises add up, but one that names a place twice counts once.
 fn add_noise(edit tables: [Table], names: Names, entry: Entry) {
   proved require places_match_tables(tables)
@@ -80,8 +100,12 @@ fn add_noise(edit tables: [Table], names: Names, entry: Entry) {
 
   level = entry.required("level").choice(Level.all, choice => choice.name)
   near = entry.required("near")
+  spots = near.items()
+  if spots.is_empty() { fail near.mistake("near needs at least one table or place") }
+
   var reached = Set<(Size, Int)>()
-  for spot in near.items() {
+  for at, spot in spots {
+    if at > 0 { refuse_if_unclear(near, spots[at - 1], spot, names) }
     (index, numbers) = read_spot(near, spot, tables, names)
     for number in numbers {
       if reached.add((index, number)) { tables[index].places[number - 1].noise += level.loss }
