@@ -60,3 +60,33 @@ test "mistakes in a couple" {
   expect mistake_in(couple + entry("Ben") + entry("Cy", "sits with: Ben"))
     == "9: Ben already sits with Ada"
 }
+
+test "a language can't hold a colon or a hash" {
+  expect mistake_in("guest: Ada\nlanguages: English, wheelchair: yes")
+    == "2: a language can't hold \":\", but found \"wheelchair: yes\""
+  expect mistake_in("guest: Ada\nlanguages: English # mostly")
+    == "2: a language can't hold \"#\", but found \"English # mostly\""
+}
+
+test "a language that only one guest lists gets one warning, in the order of the list" {
+  list = """
+    guest: Ada
+    friends: Zoe
+    languages: Espanol, English, ESPANOL, Czech
+    guest: Bo
+    languages: english, Español
+    friends: Yan
+    guest: Cy
+    languages: English and Spanish
+    """
+  expect read_guests(read_entries(list)).warnings
+      .map(found => "{found.line_number}: {found.message}")
+    == [
+      "2: the friend \"Zoe\" isn't on the guest list",
+      "3: only Ada lists the language \"Espanol\"",
+      "3: only Ada lists the language \"Czech\"",
+      "5: only Bo lists the language \"Español\"",
+      "6: the friend \"Yan\" isn't on the guest list",
+      "8: only Cy lists the language \"English and Spanish\"",
+    ]
+}
