@@ -218,6 +218,27 @@ test "a luncheon that's written out reads back the same" (seed: u32) {
   expect with_sorted_friends(read_back.guests) == with_sorted_friends(luncheon.guests)
 }
 
+test "a detail or a remark that strays onto a line of languages is never swallowed" (seed: u32) {
+  var rng = random.new(seed)
+  var lines = written_out(samples.random_luncheon(seed, 12), seed).lines().map(line => Text(line))
+  line_indexes = List.filled_by(lines.size, at => at)
+  at = samples.pick(edit rng, line_indexes.filter(index => lines[index].contains("languages:")))
+  (mark, stray) = if rng.chance(0.5) {
+    (":", samples.pick(edit rng, lines).trim())
+  } else {
+    ("#", samples.pick(edit rng, ["#", "# mostly", "#1, then Czech"]))
+  }
+
+  lines[at] = lines[at] + samples.pick(edit rng, ["", " ", ",", ", "]) + stray
+  _ = read_luncheon(lines.join("\n")) catch Mistake(mistake) {
+    expect mistake.line_number == at + 1
+    expect mistake.message.starts_with("a language can't hold \"{mark}\"")
+    return
+  }
+
+  panic("the list was accepted")
+}
+
 // These are the mandatory breaks of Unicode's line breaking rules (UAX #14).
 const line_endings = ["\n", "\r\n", "\r", "\u{b}", "\u{c}", "\u{85}", "\u{2028}", "\u{2029}"]
 

@@ -1,4 +1,6 @@
+import random
 import ./entries { read_entries }
+import ./samples
 
 fn entry(name: Str, details: Str = "") -> Text { "guest: {name}\nlanguages: English\n{details}\n" }
 
@@ -89,4 +91,38 @@ test "a language that only one guest lists gets one warning, in the order of the
       "6: the friend \"Yan\" isn't on the guest list",
       "8: only Cy lists the language \"English and Spanish\"",
     ]
+}
+
+test "just the languages that nobody shares are warned of, and every one is kept" (seed: u32) {
+  var rng = random.new(seed)
+
+  // Each row is one language, in the ways that it may be written.
+  spellings: List<List<Text>> = [
+    ["English", "ENGLISH", "english"],
+    ["Español", "Espan\u{303}ol"],
+    ["Espanol"],
+    ["Englsh"],
+    ["English and Spanish"],
+    ["Thai", "thai"],
+  ]
+
+  spoken = List.filled_by(1 + rng.below(5), _ => {
+    List.filled_by(1 + rng.below(4), _ => rng.below(spellings.size))
+  })
+
+  var list = "", expected = List<Mistake>()
+  for guest, rows in spoken {
+    written = rows.map(row => samples.pick(edit rng, spellings[row]))
+    list.add("guest: G{guest}\nlanguages: {written.join(", ")}\n")
+    for at, row in rows {
+      if rows.find(row) == at and spoken.count(others => others.has(row)) == 1 {
+        message = "only G{guest} lists the language \"{written[at]}\""
+        expected.push(Mistake { line_number: 2 * guest + 2, message })
+      }
+    }
+  }
+
+  found = read_guests(read_entries(list))
+  expect found.warnings == expected
+  expect found.guests.map(guest => guest.languages.size) == spoken.map(rows => Set.of(rows).size)
 }
