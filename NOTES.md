@@ -4,10 +4,6 @@
 - **Where should guests sit whom nobody can talk with?** We only avoid a table for one. With 7
   English speakers, an Amharic speaker, a Thai speaker and two tables for 8, the last two get a table
   to themselves. They could be put among guests who are talking, at some cost to those guests.
-- **Should an odd-looking language be questioned?** We take whatever is between the commas. So
-  `Espanol` isn't `Español`, and `English and Spanish` or `English # mostly` is a language of its
-  own. In `English, wheelchair: yes`, the wheelchair is lost. None gets a warning. We could refuse
-  `:` and `#` there, and warn of a language that only one guest speaks.
 
 ## Rules that must always hold
 1. Every guest has exactly one place, and nobody has to share it.
@@ -20,6 +16,7 @@
 7. We're told that the guests can't be seated only if there really is no way to seat them.
 8. The search never returns a worse plan than the one that it started from.
 9. Friends and partners go both ways, and each place agrees with its table's position, shape and size.
+10. A warning never changes the plan.
 
 ## Other rules
 - A guest who walks may take a wheelchair space. It keeps its chair unless a wheelchair goes there.
@@ -30,6 +27,8 @@
   left out.
 - A friend who isn't on the guest list gets a warning, since not everyone comes each month. A partner
   who isn't on it is a mistake, and no plan is printed.
+- Warnings about friends and languages come together, in the order of their lines. They're given
+  even if the guests then can't be seated, but not if a line has a mistake.
 - A guest can sit with only one partner. Two guests, or two tables, can't have the same name, and a
   name can't hold a comma.
 - A line ends at any kind of line break, including the soft ones in text pasted from other programs.

@@ -54,6 +54,11 @@ and a line that begins with `#` is a comment.
 | | friends | other guests, with commas. It's enough for one of two friends to say so |
 | | sits with | one guest to sit side by side with. It's enough for one of a couple to ask |
 
+Two spellings are two languages: `Espanol` isn't `Español`, though capitals don't matter. Each
+language that only one guest lists gets a warning on standard error, and the plan is printed as
+usual. A misspelling that two guests share gets no warning. A language can't hold `:` or `#`, so put
+each detail and each comment on a line of its own.
+
 In `near`, name the table each time: `1 place 2, 1 place 3`. A bare number or range straight after
 some places, as in `1 places 2, 3`, is refused as unclear. For all of table 3, put it first:
 `3, 1 place 2`. A `near` that names nothing is a mistake too.
@@ -116,5 +121,7 @@ the program would if a seating that it had built failed the check.
 - Reading the list: generated luncheons are written out, and have to read back the same,
   whatever their line breaks and invisible characters. A generated `near` has to reach just the
   places that were meant, or be refused if it's unclear or empty.
+- Warnings: just the languages that one guest lists get one, and a list that gets warnings is still
+  read as it was written. A detail or a comment that strays onto a line of languages is refused.
 - Drawing and printing the plan, including that steps and sides at a long table match its drawing. A
   printed plan for 300 guests is checked against a separate copy of the rules.

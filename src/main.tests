@@ -24,8 +24,10 @@ fn with_tool(scene: fn()) {
   scenarios.run(main, autostart: false, files: [("pair", pair)], scene)
 }
 
-fn refusal(message: Str) -> CommandResult {
-  CommandResult { exit_code: 1, stderr: "luncheon: {message}\n" }
+const french_warning = "luncheon: warning: line 9: only Émile lists the language \"French\"\n"
+
+fn refusal(message: Str, warnings: Str = "") -> CommandResult {
+  CommandResult { exit_code: 1, stderr: "{warnings}luncheon: {message}\n" }
 }
 
 test "prints the plan for a file, or for standard input" with scenarios {
@@ -56,8 +58,8 @@ test "prints the plan for a file, or for standard input" with scenarios {
 
     """
   with_tool(() => {
-    expect run_command("pair") == CommandResult { stdout }
-    expect run_command("-", input: pair) == CommandResult { stdout }
+    expect run_command("pair") == CommandResult { stdout, stderr: french_warning }
+    expect run_command("-", input: pair) == CommandResult { stdout, stderr: french_warning }
   })
 }
 
@@ -78,7 +80,7 @@ test "a friend who isn't listed gets a warning" with scenarios {
     result = run_command("-", input: pair + "friends: Zoe")
     expect result.exit_code == 0 and result.stdout == run_command("pair").stdout
     expect result.stderr
-      == "luncheon: warning: line 10: the friend \"Zoe\" isn't on the guest list\n"
+      == french_warning + "luncheon: warning: line 10: the friend \"Zoe\" isn't on the guest list\n"
   })
 }
 
@@ -86,22 +88,55 @@ test "a list with a mistake, or that can't be seated, gets no plan" with scenari
   with_tool(() => {
     expect run_command("-", input: "") == refusal("the list has no guests")
     expect run_command("-", input: "guest: Al") == refusal("line 1: Al needs a \"languages:\" line")
-    expect run_command("-", input: pair + "guest: Al\nlanguages: Urdu")
-      == refusal("can't seat everyone: the list has 3 guests and 2 places")
-    expect run_command("-", input: pair + "wheelchair: yes")
-      == refusal("can't seat everyone: the list has 2 wheelchairs and 1 wheelchair space")
+    expect run_command("-", input: pair + "guest: Al\nlanguages: Urdu") == refusal(
+      "can't seat everyone: the list has 3 guests and 2 places",
+      french_warning + "luncheon: warning: line 11: only Al lists the language \"Urdu\"\n",
+    )
+    expect run_command("-", input: pair + "wheelchair: yes") == refusal(
+      "can't seat everyone: the list has 2 wheelchairs and 1 wheelchair space",
+      french_warning,
+    )
 
     spaces_apart = pair.replace("places: 2", "places: 4").replace("spaces: 2", "spaces: 2, 4")
     expect run_command("-", input: spaces_apart + "wheelchair: yes\nsits with: Fay") == refusal(
       "can't seat everyone: Fay and Émile need two wheelchair spaces side by side, and no table "
-        + "has them"
+        + "has them",
+      french_warning,
     )
 
     apart = "table: Lily\nshape: round\nplaces: 1\n" + pair.replace("2", "1") + "sits with: Fay"
     expect run_command("-", input: apart) == refusal(
       "can't seat everyone: there's no way to put every couple side by side, with any wheelchairs "
-        + "in their spaces. Add places or wheelchair spaces, or remove a \"sits with\" request"
+        + "in their spaces. Add places or wheelchair spaces, or remove a \"sits with\" request",
+      french_warning.replace("line 9", "line 12"),
     )
+  })
+}
+
+test "a misspelled language gets a warning and a plan, and a stray mark gets no plan"
+    with scenarios {
+  list = """
+    table: Rose
+      shape: round
+      places: 2
+      wheelchair spaces: 1
+    guest: Ada
+      languages: English, Espanol
+      wheelchair: yes
+    guest: Bo
+      languages: English, Español
+    """
+  with_tool(() => {
+    expect run_command("-", input: list) == CommandResult {
+      stdout: run_command("-", input: list.replace("Espanol", "Español")).stdout,
+      stderr: "luncheon: warning: line 6: only Ada lists the language \"Espanol\"\n"
+        + "luncheon: warning: line 9: only Bo lists the language \"Español\"\n",
+    }
+
+    expect run_command("-", input: list.replace(", Espanol", " # mostly"))
+      == refusal("line 6: a language can't hold \"#\", but found \"English # mostly\"")
+    expect run_command("-", input: list.replace("Espanol\n", ""))
+      == refusal("line 6: a language can't hold \":\", but found \"wheelchair: yes\"")
   })
 }
 
@@ -216,6 +251,20 @@ test "a luncheon that's written out reads back the same" (seed: u32) {
   read_back = read_luncheon(written_out(luncheon, seed))
   expect read_back.tables == luncheon.tables
   expect with_sorted_friends(read_back.guests) == with_sorted_friends(luncheon.guests)
+}
+
+test "a list that gets warnings still gives the search just the luncheon that was written" (
+  seed: u32,
+) {
+  drawn = samples.random_luncheon(seed, 12)
+  var guests = with_sorted_friends(drawn.guests)
+  guests[0].languages.push("Thai")
+  luncheon = Luncheon(drawn.tables, guests)
+  list = written_out(luncheon, seed).replace("friends: ", "friends: Zoe, ")
+  expect read_guests(read_entries(list)).warnings.size > guests.size
+
+  read_back = read_luncheon(list)
+  expect read_back.tables == luncheon.tables and with_sorted_friends(read_back.guests) == guests
 }
 
 test "a detail or a remark that strays onto a line of languages is never swallowed" (seed: u32) {

@@ -4,7 +4,7 @@ import ./conversation { Guest, Hearing, Listening }
 import ./entries { Entry, Line, Mistake, Names }
 import ./luncheon { friends_go_both_ways, partners_go_both_ways }
 
-// A warning is about a mistake that doesn't stop the seating.
+// A warning is about a mistake that doesn't stop the seating. They're in the order of the list.
 pub data GuestList { guests: List<Guest>, warnings: List<Mistake> }
 
 pub spec fn GuestList.goes_both_ways(self) -> Bool {
@@ -21,6 +21,11 @@ spec fn GuestList.keeps_couples_of(self, earlier: GuestList) -> Bool {
 fn read_languages(line: Line, edit spellings: Map<Text, Text>) -> List<Text> {
   var languages = List<Text>()
   for item in line.items() {
+    // These would be another detail, or a remark, that has strayed onto this line.
+    if item.char_list().first_where(char => char is ':' | '#') is some(mark) {
+      fail line.mistake("a language can't hold \"{mark}\", but found \"{item}\"")
+    }
+
     _ = languages.push_unique(spellings.get_or_insert(unicode.name_key(item), item))
   }
 
@@ -91,6 +96,25 @@ fn GuestList.add_couple(edit self, guest: Size, line: Line, names: Names) {
   }
 }
 
+// A language that only one guest lists may be a misspelling. `entries` has each guest's entry.
+fn language_warnings(guests: [Guest], entries: [Entry]) -> List<Mistake> {
+  var speaker_counts = Map<Text, Int>(), warnings = List<Mistake>()
+  for guest in guests {
+    for language in guest.languages { speaker_counts.increment(language) }
+  }
+
+  for at, guest in guests {
+    line = entries[at].required("languages")
+    for language in guest.languages {
+      if speaker_counts.get(language) == 1 {
+        warnings.push(line.mistake("only {guest.name} lists the language \"{language}\""))
+      }
+    }
+  }
+
+  warnings
+}
+
 pub fn read_guests(entries: [Entry]) -> GuestList {
   claim if succeeds { result.goes_both_ways() }
 
@@ -121,5 +145,7 @@ pub fn read_guests(entries: [Entry]) -> GuestList {
     if entry.detail("sits with") is some(line) { list.add_couple(guest, line, names) }
   }
 
+  list.warnings += language_warnings(list.guests, guest_entries)
+  list.warnings.sort_by(warning => warning.line_number)
   list
 }
