@@ -66,3 +66,12 @@ test "ten languages sort themselves into ten tables" {
   tables = List.filled_by(10, index => Table("T", index, :round, 4))
   expect standing_of(seat(tables, speakers("a b c d e f g h i j ".repeat(4)))).guests_with[3] == 40
 }
+
+test "two guests whom nobody can talk with aren't sent to a table of their own" {
+  tables = List.filled_by(2, index => Table("T", index, :round, 8))
+  plan = seat(tables, speakers("English ".repeat(7) + "Amharic Thai"))
+  expect plan.left_out() == [7, 8]
+  expect every lonely in [7, 8] {
+    plan.places[..7].any(place => place.is_at_table_of(plan.places[lonely]))
+  }
+}
