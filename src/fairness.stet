@@ -25,6 +25,14 @@ pub spec fn sits_alone(plan: Plan, guest: Int) -> Bool {
   every other, place in plan.places { other == guest or place.table_index != own.table_index }
 }
 
+// Nobody at this guest's table can talk with anyone.
+pub spec fn is_at_silent_table(plan: Plan, guest: Int) -> Bool {
+  own = plan.places.get(guest) else return false
+  every other, place in plan.places {
+    place.table_index != own.table_index or company(plan, other) == 0
+  }
+}
+
 // Returns what `other`, who is at `other_index` in the guest list, adds to this guest's company
 // when each can hear the other.
 pub fn company_from(guest: Guest, other: Guest, other_index: Size) -> u8 {

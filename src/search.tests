@@ -75,3 +75,26 @@ test "two guests whom nobody can talk with aren't sent to a table of their own" 
     plan.places[..7].any(place => place.is_at_table_of(plan.places[lonely]))
   }
 }
+
+// How many guests are left out, have a table to themselves, and are at silent tables.
+fn harms_of(plan: Plan) -> (Int, Int, Int) {
+  left_out = plan.left_out()
+  parties =
+    plan.luncheon.tables.map(listed => listed.places.filter_map(place => plan.guest_at(place)))
+  silent = parties.filter(party => party.all(guest => left_out.has(guest)))
+  (left_out.size, parties.count(party => party.size == 1), silent.sum(party => party.size))
+}
+
+test "in a small room, a table is silent only to spare someone being left out or alone" {
+  set_time_limit(120s)
+  seed = each(0..150)
+  drawn = samples.random_luncheon(seed, each(5..=7))
+  var guests = copy drawn.guests, rng = random.new(seed)
+  for at, edit guest in guests {
+    guest.languages = [if rng.chance(0.4) { "only {at}" } else { "English" }]
+  }
+
+  luncheon = Luncheon(drawn.tables, guests)
+  found = improve(first_seating(luncheon) catch _ { return }, 1, 1000)
+  expect harms_of(found) == samples.every_plan(luncheon).map(harms_of).min()
+}

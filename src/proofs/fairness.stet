@@ -17,6 +17,40 @@ pub proof fn no_company_means_left_out(plan: Plan, guest: Size) {
   claim (company(plan, guest) == 0) == plan.is_left_out(guest)
 }
 
+spec fn count_left_out(plan: Plan) -> Int {
+  range_list(0, plan.places.size).count(guest => company(plan, guest) == 0)
+}
+
+spec fn count_alone(plan: Plan) -> Int {
+  range_list(0, plan.places.size).count(guest => sits_alone(plan, guest))
+}
+
+spec fn count_at_silent_tables(plan: Plan) -> Int {
+  range_list(0, plan.places.size).count(guest => is_at_silent_table(plan, guest))
+}
+
+pub proof fn only_company_is_given_up_to_prevent_a_silent_table(
+  a: Plan,
+  b: Plan,
+  of_a: Standing,
+  of_b: Standing,
+) {
+  require of_a.describes(a), of_b.describes(b)
+
+  // Nobody is left out for it, or given a table alone.
+  claim if count_left_out(a) < count_left_out(b) { of_a.is_better_than(of_b) }
+  claim if count_left_out(a) == count_left_out(b) and count_alone(a) < count_alone(b) {
+    of_a.is_better_than(of_b)
+  }
+
+  // But no company for the others makes up for it.
+  claim if count_left_out(a) == count_left_out(b)
+      and count_alone(a) == count_alone(b)
+      and count_at_silent_tables(a) < count_at_silent_tables(b) {
+    of_a.is_better_than(of_b)
+  }
+}
+
 // If everyone in one plan has more company than some guest has in another, the first plan wins,
 // however well the rest do in the second.
 pub proof fn the_loneliest_guest_comes_first(
