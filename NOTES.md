@@ -1,9 +1,7 @@
 # Notes
 
 ## Open questions about the spec
-- **Where should guests sit whom nobody can talk with?** We only avoid a table for one. With 7
-  English speakers, an Amharic speaker, a Thai speaker and two tables for 8, the last two get a table
-  to themselves. They could be put among guests who are talking, at some cost to those guests.
+None.
 
 ## Rules that must always hold
 1. Every guest has exactly one place, and nobody has to share it.
@@ -17,6 +15,10 @@
 8. The search never returns a worse plan than the one that it started from.
 9. Friends and partners go both ways, and each place agrees with its table's position, shape and size.
 10. A warning never changes the plan.
+11. Nobody is left out, or given a table alone, to prevent a silent table. A table is silent if it
+    has guests and none of them can talk with anyone.
+12. Between plans that tie on guests left out and guests alone, the one with fewer guests at silent
+    tables ranks higher, whatever company the others have.
 
 ## Other rules
 - A guest who walks may take a wheelchair space. It keeps its chair unless a wheelchair goes there.
@@ -42,8 +44,7 @@
 - A long table with an odd number of places has the extra one at place 1, facing nobody.
 - A noise reaches only the places that it names. One that's listed twice counts twice, since a room
   may have two fans.
-- A guest whom nobody can talk with gets a table with others if that leaves nobody else out, but may
-  get a noisy place there, since the quiet ones help other guests.
+- A guest whom nobody can talk with may get a noisy place, since the quiet ones help other guests.
 - Guests aren't spread evenly, so a spare table may stay empty.
 - The door list and the left-out list are in alphabetical order of the names as written, ignoring
   accents.

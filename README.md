@@ -81,9 +81,14 @@ Two guests can talk if they're at the same table, share a language, and each can
   other side isn't heard at all. Straight across is on neither side.
 
 ## Which plan is chosen
-First, as few guests as possible are left out. Next, as few as possible have a table to themselves.
-Then as few as possible have just one person to talk with, then just two, and so on, where a friend
-counts as two people. The search is random, so in a large room a better plan may exist.
+1. As few guests as possible are left out.
+2. As few as possible have a table to themselves.
+3. As few as possible are at a silent table, where nobody can talk with anyone.
+4. As few as possible have just one person to talk with, then just two, and so on, where a friend
+   counts as two people.
+
+So guests may lose some company to prevent a silent table, but nobody is left out or put alone for
+it. The search is random, so in a large room a better plan may exist.
 
 ## How sure it is
 **Checked on every run.** A plan is printed only if each guest has exactly one of the room's places,
@@ -97,8 +102,10 @@ to accept just the plans that keep those rules.
   the left, and everyone after it is on the right. That includes a long table with an odd number of
   places. That `ENGLISH` and `English` are read as one language is only tested.
 - *Who is left out.* The guests found to be left out are exactly those who can talk with nobody.
-- *The order of plans.* Plans rank in just the order above, and a friend counts as two. If everyone
-  in one plan has more company than the loneliest guest in another, the first ranks higher.
+- *The order of plans.* Plans rank in just the order above, and a friend counts as two. So a plan
+  never ranks higher for preventing a silent table by leaving more guests out or alone, and no
+  company makes up for one more guest at a silent table. If everyone in one plan has more company
+  than the loneliest guest in another, the first ranks higher.
 - *The search.* The plan that's chosen ranks no lower than the seating that the search started from.
   That the search improves on its start is only tested.
 - *Refusals.* The committee is told "can't seat everyone" only if no seating keeps the rules. Which
@@ -116,6 +123,8 @@ the program would if a seating that it had built failed the check.
   seating in rooms of up to 7 places, and with an exact model in rooms of 24 and 40. It's also tried
   on full rooms of up to 150 places that are known to have a seating.
 - The search finds the best plan in a room of up to 7 places, compared with trying every seating.
+- The search finds the fewest guests left out, alone and at silent tables in 35 rooms of 40 to 120
+  guests, which are built so that those numbers are known.
 - The running counts that guide the search, which are compared with counting from scratch, and that
   nobody's company can be more than the 22 that the counts have room for.
 - Reading the list: generated luncheons are written out, and have to read back the same,

@@ -60,11 +60,13 @@ fn company_in(plan: Plan, guest: Size) -> Int {
 pub data Standing {
   guests_with: [Int; max_company + 1] = [0; max_company + 1],  // indexed by company
   sitting_alone: Int = 0,  // guests who have a table to themselves
+  at_silent_tables: Int = 0,  // guests at tables where nobody can talk with anyone
 }
 
 pub spec fn Standing.describes(self, plan: Plan) -> Bool {
   everyone = range_list(0, plan.places.size)
   @sitting_alone == everyone.count(guest => sits_alone(plan, guest))
+    and @at_silent_tables == everyone.count(guest => is_at_silent_table(plan, guest))
     and (every guest in 0..plan.places.size { company(plan, guest) <= max_company })
     and every amount in 0..=max_company {
       @guests_with[amount] == everyone.count(guest => company(plan, guest) == amount)
@@ -75,6 +77,7 @@ pub spec fn Standing.describes(self, plan: Plan) -> Bool {
 pub fn Standing.of(plan: Plan) -> Standing {
   claim result.describes(plan)
 
+  companies = List.filled_by(plan.places.size, guest => company_in(plan, guest))
   var standing = Standing {}
   for at, own in plan.places {
     invariant every amount in 0..=max_company {
@@ -83,20 +86,28 @@ pub fn Standing.of(plan: Plan) -> Standing {
     }
 
     invariant standing.sitting_alone == range_list(0, at).count(guest => sits_alone(plan, guest))
+    invariant standing.at_silent_tables
+      == range_list(0, at).count(guest => is_at_silent_table(plan, guest))
 
-    standing.guests_with[company_in(plan, at)] += 1
+    standing.guests_with[companies[at]] += 1
     is_alone = every other, place in plan.places {
       other == at or place.table_index != own.table_index
     }
 
     if is_alone { standing.sitting_alone += 1 }
+
+    is_silent = every other, place in plan.places {
+      place.table_index != own.table_index or companies[other] == 0
+    }
+
+    if is_silent { standing.at_silent_tables += 1 }
   }
 
   standing
 }
 
 // The better seating leaves fewer guests out. If that's a tie, it has fewer at a table by
-// themselves, then fewer with a company of 1, then fewer with 2, and so on.
+// themselves, then fewer at silent tables, then fewer with a company of 1, then with 2, and so on.
 pub fn Standing.is_better_than(self, other: Standing) -> Bool {
   // No gain for the others makes up for one more guest left out.
   claim if @guests_with[0] > other.guests_with[0] { not result }
@@ -106,8 +117,15 @@ pub fn Standing.is_better_than(self, other: Standing) -> Bool {
     result == (@sitting_alone < other.sitting_alone)
   }
 
+  // No company for the others makes up for one more guest at a silent table.
+  claim if @guests_with[0] == other.guests_with[0]
+      and @sitting_alone == other.sitting_alone
+      and @at_silent_tables != other.at_silent_tables {
+    result == (@at_silent_tables < other.at_silent_tables)
+  }
+
   // Otherwise it's settled at the least company that they have different numbers of guests with.
-  claim if @sitting_alone == other.sitting_alone {
+  claim if @sitting_alone == other.sitting_alone and @at_silent_tables == other.at_silent_tables {
     result == any amount in 0..=max_company {
       @guests_with[amount] < other.guests_with[amount]
         and every less in 0..amount { @guests_with[less] == other.guests_with[less] }
@@ -116,6 +134,10 @@ pub fn Standing.is_better_than(self, other: Standing) -> Bool {
 
   if @guests_with[0] != other.guests_with[0] { return @guests_with[0] < other.guests_with[0] }
   if @sitting_alone != other.sitting_alone { return @sitting_alone < other.sitting_alone }
+  if @at_silent_tables != other.at_silent_tables {
+    return @at_silent_tables < other.at_silent_tables
+  }
+
   @guests_with[1..] < other.guests_with[1..]
 }
 

@@ -1,8 +1,8 @@
 import ./first_seating { first_seating }
 import ./samples
 
-fn standing(companies: [Int], sitting_alone: Int = 0) -> Standing {
-  var counted = Standing { sitting_alone }
+fn standing(companies: [Int], sitting_alone: Int = 0, at_silent_tables: Int = 0) -> Standing {
+  var counted = Standing { sitting_alone, at_silent_tables }
   for company in companies { counted.guests_with[company] += 1 }
   counted
 }
@@ -19,6 +19,13 @@ test "a guest who can't be helped doesn't hide the next loneliest" {
 test "a guest who is left out gets a table with others, unless that leaves someone else out" {
   expect standing([0, 1, 1]).is_better_than(standing([0, 9, 9], sitting_alone: 1))
   expect standing([0, 1, 1], sitting_alone: 1).is_better_than(standing([0, 0, 0]))
+}
+
+test "a silent table counts for more than company, and for less than being left out or alone" {
+  silent = standing([0, 0, 0, 9, 9, 9], at_silent_tables: 3)
+  expect standing([0, 0, 0, 1, 1, 1], at_silent_tables: 2).is_better_than(silent)
+  expect silent.is_better_than(standing([0, 0, 0, 0, 9, 9]))
+  expect silent.is_better_than(standing([0, 0, 0, 9, 9, 9], sitting_alone: 1, at_silent_tables: 1))
 }
 
 test "a tie isn't better" { expect not standing([1, 2]).is_better_than(standing([2, 1])) }

@@ -140,6 +140,125 @@ test "a misspelled language gets a warning and a plan, and a stray mark gets no 
   })
 }
 
+test "an unclear noise gets no plan, and a clear one lands on its place" with scenarios {
+  list = """
+    table: 1
+      shape: round
+      places: 2
+      wheelchair spaces: 1
+    table: 3
+      shape: round
+      places: 2
+    noise: Fan
+      level: mild
+      near: 3, 1 place 2
+    guest: Ada
+      languages: English
+      wheelchair: yes
+    guest: Bo
+      languages: English
+    """
+  with_tool(() => {
+    clear = run_command("-", input: list)
+    expect clear.exit_code == 0 and clear.stderr == ""
+    expect clear.stdout.contains(" 1 Ada [W]\n") and clear.stdout.contains(" 2 Bo ~\n")
+
+    unclear = run_command("-", input: list.replace("3, 1 place 2", "1 places 2, 3"))
+    expect unclear.exit_code == 1 and unclear.stdout == ""
+    expect unclear.stderr.starts_with("luncheon: line 10: \"3\" is unclear")
+    expect run_command("-", input: list.replace("3, 1 place 2", ","))
+      == refusal("line 10: near needs at least one table or place")
+  })
+}
+
+const abebe_and_mali =
+  "guest: Abebe\nlanguages: Amharic\nwheelchair: yes\nguest: Mali\nlanguages: Thai"
+
+test "guests give up some company so that no table is silent" with scenarios {
+  list = """
+    table: Rose
+      shape: round
+      places: 4
+      wheelchair spaces: 4
+    table: Lily
+      shape: round
+      places: 2
+      wheelchair spaces: 2
+    noise: Kitchen door
+      level: loud
+      near: Rose place 1
+    guest: Ada
+      languages: English
+      hearing: poor
+      friends: Bo
+    guest: Bo
+      languages: English
+      listens: right only
+    guest: Cy
+      languages: English
+      wheelchair: yes
+    guest: Di
+      languages: English
+    {abebe_and_mali}
+    """
+  ending = """
+    Abebe  Rose, place 4
+    Ada    Rose, place 2
+    Bo     Rose, place 3
+    Cy     Lily, place 2
+    Di     Lily, place 1
+    Mali   Rose, place 1
+
+    Left out
+    ========
+    Abebe (Rose, place 4): no other guest speaks Amharic.
+    Mali (Rose, place 1): no other guest speaks Thai.
+
+    """
+  with_tool(() => {
+    expect run_command("-", input: list).stdout.ends_with(ending)
+  })
+}
+
+test "a table stays silent if the only other way is to leave someone out" with scenarios {
+  list = """
+    table: Rose
+      shape: round
+      places: 3
+      wheelchair spaces: 1
+    table: Lily
+      shape: round
+      places: 2
+      wheelchair spaces: 2
+    guest: Ada
+      languages: English
+      wheelchair: yes
+      friends: Bo
+    guest: Bo
+      languages: English
+      listens: left only
+    guest: Cy
+      languages: English
+    {abebe_and_mali}
+    """
+  ending = """
+    Abebe  Lily, place 2
+    Ada    Rose, place 1
+    Bo     Rose, place 3
+    Cy     Rose, place 2
+    Mali   Lily, place 1
+
+    Left out
+    ========
+    Abebe (Lily, place 2): no other guest speaks Amharic.
+    Mali (Lily, place 1): no other guest speaks Thai.
+
+    """
+  with_tool(() => {
+    expect run_command("-", input: list).stdout.ends_with(ending)
+  })
+}
+
 test "a wheelchair isn't lost in the comment above it, when that ends in a soft line break" {
   list = pair + "# New this month\u{2028}wheelchair: yes"
   expect first_seating(read_luncheon(list)) fails NoSeating.too_few_spaces(2, 1)

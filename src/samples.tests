@@ -83,12 +83,13 @@ pub fn every_plan(luncheon: Luncheon) -> List<Plan> {
 
 // Works out a standing from scratch, by the rules that the report uses.
 pub fn plain_standing(luncheon: Luncheon, places: [Place]) -> Standing {
-  var standing = Standing {}
+  var standing = Standing {}, talking_tables = Set<Size>()
   for at, guest in luncheon.guests {
     var company = 0
     for other_at, other in luncheon.guests {
       if can_talk(guest, places[at], other, places[other_at]) {
         company += if guest.friends.has(other_at) { 2 } else { 1 }
+        _ = talking_tables.add(places[at].table_index)
       }
     }
 
@@ -98,5 +99,6 @@ pub fn plain_standing(luncheon: Luncheon, places: [Place]) -> Standing {
     }
   }
 
+  standing.at_silent_tables = places.count(place => not talking_tables.has(place.table_index))
   standing
 }

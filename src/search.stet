@@ -18,9 +18,15 @@ const independent_runs = 4
 const costs = List.filled_by(max_company + 1, company => F64(8).powi(-company))
 const cost_of_sitting_alone = 0.3
 
+// For each guest at a silent table. It has to outweigh the company that others lose by joining
+// them.
+const cost_of_silence = 0.6
+
 const stages = 100
 const first_temperature = 1.0  // hot enough to leave out a few guests on the way to a better plan
 const cooling_per_stage = 0.9
+const settled_stage = 60  // after this, it seldom changes how many are left out or alone
+const reheated_stage = 8  // hot enough to split up a table's guests
 
 fn added_cost(before: Standing, after: Standing) -> F64 {
   var added = F64(after.sitting_alone - before.sitting_alone) * cost_of_sitting_alone
@@ -34,7 +40,7 @@ fn added_cost(before: Standing, after: Standing) -> F64 {
 data Found { floor: Floor, standing: Standing }
 
 // A seating that's being changed, and the best one that it has passed through.
-type Walk { mover: Mover, tally: Tally, best: Found }
+type Walk { mover: Mover, tally: Tally, best: Found, minds_silence: Bool = false }
 
 fn Walk.new(plan: Plan, acoustics: Acoustics, floor: Floor) -> Walk {
   from plan, acoustics
@@ -44,13 +50,15 @@ fn Walk.new(plan: Plan, acoustics: Acoustics, floor: Floor) -> Walk {
   Walk { mover: Mover(plan.luncheon, floor), tally, best }
 }
 
-// Picks the loneliest of a few guests.
+// Picks the loneliest of a few guests, or one of them who is at a silent table.
 fn Walk.guest_to_move(self, edit rng: random.Rng) -> Size {
   company = @tally.company
   var chosen = rng.below(company.size)
   for _ in 0..rng.below(14) {
     other = rng.below(company.size)
-    if company[other] < company[chosen] { chosen = other }
+    in_silence =
+      @minds_silence and company[other] == 0 and @tally.is_silent_at(@mover.floor.place_of[other])
+    if in_silence or company[other] < company[chosen] { chosen = other }
   }
 
   chosen
@@ -73,18 +81,42 @@ fn Walk.step(edit self, edit rng: random.Rng, should_keep: fn(Standing, Standing
   }
 }
 
-fn run(plan: Plan, acoustics: Acoustics, moves: Int, edit rng: random.Rng) -> Floor {
-  var walk = Walk(plan, acoustics, Floor.of(plan)), temperature = first_temperature
-  for _ in 0..stages {
-    for _ in 0..moves.ceil_div(stages) {
+// Spreads the moves over these stages.
+fn Walk.cool(edit self, from_stage: Int, to_stage: Int, moves: Int, edit rng: random.Rng) {
+  minds_silence = @minds_silence
+  for stage in from_stage..to_stage {
+    temperature = first_temperature * cooling_per_stage.powi(stage)
+    for _ in 0..moves.ceil_div(to_stage - from_stage) {
       luck = rng.float()
-      walk.step(
-        edit rng,
-        (before, after) => luck < (-added_cost(before, after) / temperature).exp(),
-      )
-    }
+      alone_in_best = @best.standing.sitting_alone
+      @step(edit rng, (before, after) => {
+        var cost = added_cost(before, after)
+        if minds_silence {
+          // A silent table can cost more than a table for one, but mustn't be traded for one.
+          if after.sitting_alone > max(before.sitting_alone, alone_in_best) { return false }
+          cost += F64(after.at_silent_tables - before.at_silent_tables) * cost_of_silence
+        }
 
-    temperature *= cooling_per_stage
+        luck < (-cost / temperature).exp()
+      })
+    }
+  }
+}
+
+fn run(plan: Plan, acoustics: Acoustics, moves: Int, edit rng: random.Rng) -> Floor {
+  // Who is left out or alone comes first, so that's settled before silent tables cost anything.
+  var walk = Walk(plan, acoustics, Floor.of(plan))
+  early_moves = moves * settled_stage / stages
+  walk.cool(0, settled_stage, early_moves, edit rng)
+
+  // Breaking up a silent table may leave a guest out on the way, so it takes heat again.
+  if walk.tally.standing.at_silent_tables > 0 or walk.best.standing.at_silent_tables > 0 {
+    walk = Walk(plan, acoustics, walk.best.floor)
+    walk.minds_silence = true
+    walk.cool(reheated_stage, stages, moves / 2, edit rng)
+  } else {
+    walk.minds_silence = true
+    walk.cool(settled_stage, stages, moves - early_moves, edit rng)
   }
 
   // The costs of well-off guests are too small to have counted yet, so finish by the exact order.

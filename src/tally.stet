@@ -66,11 +66,20 @@ pub fn Acoustics.of(luncheon: Luncheon) -> Acoustics {
   }
 }
 
+// Those who sit at one table. A conversation between friends counts twice.
+data Party { heads: Int = 0, conversations: Int = 0 }
+
+fn Party.alone(self) -> Int { Int(@heads == 1) }
+
+fn Party.in_silence(self) -> Int {
+  if @conversations == 0 { @heads } else { 0 }
+}
+
 pub type Tally {
   acoustics: read Acoustics,
   guest_at: List<Size?>,
   pub readonly company: List<Int>,  // for each guest
-  head_counts: List<Int>,           // for each table
+  parties: List<Party>,             // for each table
   pub readonly standing: Standing = Standing {},
 }
 
@@ -81,12 +90,16 @@ pub fn Tally.of(acoustics: Acoustics, floor: Floor) -> Tally {
     acoustics,
     guest_at: List.filled(floor.guest_at.size, none),
     company: List.filled(floor.place_of.size, 0),
-    head_counts: List.filled(acoustics.table_count, 0),
+    parties: List.filled(acoustics.table_count, Party {}),
   }
 
   tally.standing.guests_with[0] = floor.place_of.size
   for guest, place in floor.place_of { tally.seat(guest, place) }
   tally
+}
+
+pub fn Tally.is_silent_at(self, place: Size) -> Bool {
+  @parties[@acoustics.table_of[place]].in_silence() > 0
 }
 
 fn Tally.add_company(edit self, guest: Size, amount: Int) {
@@ -111,9 +124,11 @@ fn Tally.count(edit self, guest: Size, place: Size, sign: Int) {
 
   @add_company(guest, total)
 
-  edit heads = @head_counts[acoustics.table_of[place]]
-  @standing.sitting_alone += Int(heads + sign == 1) - Int(heads == 1)
-  heads += sign
+  before = @parties[acoustics.table_of[place]]
+  after = Party { heads: before.heads + sign, conversations: before.conversations + total }
+  @parties[acoustics.table_of[place]] = after
+  @standing.sitting_alone += after.alone() - before.alone()
+  @standing.at_silent_tables += after.in_silence() - before.in_silence()
 }
 
 fn Tally.seat(edit self, guest: Size, place: Size) {

@@ -14,6 +14,8 @@ test "after any swaps, the tally is the same as a count from scratch" {
   var tally = Tally.of(acoustics, floor), rng = random.new(seed)
   for _ in 0..40 {
     expect tally.standing == samples.plain_standing(luncheon, floor.place_of.map(at => places[at]))
+    expect floor.place_of.count(place => tally.is_silent_at(place))
+      == tally.standing.at_silent_tables
     (a, b) = (rng.below(places.size), rng.below(places.size))
     floor.swap(a, b)
     tally.swap(a, b)

@@ -55,13 +55,26 @@ def just_enough_pairs(room, guest_count):
             room.add_table(size)
 
 
-def alone_is_too_high_a_price(room, guest_count):
+def add_wheelchairs_and_a_table_for_one(room):
     """A pair could join the wheelchairs only if one of those went to the table for one."""
     room.add_table(7, "1-6")
     room.add_table(1, "1")
     room.add_guests(6, wheelchair="yes")
     room.in_silence = 6
+
+
+def alone_is_too_high_a_price(room, guest_count):
+    """That silent table has to stay, while all the others are broken up."""
+    add_wheelchairs_and_a_table_for_one(room)
     just_enough_pairs(room, guest_count)
+
+
+def alone_is_hard_to_undo(room, guest_count):
+    """The other tables are full, so a pair who have joined the wheelchairs are slow to leave."""
+    add_wheelchairs_and_a_table_for_one(room)
+    while len(room.guests) + 8 <= guest_count:
+        room.add_table(8)
+        room.add_guests(8, f"L{len(room.tables)}")
 
 
 def left_out_is_too_high_a_price(room, guest_count):
@@ -89,6 +102,7 @@ for build in [
     a_spare_table,
     just_enough_pairs,
     alone_is_too_high_a_price,
+    alone_is_hard_to_undo,
     left_out_is_too_high_a_price,
 ]:
     for guest_count in range(48, 121, 12):

@@ -69,6 +69,7 @@ pub proof fn the_loneliest_guest_comes_first(
   least = company(unfair, lonely)
   no_company_means_left_out(unfair, lonely)
   prove every guest in 0..fair.places.size { not sits_alone(fair, guest) }
+  prove every guest in 0..fair.places.size { not is_at_silent_table(fair, guest) }
 
   prove range_list(0, unfair.places.size)[lonely] == lonely
   having_nobody_that_lonely_wins(of_fair, of_unfair, least)
@@ -76,7 +77,7 @@ pub proof fn the_loneliest_guest_comes_first(
 
 proof fn having_nobody_that_lonely_wins(a: Standing, b: Standing, least: Int) {
   require 0 <= least <= max_company, b.guests_with[least] > 0
-  require a.sitting_alone == 0 <= b.sitting_alone
+  require a.sitting_alone == 0 <= b.sitting_alone, a.at_silent_tables == 0 <= b.at_silent_tables
   require every amount in 0..=least { a.guests_with[amount] == 0 <= b.guests_with[amount] }
 
   claim a.is_better_than(b)
