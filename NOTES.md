@@ -19,6 +19,15 @@ None.
     has guests and none of them can talk with anyone.
 12. Between plans that tie on guests left out and guests alone, the one with fewer guests at silent
     tables ranks higher, whatever company the others have.
+13. A guest who was promised a place has it, with or without `--keep`, even if that leaves someone out.
+14. "Changes" names exactly the guests who moved, are new or aren't coming. A guest has moved if
+    they're in both plans and their table or place number differs, even if the old place is gone or no
+    longer suits them.
+15. Nobody is moved just for more company. If the old plan still seats today's guests by all the rules,
+    nobody moves unless the new plan ranks higher on guests left out, alone or at silent tables.
+16. With `--keep`, plans that tie on those three rank by fewest guests moved, then by fewest moved to
+    another table, and only then by company. Rules 1 to 3 and 13 hold whatever the old plan says.
+17. The old plan is never written to.
 
 ## Other rules
 - A guest who walks may take a wheelchair space. It keeps its chair unless a wheelchair goes there.
@@ -30,7 +39,7 @@ None.
 - A friend who isn't on the guest list gets a warning, since not everyone comes each month. A partner
   who isn't on it is a mistake, and no plan is printed.
 - Warnings about friends and languages come together, in the order of their lines. They're given
-  even if the guests then can't be seated, but not if a line has a mistake.
+  even if the guests then can't be seated, but not if the list or the old plan has a mistake.
 - A guest can sit with only one partner. Two guests, or two tables, can't have the same name, and a
   name can't hold a comma.
 - A line ends at any kind of line break, including the soft ones in text pasted from other programs.
@@ -46,6 +55,15 @@ None.
   may have two fans.
 - A guest whom nobody can talk with may get a noisy place, since the quiet ones help other guests.
 - Guests aren't spread evenly, so a spare table may stay empty.
-- The door list and the left-out list are in alphabetical order of the names as written, ignoring
-  accents.
-- A file of `-` means standard input.
+- The door list, the left-out list and the changes are in alphabetical order of the names as written,
+  ignoring accents.
+- A file of `-` means standard input. It can be the list or the old plan, but not both.
+- `sits at` needs a table and a place number, with no comma, even at a table for one.
+- A refusal points to "sits at" only if the guests could be seated without the promises.
+- The old plan's heading may have any capitals, and needs no underline. If it's there twice, the first
+  one counts. A door list with no lines is allowed, and then every guest is new.
+- A door list has no comments, and its places are numbered from 1. A guest or a place that it gives
+  twice is a mistake even if today's list no longer has them.
+- If a door-list line has more than one wide gap before its comma, the table's name begins at the gap
+  that leaves one of today's tables. If no gap does, or several do, the line is a mistake.
+- A guest or a table whose name has changed counts as another one.
