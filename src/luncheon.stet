@@ -33,16 +33,47 @@ pub spec fn partners_go_both_ways(guests: [Guest]) -> Bool {
   }
 }
 
-pub type Luncheon { pub readonly tables: List<Table>, pub readonly guests: List<Guest> }
+pub type Luncheon {
+  pub readonly tables: List<Table>,
+  pub readonly guests: List<Guest>,
+  pub readonly promised: List<Place?>,  // for each guest
+}
   claim places_match_tables(@tables)
   claim friends_go_both_ways(@guests)
   claim partners_go_both_ways(@guests)
+  claim @promised.size == @guests.size
 
 pub fn Luncheon.new(take tables: List<Table>, take guests: List<Guest>) -> Luncheon {
   proved require places_match_tables(tables)
   proved require friends_go_both_ways(guests) and partners_go_both_ways(guests)
 
-  Luncheon { tables, guests }
+  promised = List.filled<Place?>(guests.size, none)
+  Luncheon { tables, guests, promised }
+}
+
+pub type BadPromise = not_in_room | promised_to(guest: Size) | no_room_for_wheelchair
+
+// Promises a place to a guest who has no promise yet.
+pub fn Luncheon.promise(edit self, guest: Size, place: Place) {
+  require guest < @guests.size, @promised[guest] is none
+
+  claim succeeds
+    == ((old self).has_place(place)
+      and not (old @promised).has(place)
+      and (place.fits_wheelchair or not @guests[guest].uses_wheelchair))
+
+  claim @tables == old @tables and @guests == old @guests
+  claim every at, promise in @promised {
+    promise == if succeeds and at == guest { place } else { (old @promised)[at] }
+  }
+
+  if not @has_place(place) { fail BadPromise.not_in_room }
+  if @promised.find(place) is some(other) { fail BadPromise.promised_to(other) }
+  if @guests[guest].uses_wheelchair and not place.fits_wheelchair {
+    fail BadPromise.no_room_for_wheelchair
+  }
+
+  @promised[guest] = place
 }
 
 // Returns every place in the room, table by table.

@@ -29,16 +29,24 @@ spec fn couples_sit_together(guests: [Guest], places: [Place]) -> Bool {
   }
 }
 
+spec fn promises_are_kept(promised: [Place?], places: [Place]) -> Bool {
+  every at, promise in promised {
+    if promise is some(place) { at < places.size and places[at] == place }
+  }
+}
+
 pub spec fn keeps_the_rules(luncheon: Luncheon, places: [Place]) -> Bool {
   everyone_has_their_own_place(luncheon, places)
     and wheelchairs_have_room(luncheon.guests, places)
     and couples_sit_together(luncheon.guests, places)
+    and promises_are_kept(luncheon.promised, places)
 }
 
 pub type Plan { pub readonly luncheon: Luncheon, pub readonly places: List<Place> }
   claim everyone_has_their_own_place(@luncheon, @places)
   claim wheelchairs_have_room(@luncheon.guests, @places)
   claim couples_sit_together(@luncheon.guests, @places)
+  claim promises_are_kept(@luncheon.promised, @places)
 
 // Returns none if the places break a rule.
 pub fn Plan.of(luncheon: Luncheon, places: [Place]) -> Plan? {
@@ -51,6 +59,7 @@ pub fn Plan.of(luncheon: Luncheon, places: [Place]) -> Plan? {
     if not luncheon.has_place(place) { return none }
     if places[..at].any(earlier => earlier.is_same_as(place)) { return none }
     if guest.uses_wheelchair and not place.fits_wheelchair { return none }
+    if luncheon.promised[at] is some(promised) and place != promised { return none }
     if guest.partner is some(partner) and not place.is_beside(try places.get(partner)) {
       return none
     }

@@ -41,6 +41,24 @@ test "a couple can't sit apart, or across the table" {
   expect plan_at([1, 6, 4, 2]) is none
 }
 
+test "a guest who was promised a place has to have it" {
+  var luncheon = sample()
+  places = luncheon.places()
+  luncheon.promise(3, places[4])
+  expect Plan.of(luncheon, [places[0], places[1], places[3], places[2]]) is none
+  expect Plan.of(luncheon, [places[0], places[1], places[3], places[4]]) is not none
+}
+
+test "a promised place has to be in the room, be free and have room for the guest" {
+  var luncheon = sample()
+  places = luncheon.places()
+  luncheon.promise(3, places[4])
+  expect luncheon.promise(0, Place { ..places[0], table_index: 1 }) fails :not_in_room
+  expect luncheon.promise(0, places[4]) fails :promised_to(3)
+  expect luncheon.promise(2, places[0]) fails :no_room_for_wheelchair
+  expect luncheon.promised == [none, none, none, places[4]]
+}
+
 test "a plan says who sits where, who can talk and who is left out" {
   plan = plan_at([1, 2, 4, 3]) else panic("the plan keeps the rules")
   expect plan.luncheon.places().map(place => plan.guest_at(place)) == [0, 1, 3, 2, none, none]
