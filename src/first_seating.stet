@@ -1,7 +1,7 @@
 // Finds some way to seat everyone that keeps the rules, with no thought for conversation.
 import ./conversation { Guest }
 import ./luncheon { Luncheon }
-import ./pairing { Needs, Pair, Way, find_pairs, seats_the_couples, with_spaces }
+import ./pairing { Needs, Pair, Way, find_pairs, seats_the_couples, totals_of }
 import ./plan { Plan, keeps_the_rules }
 import ./room { Place }
 
@@ -12,14 +12,17 @@ pub type NoSeating =
   | too_few_spaces(wheelchairs: Int, spaces: Int)
   | no_spaces_together(one: Text, other: Text)
   | couples_dont_fit
+  | promises_split_couple(one: Text, other: Text)
+  | promises_dont_fit
 
 // If just one of a couple uses a wheelchair, that one is first.
-data Couple { first: Size, second: Size, wheelchairs: Int }
+data Couple { first: Size, second: Size, wheelchairs: Int, has_promise: Bool }
 
 // Returns each couple once, in order from the most wheelchairs to the fewest.
-fn couples_in(guests: [Guest]) -> List<Couple> {
-  claim are_couples_of(result, guests)
+fn couples_in(luncheon: Luncheon) -> List<Couple> {
+  claim are_couples_of(result, luncheon)
 
+  guests = luncheon.guests
   var couples = List<Couple>()
   for at, guest in guests {
     invariant every couple in couples { min(couple.first, couple.second) < at }
@@ -27,7 +30,8 @@ fn couples_in(guests: [Guest]) -> List<Couple> {
     if guest.partner is some(partner) and at < partner {
       wheelchairs = Int(guest.uses_wheelchair) + Int(guests[partner].uses_wheelchair)
       (first, second) = if guest.uses_wheelchair { (at, partner) } else { (partner, at) }
-      couples.push(Couple { first, second, wheelchairs })
+      has_promise = luncheon.promised[at] is not none or luncheon.promised[partner] is not none
+      couples.push(Couple { first, second, wheelchairs, has_promise })
     }
   }
 
@@ -42,28 +46,58 @@ fn why_couples_dont_fit(luncheon: Luncheon, couples: [Couple]) -> NoSeating {
   :no_spaces_together(luncheon.guests[couple.first].name, luncheon.guests[couple.second].name)
 }
 
-// Returns the place of each guest who has a partner.
-fn seat_couples(luncheon: Luncheon, spaces: Int) -> Map<Size, Place> {
-  proved require spaces == spaces_in(all_places(luncheon))
+// Returns the guests who have a wheelchair, and neither a partner nor a promised place.
+fn lone_wheelchairs(luncheon: Luncheon) -> List<Size> {
+  claim are_lone_wheelchairs(result, luncheon)
 
+  var lone = List<Size>()
+  for at, guest in luncheon.guests {
+    invariant every earlier in lone { earlier < at }
+
+    if guest.uses_wheelchair and guest.partner is none and luncheon.promised[at] is none {
+      lone.push(at)
+    }
+  }
+
+  lone
+}
+
+// Returns the place of each guest who has a partner.
+fn seat_couples(luncheon: Luncheon) -> Map<Size, Place> {
   claim if fails {
     every places: List<Place> { not keeps_the_rules(luncheon, places) }
   }
 
-  couples = couples_in(luncheon.guests)
-  on_their_own = luncheon.guests.count(guest => guest.uses_wheelchair and guest.partner is none)
+  couples = couples_in(luncheon)
+  lone = lone_wheelchairs(luncheon)
+  open_spaces = luncheon.places().count(place => luncheon.is_open_space(place))
   needs = Needs {
-    couples: couples.size,
-    with_one_wheelchair: couples.count(couple => couple.wheelchairs == 1),
-    with_two_wheelchairs: couples.count(couple => couple.wheelchairs == 2),
-    spaces_for_couples: spaces - on_their_own,
+    luncheon,
+    promised_couples: couples.count(couple => couple.has_promise),
+    couples: couples.count(couple => not couple.has_promise),
+    with_one_wheelchair: couples.count(
+      couple => not couple.has_promise and couple.wheelchairs == 1
+    ),
+    with_two_wheelchairs: couples.count(
+      couple => not couple.has_promise and couple.wheelchairs == 2
+    ),
+    spaces_for_couples: open_spaces - lone.size,
   }
 
-  proof a_seating_gives_a_way(luncheon, couples, needs)
-  pairs = find_pairs(luncheon.tables, needs) else fail why_couples_dont_fit(luncheon, couples)
+  proof a_seating_gives_a_way(luncheon, couples, lone, needs)
+  pairs = find_pairs(needs) else fail why_couples_dont_fit(luncheon, couples)
   var seated = Map<Size, Place>()
-  for at, couple in couples {
-    pair = pairs[at]
+  for pair in pairs[..needs.promised_couples] {
+    for (here, there) in [(pair.first, pair.second), (pair.second, pair.first)] {
+      guest = luncheon.promised.find(here) else continue
+      partner = luncheon.guests[guest].partner else panic("the pair is a couple's")
+      seated[guest] = here
+      seated[partner] = there
+    }
+  }
+
+  for at, couple in couples.filter(listed => not listed.has_promise) {
+    pair = pairs[needs.promised_couples + at]
     is_in_order = pair.first.fits_wheelchair
     seated[couple.first] = if is_in_order { pair.first } else { pair.second }
     seated[couple.second] = if is_in_order { pair.second } else { pair.first }
@@ -72,7 +106,8 @@ fn seat_couples(luncheon: Luncheon, spaces: Int) -> Map<Size, Place> {
   seated
 }
 
-pub fn first_seating(luncheon: Luncheon) -> Plan {
+// Its reason for failing never mentions the promises, as that of `first_seating` may.
+pub fn seat_everyone(luncheon: Luncheon) -> Plan {
   // It fails only if there's no way at all to seat everyone.
   claim if fails {
     every seating: List<Place> { not keeps_the_rules(luncheon, seating) }
@@ -89,14 +124,18 @@ pub fn first_seating(luncheon: Luncheon) -> Plan {
   spaces = places.count(place => place.fits_wheelchair)
   if wheelchairs > spaces { fail NoSeating.too_few_spaces(wheelchairs, spaces) }
 
-  var seated = seat_couples(luncheon, spaces)
+  var seated = seat_couples(luncheon)
+  for at, promise in luncheon.promised {
+    if promise is some(place) { seated[at] = place }
+  }
+
   taken = Set.of(seated.values())
 
   // The wheelchair spaces are at the end of this list, and the wheelchairs take from it first.
   var free = places.filter(place => not taken.has(place)).sorted_by(place => place.fits_wheelchair)
   for uses_wheelchair in [true, false] {
     for at, guest in guests {
-      if guest.partner is none and guest.uses_wheelchair == uses_wheelchair {
+      if not seated.has(at) and guest.uses_wheelchair == uses_wheelchair {
         seated[at] = free.pop() else panic("the places were counted")
       }
     }
@@ -104,4 +143,32 @@ pub fn first_seating(luncheon: Luncheon) -> Plan {
 
   chosen = List.filled_by(guests.size, at => seated.get(at) else panic("everyone was seated"))
   Plan.of(luncheon, chosen) else panic("the first seating breaks a rule")
+}
+
+// Names the couple if the cause is plain: both have promised places, and those aren't together.
+fn why_promises_dont_fit(luncheon: Luncheon) -> NoSeating {
+  for at, guest in luncheon.guests {
+    partner = guest.partner else continue
+    (some(here), some(there)) = (luncheon.promised[at], luncheon.promised[partner]) else continue
+    if not here.is_beside(there) {
+      return :promises_split_couple(guest.name, luncheon.guests[partner].name)
+    }
+  }
+
+  :promises_dont_fit
+}
+
+pub fn first_seating(luncheon: Luncheon) -> Plan {
+  // It fails only if there's no way at all to seat everyone.
+  claim if fails {
+    every seating: List<Place> { not keeps_the_rules(luncheon, seating) }
+  }
+
+  claim if succeeds { result.luncheon == luncheon }
+
+  seat_everyone(luncheon) catch _ {
+    // The promises are only to blame if everyone could be seated without them.
+    _ = seat_everyone(Luncheon(luncheon.tables, luncheon.guests))
+    fail why_promises_dont_fit(luncheon)
+  }
 }

@@ -55,6 +55,51 @@ test "everyone is seated whenever some seating keeps the rules" {
   expect can_seat(luncheon) == has_a_seating(luncheon)
 }
 
+// Each promise is a guest and a place, both counted from 0 through the whole room.
+fn promising(take luncheon: Luncheon, promises: [(Int, Int)]) -> Luncheon {
+  places = luncheon.places()
+  for (guest, at) in promises {
+    luncheon.promise(guest, places[at]) catch _ { panic("the promise is refused") }
+  }
+
+  luncheon
+}
+
+test "promises can split a couple, strand one or use up the wheelchair spaces" {
+  expect first_seating(promising(sketch(:round, "....", ".."), [
+    (0, 0),
+    (1, 2),
+  ])) fails :promises_split_couple("G", "G")
+  expect first_seating(promising(sketch(:round, "....", ". . .."), [
+    (0, 0),
+    (1, 2),
+  ])) fails :promises_dont_fit
+  expect first_seating(promising(sketch(:round, "W...", ".W"), [(0, 2)])) fails :promises_dont_fit
+  expect first_seating(promising(sketch(:round, "W...", ". W"), [(0, 0)])) fails :promises_dont_fit
+  expect first_seating(promising(sketch(:long, "W...", ".. W"), [(0, 1)])) fails :promises_dont_fit
+}
+
+test "promises aren't blamed if there's no way without them either" {
+  expect first_seating(promising(sketch(:round, "... ...", ".. .. .."), [
+    (0, 0),
+  ])) fails :couples_dont_fit
+  expect first_seating(promising(sketch(:round, "W..", "W W"), [(0, 0)])) fails :too_few_spaces(
+    2,
+    1,
+  )
+}
+
+test "a promised guest's partner takes the side that leaves room for the others" {
+  expect can_seat(promising(sketch(:round, "......", ".. .. .."), [(0, 0), (2, each(2, 3))]))
+  expect can_seat(promising(sketch(:round, each("W...", "..W."), ".. W ."), [(0, 1)]))
+}
+
+test "with promises, everyone is seated whenever some seating keeps the rules" {
+  seed = each(0..500)
+  luncheon = samples.with_promises(samples.random_luncheon(seed, each(2..=7)), seed, 0.35)
+  expect can_seat(luncheon) == not samples.every_plan(luncheon).is_empty()
+}
+
 // A seating that's partly made. `waiting` counts the couples with no wheelchair, with one and with
 // two. `taken` has the places further on that a partner already sits in.
 data Partial { waiting: [Int; 3] = [0; 3], lone_wheelchairs: Int = 0, taken: List<Int> = [] }
@@ -112,7 +157,7 @@ test "a larger room is refused only if it has no seating" (seed: u32) {
 
 // Invents a guest to suit each place, so the room is full and has a seating. In some rooms every
 // wheelchair space is needed, or nearly everyone is in a couple.
-fn full_room(edit rng: random.Rng, place_count: Int) -> Luncheon {
+fn full_room(edit rng: random.Rng, place_count: Int, promise_chance: F64 = 0.0) -> Luncheon {
   tables = samples.random_tables(edit rng, place_count)
   places = tables.flat_map(each_table => each_table.places)
   wheelchair_chance = samples.pick(edit rng, [0.5, 0.9, 1.0])
@@ -134,7 +179,21 @@ fn full_room(edit rng: random.Rng, place_count: Int) -> Luncheon {
     }
   }
 
-  Luncheon(tables, guests)
+  var luncheon = Luncheon(tables, guests)
+  if promise_chance == 0.0 { return luncheon }
+  for at, seat in seats {
+    if rng.chance(promise_chance) { luncheon.promise(at, seat) }
+  }
+
+  luncheon
+}
+
+test "a full room is seated when some guests are promised their places in a seating" (seed: u32) {
+  var rng = random.new(seed)
+  for place_count in [12, 40, 100] {
+    promise_chance = samples.pick(edit rng, [0.1, 0.5, 0.9])
+    expect can_seat(full_room(edit rng, place_count, promise_chance))
+  }
 }
 
 test "a full room that was made from a seating is seated" (seed: u32) {

@@ -76,6 +76,19 @@ pub fn Luncheon.promise(edit self, guest: Size, place: Place) {
   @promised[guest] = place
 }
 
+// Whether the promises and this guest's wheelchair allow them to sit at a place.
+pub fn Luncheon.may_seat(self, guest: Size, place: Place) -> Bool {
+  require guest < @guests.size
+
+  if @promised[guest] is some(promised) { return place == promised }
+  not @promised.has(place) and (place.fits_wheelchair or not @guests[guest].uses_wheelchair)
+}
+
+// Whether this is a wheelchair space that hasn't been promised.
+pub fn Luncheon.is_open_space(self, place: Place) -> Bool {
+  place.fits_wheelchair and not @promised.has(place)
+}
+
 // Returns every place in the room, table by table.
 pub fn Luncheon.places(self) -> List<Place> { @tables.flat_map(each_table => each_table.places) }
 

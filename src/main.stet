@@ -58,6 +58,13 @@ fn explain(reason: NoSeating) -> Text {
       "there's no way to put every couple side by side, with any wheelchairs in their spaces. "
         + "Add places or wheelchair spaces, or remove a \"sits with\" request"
     }
+    :promises_split_couple(one, other) => {
+      "{one} and {other} sit together, but their \"sits at\" places aren't side by side"
+    }
+    :promises_dont_fit => {
+      "the promised places leave no way to put every couple side by side, and every wheelchair in "
+        + "a space. Change or remove a \"sits at\" line"
+    }
   }
 }
 

@@ -4,24 +4,45 @@
 // wheelchair spaces. But what's left for other couples depends only on how many pairs have two
 // wheelchair spaces, how many have one and how many have none. So this goes around the room once,
 // and for each of the first two counts it keeps the choice that has the most pairs.
-import ./luncheon { is_laid_out, places_match_tables }
+//
+// A pair with a promised place is only for that guest and their partner. Such pairs are counted
+// apart, and come first: no number of others makes up for one.
+import ./luncheon { Luncheon, is_laid_out }
 import ./room { Place, Table }
 
 part proofs/pairing
 
 pub data Pair { first: Place, second: Place }
 
-pub fn Pair.spaces(self) -> Int { Int(@first.fits_wheelchair) + Int(@second.fits_wheelchair) }
-
 pub data Needs {
-  couples: Int,
+  luncheon: Luncheon,
+  promised_couples: Int,  // where one or both have a promised place
+  couples: Int,           // all the others
   with_one_wheelchair: Int,
   with_two_wheelchairs: Int,
-  spaces_for_couples: Int,  // the wheelchair spaces that guests on their own don't need
+  spaces_for_couples: Int,  // the open wheelchair spaces that guests on their own don't need
 }
 
-pub spec fn with_spaces(pairs: [Pair], spaces: Int) -> Int {
-  pairs.count(pair => pair.spaces() == spaces)
+// `spaces` counts a pair's wheelchair spaces that haven't been promised.
+pub data Kind { is_promised: Bool, spaces: Int }
+
+pub fn Needs.kind_of(self, pair: Pair) -> Kind {
+  Kind {
+    is_promised: @luncheon.promised.has(pair.first) or @luncheon.promised.has(pair.second),
+    spaces: Int(@luncheon.is_open_space(pair.first)) + Int(@luncheon.is_open_space(pair.second)),
+  }
+}
+
+// Whether anyone who was promised `here` has a partner who may sit `there`.
+pub fn Needs.suits_promise(self, here: Place, there: Place) -> Bool {
+  guest = @luncheon.promised.find(here) else return true
+  @luncheon.guests[guest].partner is some(partner) and @luncheon.may_seat(partner, there)
+}
+
+pub fn Needs.can_use(self, pair: Pair) -> Bool {
+  pair.first.is_beside(pair.second)
+    and @suits_promise(pair.first, pair.second)
+    and @suits_promise(pair.second, pair.first)
 }
 
 // Both places are this table's, and the second comes next after the first, clockwise.
@@ -55,43 +76,55 @@ pub spec fn are_apart(pairs: [Pair]) -> Bool {
 pub spec data Way { pairs: List<Pair> }
 
 pub spec fn is_allowed(pairs: [Pair], needs: Needs) -> Bool {
-  pairs.size == needs.couples
+  totals = totals_of(pairs, needs)
+  totals.promised == needs.promised_couples
+    and totals.size == needs.couples
     and are_apart(pairs)
-    and (every pair in pairs { pair.first.is_beside(pair.second) })
-    and with_spaces(pairs, 1) + 2 * with_spaces(pairs, 2) <= needs.spaces_for_couples
+    and (every pair in pairs { needs.can_use(pair) })
+    and totals.spaces() <= needs.spaces_for_couples
 }
 
 pub spec fn seats_the_couples(way: Way, tables: [Table], needs: Needs) -> Bool {
+  totals = totals_of(way.pairs, needs)
   lie_in(way.pairs, tables)
     and is_allowed(way.pairs, needs)
-    and with_spaces(way.pairs, 2) >= needs.with_two_wheelchairs
-    and with_spaces(way.pairs, 1) + with_spaces(way.pairs, 2)
+    and totals.two_spaces >= needs.with_two_wheelchairs
+    and totals.one_space + totals.two_spaces
       >= needs.with_one_wheelchair + needs.with_two_wheelchairs
 }
 
-// How many of the chosen pairs have one wheelchair space, and how many have two.
-data Counts { one_space: Int = 0, two_spaces: Int = 0 }
+// How many of the chosen pairs have one wheelchair space, and how many have two. A promised pair
+// counts only in `partner_spaces`, if the partner takes an open space.
+data Counts { one_space: Int = 0, two_spaces: Int = 0, partner_spaces: Int = 0 }
 
 // A list of pairs. Choices that begin alike share their beginning.
 type Chain = empty | link(Pair, Frozen<Chain>)
-data Choice { size: Int, pairs: Frozen<Chain> }
+
+// `promised` counts the promised pairs, and `size` the others.
+data Choice { promised: Int, size: Int, pairs: Frozen<Chain> }
 type Choices = Map<Counts, Choice>
 
-fn Counts.adding(self, pair: Pair) -> Counts {
+fn Choice.has_at_least(self, promised: Int, size: Int) -> Bool {
+  @promised > promised or (@promised == promised and @size >= size)
+}
+
+fn Counts.adding(self, kind: Kind) -> Counts {
   Counts {
-    one_space: @one_space + Int(pair.spaces() == 1),
-    two_spaces: @two_spaces + Int(pair.spaces() == 2),
+    one_space: @one_space + Int(kind.spaces == 1 and not kind.is_promised),
+    two_spaces: @two_spaces + Int(kind.spaces == 2),
+    partner_spaces: @partner_spaces + Int(kind.spaces == 1 and kind.is_promised),
   }
 }
 
 fn Needs.allow(self, counts: Counts) -> Bool {
   counts.one_space + counts.two_spaces <= @couples
-    and counts.one_space + 2 * counts.two_spaces <= @spaces_for_couples
+    and counts.one_space + 2 * counts.two_spaces + counts.partner_spaces <= @spaces_for_couples
 }
 
 // A couple with one wheelchair can also use a pair that has two spaces.
 fn Needs.are_met_by(self, counts: Counts, choice: Choice) -> Bool {
-  choice.size >= @couples
+  choice.has_at_least(@promised_couples, @couples)
+    and @allow(counts)
     and counts.two_spaces >= @with_two_wheelchairs
     and counts.one_space + counts.two_spaces >= @with_one_wheelchair + @with_two_wheelchairs
 }
@@ -100,7 +133,10 @@ fn keep_larger(edit choices: Choices, others: Choices) {
   claim covers(choices, old choices) and covers(choices, others)
 
   for counts, choice in others {
-    if choices.get(counts) is some(kept) and kept.size >= choice.size { continue }
+    if choices.get(counts) is some(kept) and kept.has_at_least(choice.promised, choice.size) {
+      continue
+    }
+
     choices[counts] = choice
   }
 }
@@ -110,11 +146,15 @@ fn with_pair(choices: Choices, pair: Pair, needs: Needs) -> Choices {
   claim extends(result, choices, pair, needs)
 
   var longer = Choices()
-  if not pair.first.is_beside(pair.second) { return longer }
+  if not needs.can_use(pair) { return longer }
+  kind = needs.kind_of(pair)
   for counts, choice in choices {
-    if needs.allow(counts.adding(pair)) {
-      pairs = Frozen.of(Chain.link(pair, choice.pairs))
-      longer[counts.adding(pair)] = Choice { size: choice.size + 1, pairs }
+    if needs.allow(counts.adding(kind)) {
+      longer[counts.adding(kind)] = Choice {
+        promised: choice.promised + Int(kind.is_promised),
+        size: choice.size + Int(not kind.is_promised),
+        pairs: Frozen.of(Chain.link(pair, choice.pairs)),
+      }
     }
   }
 
@@ -170,16 +210,16 @@ fn Choice.list(self) -> List<Pair> {
   pairs
 }
 
-// Returns a pair for each couple, in order from the most wheelchair spaces to the fewest.
-pub fn find_pairs(tables: [Table], needs: Needs) -> List<Pair>? {
-  proved require places_match_tables(tables)
-
+// Returns a pair for each couple. The promised pairs come first, and then the others, in order from
+// the most wheelchair spaces to the fewest.
+pub fn find_pairs(needs: Needs) -> List<Pair>? {
   claim if result is none {
-    every way: Way { not seats_the_couples(way, tables, needs) }
+    every way: Way { not seats_the_couples(way, needs.luncheon.tables, needs) }
   }
 
+  tables = needs.luncheon.tables
   var choices = Choices()
-  choices[Counts {}] = Choice { size: 0, pairs: Frozen.of(Chain.empty) }
+  choices[Counts {}] = Choice { promised: 0, size: 0, pairs: Frozen.of(Chain.empty) }
   for index, each_table in tables {
     // `choices` does as well as any way to pair the places of the earlier tables.
     invariant keeps_up_in_room(choices, tables, index, needs)
@@ -192,7 +232,12 @@ pub fn find_pairs(tables: [Table], needs: Needs) -> List<Pair>? {
   proof end_of_room(choices, tables, needs)
   for counts, choice in choices {
     if needs.are_met_by(counts, choice) {
-      return choice.list().sorted_by(pair => -pair.spaces()).first_items(needs.couples)
+      pairs = choice.list().sorted_by(pair => {
+        kind = needs.kind_of(pair)
+        (not kind.is_promised, -kind.spaces)
+      })
+
+      return pairs.first_items(needs.promised_couples + needs.couples)
     }
   }
 

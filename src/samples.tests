@@ -57,6 +57,19 @@ pub fn random_luncheon(seed: Int, place_count: Int) -> Luncheon {
   Luncheon(tables, guests)
 }
 
+// Promises some of the guests a place at random. That may leave no way to seat everyone.
+pub fn with_promises(take luncheon: Luncheon, seed: Int, chance: F64) -> Luncheon {
+  var rng = random.stream(seed, 1)
+  places = luncheon.places()
+  for guest in 0..luncheon.guests.size {
+    if rng.chance(chance) {
+      luncheon.promise(guest, pick(edit rng, places)) catch _ {}
+    }
+  }
+
+  luncheon
+}
+
 fn add_plans(luncheon: Luncheon, edit chosen: List<Place>, edit plans: List<Plan>) {
   guest = luncheon.guests.get(chosen.size) else {
     plans.push(Plan.of(luncheon, chosen) else panic("each guest's place was checked"))
@@ -65,6 +78,7 @@ fn add_plans(luncheon: Luncheon, edit chosen: List<Place>, edit plans: List<Plan
 
   for place in luncheon.places() {
     if chosen.has(place) or (guest.uses_wheelchair and not place.fits_wheelchair) { continue }
+    if luncheon.promised[chosen.size] is some(promised) and place != promised { continue }
     if guest.partner is some(partner) and partner < chosen.size {
       if not place.is_beside(chosen[partner]) { continue }
     }

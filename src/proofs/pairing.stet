@@ -3,19 +3,37 @@
 // at least as many pairs. We say that the choices keep up with it.
 part of pairing
 
-spec data Totals { size: Int, one_space: Int, two_spaces: Int }
+// What a Choice and its Counts hold, for any list of pairs.
+pub spec data Totals {
+  promised: Int,
+  size: Int,
+  one_space: Int,
+  two_spaces: Int,
+  partner_spaces: Int,
+}
 
-spec fn plus(totals: Totals, pair: Pair) -> Totals {
+pub spec fn Totals.spaces(self) -> Int { @one_space + 2 * @two_spaces + @partner_spaces }
+
+pub spec fn plus(totals: Totals, kind: Kind) -> Totals {
   Totals {
-    size: totals.size + 1,
-    one_space: totals.one_space + Int(pair.spaces() == 1),
-    two_spaces: totals.two_spaces + Int(pair.spaces() == 2),
+    promised: totals.promised + Int(kind.is_promised),
+    size: totals.size + Int(not kind.is_promised),
+    one_space: totals.one_space + Int(kind.spaces == 1 and not kind.is_promised),
+    two_spaces: totals.two_spaces + Int(kind.spaces == 2),
+    partner_spaces: totals.partner_spaces + Int(kind.spaces == 1 and kind.is_promised),
   }
+}
+
+pub spec fn totals_of(pairs: [Pair], needs: Needs) -> Totals {
+  last = pairs.last()
+    else return Totals { promised: 0, size: 0, one_space: 0, two_spaces: 0, partner_spaces: 0 }
+
+  plus(totals_of(pairs[..pairs.size - 1], needs), needs.kind_of(last))
 }
 
 spec fn is_within(totals: Totals, needs: Needs) -> Bool {
   totals.one_space + totals.two_spaces <= needs.couples
-    and totals.one_space + 2 * totals.two_spaces <= needs.spaces_for_couples
+    and totals.spaces() <= needs.spaces_for_couples
 }
 
 spec fn offers(choices: Choices, totals: Totals) -> Bool {
@@ -24,23 +42,31 @@ spec fn offers(choices: Choices, totals: Totals) -> Bool {
   any counts, choice in choices {
     counts.one_space == totals.one_space
       and counts.two_spaces == totals.two_spaces
-      and choice.size >= totals.size
+      and counts.partner_spaces == totals.partner_spaces
+      and (choice.promised > totals.promised
+        or (choice.promised == totals.promised and choice.size >= totals.size))
   }
 }
 
 spec fn covers(larger: Choices, smaller: Choices) -> Bool {
   every counts, choice in smaller {
-    larger.get(counts) is some(kept) and kept.size >= choice.size
+    larger.get(counts) is some(kept) and kept.has_at_least(choice.promised, choice.size)
   }
 }
 
 spec fn extends(longer: Choices, choices: Choices, pair: Pair, needs: Needs) -> Bool {
   every counts, choice in choices {
     totals = plus(
-      Totals { size: choice.size, one_space: counts.one_space, two_spaces: counts.two_spaces },
-      pair,
+      Totals {
+        promised: choice.promised,
+        size: choice.size,
+        one_space: counts.one_space,
+        two_spaces: counts.two_spaces,
+        partner_spaces: counts.partner_spaces,
+      },
+      needs.kind_of(pair),
     )
-    if pair.first.is_beside(pair.second) and is_within(totals, needs) { offers(longer, totals) }
+    if needs.can_use(pair) and is_within(totals, needs) { offers(longer, totals) }
   }
 }
 
@@ -58,9 +84,9 @@ proof fn offered_with_pair(
   totals: Totals,
 ) {
   require extends(longer, choices, pair, needs), offers(choices, totals)
-  require pair.first.is_beside(pair.second), is_within(plus(totals, pair), needs)
+  require needs.can_use(pair), is_within(plus(totals, needs.kind_of(pair)), needs)
 
-  claim offers(longer, plus(totals, pair))
+  claim offers(longer, plus(totals, needs.kind_of(pair)))
 }
 
 // A pair ends at its second place. Here `index` is a table's, and `number` is a place's.
@@ -77,48 +103,28 @@ spec fn is_free(pairs: [Pair], index: Int, number: Int) -> Bool {
   every pair in pairs { not ends_at(pair, index, number) }
 }
 
-spec fn so_far(pairs: [Pair], index: Int, number: Int) -> Totals {
+spec fn so_far(pairs: [Pair], index: Int, number: Int, needs: Needs) -> Totals {
   opaque
 
-  Totals {
-    size: pairs.count(pair => ends_by(pair, index, number)),
-    one_space: pairs.count(pair => ends_by(pair, index, number) and pair.spaces() == 1),
-    two_spaces: pairs.count(pair => ends_by(pair, index, number) and pair.spaces() == 2),
-  }
+  last = pairs.last() else return totals_of([], needs)
+  earlier = so_far(pairs[..pairs.size - 1], index, number, needs)
+  if ends_by(last, index, number) { plus(earlier, needs.kind_of(last)) } else { earlier }
 }
 
-proof fn past_a_free_place(pairs: [Pair], index: Int, number: Int) {
+proof fn past_a_free_place(pairs: [Pair], index: Int, number: Int, needs: Needs) {
   require is_free(pairs, index, number)
 
-  claim so_far(pairs, index, number) == so_far(pairs, index, number - 1)
+  claim so_far(pairs, index, number, needs) == so_far(pairs, index, number - 1, needs)
 }
 
 proof fn past_a_pair(pairs: [Pair], at: Int, index: Int, number: Int, needs: Needs) {
   require is_allowed(pairs, needs), 0 <= at < pairs.size, ends_at(pairs[at], index, number)
 
-  claim so_far(pairs, index, number) == plus(so_far(pairs, index, number - 1), pairs[at])
-  claim is_within(so_far(pairs, index, number), needs)
-  claim pairs[at].first.is_beside(pairs[at].second)
+  claim so_far(pairs, index, number, needs)
+    == plus(so_far(pairs, index, number - 1, needs), needs.kind_of(pairs[at]))
+  claim is_within(so_far(pairs, index, number, needs), needs)
+  claim needs.can_use(pairs[at])
   claim is_free(pairs, pairs[at].first.table_index, pairs[at].first.number)
-
-  count_differs_at(
-    pairs,
-    at,
-    pair => ends_by(pair, index, number),
-    pair => ends_by(pair, index, number - 1),
-  )
-  count_differs_at(
-    pairs,
-    at,
-    pair => ends_by(pair, index, number) and pair.spaces() == 1,
-    pair => ends_by(pair, index, number - 1) and pair.spaces() == 1,
-  )
-  count_differs_at(
-    pairs,
-    at,
-    pair => ends_by(pair, index, number) and pair.spaces() == 2,
-    pair => ends_by(pair, index, number - 1) and pair.spaces() == 2,
-  )
 }
 
 // The row's places follow each other at one table, and a pair that ends inside it lies in it.
@@ -140,7 +146,7 @@ spec fn enters_row(way: Way, start: Choices, row: [Place], needs: Needs) -> Bool
 
   runs_along(way.pairs, row)
     and is_allowed(way.pairs, needs)
-    and offers(start, so_far(way.pairs, row[0].table_index, row[0].number))
+    and offers(start, so_far(way.pairs, row[0].table_index, row[0].number, needs))
 }
 
 // `best` keeps up through the first `done` places of the row.
@@ -155,7 +161,7 @@ spec fn keeps_up_along(
 
   every way: Way {
     if row.size > 0 and enters_row(way, start, row, needs) {
-      offers(best, so_far(way.pairs, row[0].table_index, row[0].number + done - 1))
+      offers(best, so_far(way.pairs, row[0].table_index, row[0].number + done - 1, needs))
     }
   }
 }
@@ -174,7 +180,7 @@ spec fn keeps_up_if_free(
     if row.size > 0
         and enters_row(way, start, row, needs)
         and is_free(way.pairs, row[0].table_index, row[0].number + done - 1) {
-      offers(free, so_far(way.pairs, row[0].table_index, row[0].number + done - 1))
+      offers(free, so_far(way.pairs, row[0].table_index, row[0].number + done - 1, needs))
     }
   }
 }
@@ -201,16 +207,24 @@ proof fn next_place(
   number = row[0].number + at
   prove every way: Way {
     if enters_row(way, start, row, needs) {
-      offers(merged, so_far(way.pairs, index, number))
-        and if is_free(way.pairs, index, number) { offers(best, so_far(way.pairs, index, number)) }
+      offers(merged, so_far(way.pairs, index, number, needs))
+        and if is_free(way.pairs, index, number) {
+          offers(best, so_far(way.pairs, index, number, needs))
+        }
     }
   } by {
     if way.pairs.find_where(pair => ends_at(pair, index, number)) is some(found) {
       past_a_pair(way.pairs, found, index, number, needs)
-      offered_with_pair(paired, free, way.pairs[found], needs, so_far(way.pairs, index, number - 1))
-      still_offered(merged, paired, so_far(way.pairs, index, number))
+      offered_with_pair(
+        paired,
+        free,
+        way.pairs[found],
+        needs,
+        so_far(way.pairs, index, number - 1, needs),
+      )
+      still_offered(merged, paired, so_far(way.pairs, index, number, needs))
     } else {
-      past_a_free_place(way.pairs, index, number)
+      past_a_free_place(way.pairs, index, number, needs)
     }
   }
 }
@@ -226,7 +240,7 @@ spec fn enters_table(way: Way, start: Choices, places: [Place], needs: Needs) ->
       if pair.second.table_index == places[0].table_index { lies_at(pair, places) }
     })
     and is_allowed(way.pairs, needs)
-    and offers(start, so_far(way.pairs, places[0].table_index, 0))
+    and offers(start, so_far(way.pairs, places[0].table_index, 0, needs))
 }
 
 spec fn keeps_up_around(start: Choices, best: Choices, places: [Place], needs: Needs) -> Bool {
@@ -234,7 +248,7 @@ spec fn keeps_up_around(start: Choices, best: Choices, places: [Place], needs: N
 
   every way: Way {
     if places.size > 0 and enters_table(way, start, places, needs) {
-      offers(best, so_far(way.pairs, places[0].table_index, places.size))
+      offers(best, so_far(way.pairs, places[0].table_index, places.size, needs))
     }
   }
 }
@@ -246,9 +260,9 @@ proof fn open_way(way: Way, start: Choices, open: Choices, places: [Place], need
     is_free(way.pairs, places[0].table_index, 1)
   require keeps_up_along(start, open, places, places.size, needs)
 
-  claim offers(open, so_far(way.pairs, places[0].table_index, places.size))
+  claim offers(open, so_far(way.pairs, places[0].table_index, places.size, needs))
 
-  past_a_free_place(way.pairs, places[0].table_index, 1)
+  past_a_free_place(way.pairs, places[0].table_index, 1, needs)
   prove places[0].number == 1
 }
 
@@ -268,12 +282,12 @@ proof fn closed_way(
   require extends(closed, start, Pair { first: places[places.size - 1], second: places[0] }, needs)
   require keeps_up_along(closed, between, places[1..places.size - 1], places.size - 2, needs)
 
-  claim offers(between, so_far(way.pairs, places[0].table_index, places.size))
+  claim offers(between, so_far(way.pairs, places[0].table_index, places.size, needs))
 
   index = places[0].table_index
   row = places[1..places.size - 1]
   past_a_pair(way.pairs, found, index, 1, needs)
-  past_a_free_place(way.pairs, index, 2)
+  past_a_free_place(way.pairs, index, 2, needs)
   prove enters_row(way, closed, row, needs)
 }
 
@@ -296,7 +310,7 @@ proof fn large_table(
   index = places[0].table_index
   prove every way: Way {
     if enters_table(way, start, places, needs) {
-      offers(merged, so_far(way.pairs, index, places.size))
+      offers(merged, so_far(way.pairs, index, places.size, needs))
     }
   } by {
     if way.pairs.find_where(pair => ends_at(pair, index, 1)) is some(found) {
@@ -312,16 +326,16 @@ spec fn keeps_up_in_room(choices: Choices, tables: [Table], done: Int, needs: Ne
   opaque
 
   every way: Way {
-    if seats_the_couples(way, tables, needs) { offers(choices, so_far(way.pairs, done, 0)) }
+    if seats_the_couples(way, tables, needs) { offers(choices, so_far(way.pairs, done, 0, needs)) }
   }
 }
 
-proof fn past_a_table(pairs: [Pair], index: Int, size: Int) {
+proof fn past_a_table(pairs: [Pair], index: Int, size: Int, needs: Needs) {
   require every pair in pairs {
     if pair.second.table_index == index { pair.second.number <= size }
   }
 
-  claim so_far(pairs, index + 1, 0) == so_far(pairs, index, size)
+  claim so_far(pairs, index + 1, 0, needs) == so_far(pairs, index, size, needs)
 }
 
 proof fn next_table(before: Choices, after: Choices, tables: [Table], index: Int, needs: Needs) {
@@ -333,20 +347,18 @@ proof fn next_table(before: Choices, after: Choices, tables: [Table], index: Int
 
   places = tables[index].places
   prove every way: Way {
-    if seats_the_couples(way, tables, needs) { offers(after, so_far(way.pairs, index + 1, 0)) }
+    if seats_the_couples(way, tables, needs) {
+      offers(after, so_far(way.pairs, index + 1, 0, needs))
+    }
   } by {
-    past_a_table(way.pairs, index, places.size)
+    past_a_table(way.pairs, index, places.size, needs)
   }
 }
 
-proof fn past_the_room(pairs: [Pair], table_count: Int) {
+proof fn past_the_room(pairs: [Pair], table_count: Int, needs: Needs) {
   require every pair in pairs { pair.second.table_index < table_count }
 
-  claim so_far(pairs, table_count, 0) == Totals {
-    size: pairs.size,
-    one_space: with_spaces(pairs, 1),
-    two_spaces: with_spaces(pairs, 2),
-  }
+  claim so_far(pairs, table_count, 0, needs) == totals_of(pairs, needs)
 }
 
 proof fn end_of_room(choices: Choices, tables: [Table], needs: Needs) {
@@ -357,6 +369,6 @@ proof fn end_of_room(choices: Choices, tables: [Table], needs: Needs) {
       any counts, choice in choices { needs.are_met_by(counts, choice) }
     }
   } by {
-    past_the_room(way.pairs, tables.size)
+    past_the_room(way.pairs, tables.size, needs)
   }
 }
