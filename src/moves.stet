@@ -19,12 +19,15 @@ fn Span.around(self, place: Size, steps: Int) -> Size {
   @start + (place - @start + steps).floor_mod(@size)
 }
 
+fn Span.any_place(self, edit rng: random.Rng) -> Size { @start + rng.below(@size) }
+
 pub type Mover {
   luncheon: read Luncheon,
   table_of: List<Span>,         // for each place
   beside: List<List<Size>>,     // for each place
   fits_wheelchair: List<Bool>,  // for each place
   wheelchair_spaces: List<Size>,
+  promised: List<Size?>,            // for each guest
   speakers: Map<Text, List<Size>>,  // for each language
   pub readonly floor: Floor,
   pub readonly swaps: List<(Size, Size)> = [],  // the latest move
@@ -51,8 +54,19 @@ pub fn Mover.new(luncheon: Luncheon, take floor: Floor) -> Mover {
     for language in guest.languages { speakers.get_or_insert(language, []).push(at) }
   }
 
-  fits_wheelchair = luncheon.places().map(place => place.fits_wheelchair)
-  Mover { luncheon, table_of, beside, fits_wheelchair, wheelchair_spaces, speakers, floor }
+  places = luncheon.places()
+  fits_wheelchair = places.map(place => place.fits_wheelchair)
+  promised: List<Size?> = luncheon.promised.map(promise => places.find(try promise))
+  Mover {
+    luncheon,
+    table_of,
+    beside,
+    fits_wheelchair,
+    wheelchair_spaces,
+    promised,
+    speakers,
+    floor,
+  }
 }
 
 fn Mover.swap(edit self, a: Size, b: Size) {
@@ -82,14 +96,16 @@ fn Mover.someone_to_join(self, guest: Size, edit rng: random.Rng) -> Size? {
 fn Mover.destination(self, guest: Size, edit rng: random.Rng) -> Size {
   if rng.below(4) == 0 { return rng.below(@table_of.size) }
   near = @someone_to_join(guest, edit rng) else return rng.below(@table_of.size)
-  span = @table_of[@floor.place_of[near]]
-  span.start + rng.below(span.size)
+  @table_of[@floor.place_of[near]].any_place(edit rng)
 }
 
 // Swaps one guest, or a row of neighbors who may do well only together.
 fn Mover.swap_at_random(edit self, guest: Size, edit rng: random.Rng) {
-  from = @floor.place_of[guest]
+  var from = @floor.place_of[guest]
   to = @destination(guest, edit rng)
+
+  // A guest can't leave a promised place, so it's someone else at their table who moves.
+  if @promised[guest] is not none { from = @table_of[from].any_place(edit rng) }
   (here, there) = (@table_of[from], @table_of[to])
   group = if rng.below(6) > 0 {
     1
@@ -108,7 +124,9 @@ fn Mover.swap_at_random(edit self, guest: Size, edit rng: random.Rng) {
 fn Mover.mend(edit self, place: Size, edit rng: random.Rng) -> Bool {
   at = @floor.guest_at[place] else return true
   guest = @luncheon.guests[at]
-  if guest.uses_wheelchair and not @fits_wheelchair[place] {
+  if @promised[at] is some(promised) and place != promised {
+    @swap(place, promised)
+  } else if guest.uses_wheelchair and not @fits_wheelchair[place] {
     @swap(place, rng.choice(@wheelchair_spaces) else return false)
   } else if guest.partner is some(partner) and not @beside[place].has(@floor.place_of[partner]) {
     @swap(@floor.place_of[partner], rng.choice(@beside[place]) else return false)

@@ -3,7 +3,7 @@ import ./samples
 
 test "a move keeps the rules, is made of its swaps, and can be undone" {
   seed = each(0..200)
-  luncheon = samples.random_luncheon(seed, each(5, 20))
+  luncheon = samples.with_promises(samples.random_luncheon(seed, each(5, 20)), seed, each(0.0, 0.2))
   var mover = Mover(luncheon, Floor.of(first_seating(luncheon) catch _ { return }))
   var rng = random.new(seed)
   for _ in 0..100 {
@@ -28,7 +28,8 @@ test "a move keeps the rules, is made of its swaps, and can be undone" {
 
 test "in a small room, moves reach every seating that keeps the rules" {
   seed = each(0..150)
-  luncheon = samples.random_luncheon(seed, each(4, 5, 6))
+  drawn = samples.random_luncheon(seed, each(4, 5, 6))
+  luncheon = samples.with_promises(drawn, seed, each(0.0, 0.3))
   var mover = Mover(luncheon, Floor.of(first_seating(luncheon) catch _ { return }))
   var rng = random.new(seed), seen = Set<List<Size>>()
   plan_count = samples.every_plan(luncheon).size

@@ -21,6 +21,14 @@ test "in a small room, no seating is better than the one that's found" {
   expect not samples.every_plan(luncheon).any(plan => standing_of(plan).is_better_than(found))
 }
 
+test "with promises too, no seating of a small room is better than the one that's found" {
+  set_time_limit(120s)
+  seed = each(0..100)
+  luncheon = samples.with_promises(samples.random_luncheon(seed, each(5..=7)), seed, 0.3)
+  found = standing_of(improve(first_seating(luncheon) catch _ { return }, 1, 1000))
+  expect not samples.every_plan(luncheon).any(plan => standing_of(plan).is_better_than(found))
+}
+
 test "even a short search keeps the rules, and makes nothing worse" (seed: u32) {
   start = first_seating(samples.random_luncheon(seed, 16)) catch _ { return }
   expect not standing_of(start).is_better_than(standing_of(improve(start, seed, 5)))
