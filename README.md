@@ -39,6 +39,7 @@ and a line that begins with `#` is a comment.
 
     guest: Ruth Klein
       languages: English
+      sits at: Rose place 5
 
 | Entry | Detail | What to write |
 |-|-|-|
@@ -53,6 +54,11 @@ and a line that begins with `#` is a comment.
 | | wheelchair | `yes` or `no` (the default) |
 | | friends | other guests, with commas. It's enough for one of two friends to say so |
 | | sits with | one guest to sit side by side with. It's enough for one of a couple to ask |
+| | sits at | one place that the guest is promised, as in `Rose place 3` |
+
+A promise is kept even if that leaves someone out. It's a mistake to promise a place twice, or to
+promise one that has no room for the guest's wheelchair. If the promises leave no way to seat
+everyone, as when they split a couple, no plan is printed.
 
 Two spellings are two languages: `Espanol` isn't `Español`, though capitals don't matter. Each
 language that only one guest lists gets a warning on standard error, and the plan is printed as
@@ -92,8 +98,8 @@ it. The search is random, so in a large room a better plan may exist.
 
 ## How sure it is
 **Checked on every run.** A plan is printed only if each guest has exactly one of the room's places,
-no place is shared, each wheelchair has room, and each couple is side by side. That check is proved
-to accept just the plans that keep those rules.
+no place is shared, each wheelchair has room, each couple is side by side, and each guest who was
+promised a place has it. That check is proved to accept just the plans that keep those rules.
 
 **Proved,** for rooms of any size.
 - *Who can talk.* Two guests count as able to talk exactly when they share a language and each can

@@ -9,7 +9,7 @@ pub data Mistake { line_number: Int, message: Text }
 pub table Kind | labels: List<Text> {
   table        | ["shape", "places", "wheelchair spaces"]
   noise        | ["level", "near"]
-  guest        | ["languages", "hearing", "listens", "wheelchair", "friends", "sits with"]
+  guest        | ["languages", "hearing", "listens", "wheelchair", "friends", "sits with", "sits at"]
 }
 
 // A line holds only the characters that can be seen.

@@ -8,6 +8,7 @@ import ./entries { Mistake, read_entries }
 import ./first_seating { NoSeating, first_seating }
 import ./luncheon { Luncheon }
 import ./read_guests { read_guests }
+import ./read_promises { read_promises }
 import ./read_room { read_tables }
 import ./report { report }
 import ./search { improve }
@@ -32,14 +33,17 @@ fn read_luncheon(input: [u8]) -> Luncheon {
   entries = read_entries(input)
   tables = read_tables(entries)
   list = read_guests(entries)
+  if list.guests.is_empty() { fail NothingToSeat {} }
+
+  var luncheon = Luncheon(tables, list.guests)
+  read_promises(entries, edit luncheon)
   for warning in list.warnings {
     Log.line(
       "luncheon: warning: line {warning.line_number}: {system.unquoted_line(warning.message)}"
     )
   }
 
-  if list.guests.is_empty() { fail NothingToSeat {} }
-  Luncheon(tables, list.guests)
+  luncheon
 }
 
 fn explain(reason: NoSeating) -> Text {

@@ -259,6 +259,72 @@ test "a table stays silent if the only other way is to leave someone out" with s
   })
 }
 
+test "a promise is kept, even if that leaves the guest out" with scenarios {
+  list = """
+    table: Rose
+      shape: long
+      places: 6
+      wheelchair spaces: 4
+    noise: Kitchen door
+      level: loud
+      near: Rose place 3
+    guest: Ada
+      languages: English
+      hearing: poor
+      sits at: Rose place 3
+    guest: Bo
+      languages: English
+      sits at: Rose place 1
+    guest: Cy
+      languages: English
+      wheelchair: yes
+    guest: Di
+      languages: English
+      hearing: poor
+    guest: Eve
+      languages: English
+      sits with: Bo
+    """
+  ending = """
+    Ada  Rose, place 3
+    Bo   Rose, place 1
+    Cy   Rose, place 4
+    Di   Rose, place 5
+    Eve  Rose, place 2
+
+    Left out
+    ========
+    Ada (Rose, place 3): from this noisy place, can't hear anyone who speaks English.
+
+    """
+  with_tool(() => {
+    expect run_command("-", input: list).stdout.ends_with(ending)
+  })
+}
+
+test "a promise that can't be kept gets no plan" with scenarios {
+  rose = "table: Rose\nshape: round\nplaces: 4\nwheelchair spaces: 1\n"
+  ada = "guest: Ada\nlanguages: English\n"
+  bo = "guest: Bo\nlanguages: English\n"
+  couple = "guest: Cy\nlanguages: English\nguest: Di\nlanguages: English\nsits with: Cy\n"
+  opposite = "{rose}{ada}sits at: Rose place 1\n{bo}sits at: Rose place 3\n"
+  with_tool(() => {
+    expect run_command("-", input: "{rose}{ada}{bo}wheelchair: yes\nsits at: Rose place 3")
+      == refusal("line 10: Rose place 3 has no room for Bo's wheelchair")
+    expect run_command("-", input: opposite + couple) == refusal(
+      "can't seat everyone: the promised places leave no way to put every couple side by side, and "
+        + "every wheelchair in a space. Change or remove a \"sits at\" line"
+    )
+    expect run_command("-", input: opposite + "sits with: Ada") == refusal(
+      "can't seat everyone: Ada and Bo sit together, but their \"sits at\" places aren't side by side"
+    )
+
+    // A mistake comes without the warnings, as on any other line.
+    expect run_command("-", input: pair + "sits at: Rose place 3")
+      == refusal("line 10: Rose has no place 3. It has 1 to 2")
+  })
+}
+
 test "a wheelchair isn't lost in the comment above it, when that ends in a soft line break" {
   list = pair + "# New this month\u{2028}wheelchair: yes"
   expect first_seating(read_luncheon(list)) fails NoSeating.too_few_spaces(2, 1)
@@ -361,14 +427,20 @@ fn with_sorted_friends(guests: [Guest]) -> List<Guest> {
 
 fn written_out(luncheon: Luncheon, seed: Int) -> Text {
   var list = luncheon.tables.map(table_entries).join("")
-  for at in 0..luncheon.guests.size { list.add(guest_entry(luncheon.guests, at, seed)) }
+  for at in 0..luncheon.guests.size {
+    list.add(guest_entry(luncheon.guests, at, seed))
+    if luncheon.promised[at] is some(place) {
+      list.add("sits at: {luncheon.tables[place.table_index].name} place {place.number}\n")
+    }
+  }
+
   list
 }
 
 test "a luncheon that's written out reads back the same" (seed: u32) {
-  luncheon = samples.random_luncheon(seed, 30)
+  luncheon = samples.with_promises(samples.random_luncheon(seed, 30), seed, 0.3)
   read_back = read_luncheon(written_out(luncheon, seed))
-  expect read_back.tables == luncheon.tables
+  expect read_back.tables == luncheon.tables and read_back.promised == luncheon.promised
   expect with_sorted_friends(read_back.guests) == with_sorted_friends(luncheon.guests)
 }
 

@@ -2,7 +2,7 @@
 import unicode
 import ./entries { Entry, Line, Names }
 import ./luncheon { is_laid_out, places_match_tables }
-import ./room { Shape, Table, TableSize, max_table_size }
+import ./room { Place, Shape, Table, TableSize, max_table_size }
 
 // `loss` is how many steps a noise takes off the reach of those who sit near it.
 table Level | loss: Size {
@@ -70,6 +70,19 @@ fn read_spot(line: Line, spot: Str, tables: [Table], names: Names) -> (Size, Lis
   }
 
   fail line.mistake("\"{spot}\" isn't a listed table, or places at one, as in \"Rose places 3-5\"")
+}
+
+// Reads a line that names just one place, as in "Rose place 3".
+pub fn read_place(line: Line, tables: [Table], names: Names) -> Place {
+  if split_spot(line.value) is some((name, digits))
+      and names.find(name) is some(index)
+      and digits.parse_digits(10) is not none {
+    return tables[index].places[read_numbers(line, digits, tables[index])[0] - 1]
+  }
+
+  fail line.mistake(
+    "expected one place at a listed table, as in \"Rose place 3\", but found \"{line.value}\""
+  )
 }
 
 // Whether this is only a number or a range, as in "3" or "3-5".

@@ -1,0 +1,27 @@
+// Reads the places that guests have been promised.
+import ./entries { Entry, Names }
+import ./luncheon { Luncheon }
+import ./read_room { read_place }
+
+// `luncheon` has the tables and guests of these entries, and no promises yet.
+pub fn read_promises(entries: [Entry], edit luncheon: Luncheon) {
+  // No promise is lost.
+  claim if succeeds {
+    every at, entry in entries.filter(entry => entry.kind == :guest) {
+      entry.detail("sits at") is none or luncheon.promised.get(at) is some(some(_))
+    }
+  }
+
+  table_names = Names.of(entries.filter(entry => entry.kind == :table))
+  for guest, entry in entries.filter(entry => entry.kind == :guest) {
+    line = entry.detail("sits at") else continue
+    place = read_place(line, luncheon.tables, table_names)
+    luncheon.promise(guest, place) catch problem {
+      fail line.mistake(match problem {
+        :not_in_room => panic("the place was found in the room")
+        :promised_to(other) => "{line.value} is already promised to {luncheon.guests[other].name}"
+        :no_room_for_wheelchair => "{line.value} has no room for {entry.name()}'s wheelchair"
+      })
+    }
+  }
+}

@@ -1,0 +1,68 @@
+import ./entries { read_entries }
+import ./read_guests { read_guests }
+import ./read_room { read_tables }
+
+const room = """
+  table: Rose
+  shape: round
+  places: 4
+  wheelchair spaces: 1
+  table: Elm Place 2
+  shape: long
+  places: 1
+  """
+
+fn entry(name: Str, details: Str) -> Text { "guest: {name}\nlanguages: English\n{details}\n" }
+
+// Returns the table's index and the number of each guest's promised place.
+fn promises_in(guests: Str) -> List<(Int, Int)?> {
+  entries = read_entries(guests + room)
+  var luncheon = Luncheon(read_tables(entries), read_guests(entries).guests)
+  read_promises(entries, edit luncheon)
+  luncheon.promised.map(
+    promise => promise.map(place => (Int(place.table_index), Int(place.number)))
+  )
+}
+
+fn mistake_in(guests: Str) -> Text {
+  _ = promises_in(guests) catch e { return "{e.line_number}: {e.message}" }
+  "no mistake"
+}
+
+test "a guest may be promised a place, at a table that's listed later" {
+  guests = entry("Ada", "Sits At: ROSE  Place 3")
+    + entry("Bo", "sits at:")
+    + entry("Cy", "sits at: Rose place 1\nwheelchair: yes")
+    + entry("Di", "sits at: Elm Place 2 place 1")
+  expect promises_in(guests) == [(0, 3), none, (0, 1), (1, 1)]
+}
+
+test "a promise has to name one place" {
+  named = each(
+    "Rose",
+    "Elm Place 2",
+    "Rose 3",
+    "place 3",
+    "Lily place 1",
+    "Rose place",
+    "Rose place three",
+    "Rose places 2-3",
+    "Rose places 2, 3",
+    "Rose place 2, Rose place 3",
+    "Rose place 3 # by the microphone",
+    ",",
+  )
+
+  expect mistake_in(entry("Ada", "sits at: {named}"))
+    == "3: expected one place at a listed table, as in \"Rose place 3\", but found \"{named}\""
+}
+
+test "a promised place has to exist, be free and have room for a wheelchair" {
+  number = each(0, 5)
+  expect mistake_in(entry("Ada", "sits at: Rose place {number}"))
+    == "3: Rose has no place {number}. It has 1 to 4"
+  expect mistake_in(entry("Ada", "sits at: rose place 2") + entry("Bo", "sits at: Rose place 2"))
+    == "6: Rose place 2 is already promised to Ada"
+  expect mistake_in(entry("Ada", "sits at: Rose place 2\nwheelchair: yes"))
+    == "3: Rose place 2 has no room for Ada's wheelchair"
+}
