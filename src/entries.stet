@@ -73,16 +73,15 @@ fn read_line(number: Int, typed: Str) -> Line? {
 // CR, so that it counts once.
 const other_line_breaks = ["\r\n", "\r", "\u{b}", "\u{c}", "\u{85}", "\u{2028}", "\u{2029}"]
 
-fn with_newlines(input: [u8]) -> List<u8> {
+pub fn split_lines(input: [u8]) -> List<List<u8>> {
   var text = copy input
   for line_break in other_line_breaks { text = text.replace(line_break, "\n") }
-  text
+  text.split('\n').map(line => copy line)
 }
 
 pub fn read_entries(input: [u8]) -> List<Entry> {
   var entries = List<Entry>()
-  text = with_newlines(input)
-  for index, bytes in text.split('\n').list() {
+  for index, bytes in split_lines(input) {
     typed = bytes.utf8() else fail Mistake {
       line_number: index + 1,
       message: "this isn't UTF-8. Save the list as UTF-8 text",

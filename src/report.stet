@@ -2,6 +2,7 @@
 import text_search
 import unicode
 import ./diagram { draw_table }
+import ./old_plan { door_list_title }
 import ./plan { Plan }
 import ./room { Place, Table }
 import ./spelling
@@ -61,7 +62,7 @@ fn table_section(plan: Plan, shown: Table) -> Text {
 fn door_list(plan: Plan) -> Text {
   guests = by_name(plan, everyone(plan))
   rows: List<List<Text>> = guests.map(guest => [Text(name_of(plan, guest)), seat_of(plan, guest)])
-  heading("Who sits where") + unicode.format_table(rows, [:left, :left])
+  heading(door_list_title) + unicode.format_table(rows, [:left, :left])
 }
 
 // Says what stands in the way, so that the committee can do something about it.

@@ -1,0 +1,113 @@
+import ./conversation { Guest }
+import ./first_seating { first_seating }
+import ./report { report }
+import ./room { Table }
+import ./samples
+
+const heading = "Who sits where\n==============\n"
+
+fn sample() -> Luncheon {
+  guests: List<Guest> = ["Ada Novak", "Bo"].map(name => Guest { name, languages: [] })
+  Luncheon([Table("Rose", 0, :round, 4), Table("Head Table", 1, :long, 2)], guests)
+}
+
+fn mistake_in(input: [u8]) -> Text {
+  _ = read_old_plan(input, sample()) catch e {
+    return match e {
+      :no_door_list => "no door list"
+      :bad_line(line_number, message) => "{line_number}: {message}"
+    }
+  }
+
+  "no mistake"
+}
+
+const ada_at_head = OldPlan {
+  seats: [OldSeat { table_name: "Head Table", table_index: 1, number: 2 }, none],
+}
+
+test "a door list may be edited by hand" {
+  line = each(
+    "Ada Novak  Head Table, place 2",
+    "ADA NOVAK\thead table,Place 2",
+    "  ada novak \t  Head Table  ,  place  2  ",
+    "Ada  Novak   Head  Table, place 2",
+    "Ada\u{a0}Novak\u{a0} Head Table, place 2",
+    "Ada No\u{200d}vak \u{200b} Head Table, place\u{200e} 2",
+  )
+
+  title = each(heading, "\u{feff} WHO sits  where\r\n=\r\n", "Who sits where\u{2028}")
+  expect read_old_plan(title + line, sample()) == ada_at_head
+}
+
+test "only the lines from the heading to the first blank line count" {
+  before = concat(["Bo  Rose, place 1\nWho sits where (round table for 2)\n", [u8(0xe9)], "\n"])
+  after = "{each("", " \t")}\nBo  Rose, place 3\n{heading}Bo  Rose, place 4\n"
+  input = concat([before, heading, "Ada Novak  Head Table, place 2\n", after])
+  expect read_old_plan(input, sample()) == ada_at_head
+  expect read_old_plan(heading + after, sample()) == OldPlan { seats: [none, none] }
+}
+
+test "a guest, a table or a place may be gone" {
+  input = heading + "bo  LILY, place 1\n#1 علی\u{200c}رضا  rose, place 5000"
+  expect read_old_plan(input, sample()) == OldPlan {
+    seats: [none, OldSeat { table_name: "LILY", table_index: none, number: 1 }],
+    not_coming: [
+      Absentee {
+        name: "#1 علی\u{200c}رضا",
+        seat: OldSeat { table_name: "Rose", table_index: 0, number: 5000 },
+      },
+    ],
+  }
+}
+
+test "a line that can't be read is a mistake" {
+  line = each(
+    "Bo",
+    "Bo Rose, place 1",
+    "  Rose, place 1",
+    "Bo  , place 1",
+    "Bo  Rose",
+    "Bo  Rose place 1",
+    "Bo  Rose, 1",
+    "Bo  Rose, place",
+    "Bo  Rose, place 0",
+    "Bo  Rose, place -1",
+    "Bo  Rose, place 1-2",
+    "Bo  Rose, place 1 (by the door)",
+    "Bo  Rose, place {"9".repeat(19)}",
+    "Novak, Ada  Rose, place 1",
+    "Ada  Novak  Lily, place 1",
+    "Left out",
+    "========",
+  )
+
+  expect mistake_in(heading + line)
+    == "3: expected a name, two spaces and a place, as in \"Ada  Rose, place 3\""
+}
+
+test "other mistakes in an old plan" {
+  expect mistake_in(each("", "Bo  Rose, place 1")) == "no door list"
+  expect mistake_in(heading + "Cy  Rose, place 1\nCY  Rose, place 2")
+    == "4: CY is already listed, on line 3"
+  expect mistake_in(heading + "Bo  Lily, place 1\nCy  lily, place 01")
+    == "4: lily, place 1 is already taken, on line 3"
+  expect mistake_in(concat([heading, [u8(0xe9)], "  Rose, place 1"]))
+    == "3: this isn't UTF-8. Save the plan as UTF-8 text"
+}
+
+test "a printed plan reads back with everyone in their place, whatever their names" (seed: u32) {
+  drawn = samples.random_luncheon(seed, 24)
+  odd_names = ["Who sits where", "====", "Rose place 1", "# 1", "a: b", "李明", "علی\u{200c}رضا"]
+  var guests = copy drawn.guests, tables = copy drawn.tables
+  for at, name in odd_names { guests[at].name = name }
+  tables[0].name = odd_names[seed % odd_names.size]
+
+  plan = first_seating(Luncheon(tables, guests)) catch _ { return }
+  seats: List<OldSeat?> = plan.places.map(place => {
+    table_name = tables[place.table_index].name
+    OldSeat { table_name, table_index: place.table_index, number: place.number }
+  })
+
+  expect read_old_plan(report(plan), plan.luncheon) == OldPlan { seats }
+}
