@@ -61,12 +61,21 @@ pub data Standing {
   guests_with: [Int; max_company + 1] = [0; max_company + 1],  // indexed by company
   sitting_alone: Int = 0,  // guests who have a table to themselves
   at_silent_tables: Int = 0,  // guests at tables where nobody can talk with anyone
+  moved: Int = 0,  // guests who don't have their place in the old plan
+  changed_table: Int = 0,  // those of them who are at another table
+}
+
+// These are what a guest may be moved to prevent.
+pub fn Standing.harms(self) -> (Int, Int, Int) {
+  (@guests_with[0], @sitting_alone, @at_silent_tables)
 }
 
 pub spec fn Standing.describes(self, plan: Plan) -> Bool {
   everyone = range_list(0, plan.places.size)
   @sitting_alone == everyone.count(guest => sits_alone(plan, guest))
     and @at_silent_tables == everyone.count(guest => is_at_silent_table(plan, guest))
+    and @moved == everyone.count(guest => plan.has_moved(guest))
+    and @changed_table == everyone.count(guest => plan.has_changed_table(guest))
     and (every guest in 0..plan.places.size { company(plan, guest) <= max_company })
     and every amount in 0..=max_company {
       @guests_with[amount] == everyone.count(guest => company(plan, guest) == amount)
@@ -89,6 +98,10 @@ pub fn Standing.of(plan: Plan) -> Standing {
     invariant standing.at_silent_tables
       == range_list(0, at).count(guest => is_at_silent_table(plan, guest))
 
+    invariant standing.moved == range_list(0, at).count(guest => plan.has_moved(guest))
+    invariant standing.changed_table
+      == range_list(0, at).count(guest => plan.has_changed_table(guest))
+
     standing.guests_with[companies[at]] += 1
     is_alone = every other, place in plan.places {
       other == at or place.table_index != own.table_index
@@ -101,13 +114,16 @@ pub fn Standing.of(plan: Plan) -> Standing {
     }
 
     if is_silent { standing.at_silent_tables += 1 }
+    if plan.has_moved(at) { standing.moved += 1 }
+    if plan.has_changed_table(at) { standing.changed_table += 1 }
   }
 
   standing
 }
 
 // The better seating leaves fewer guests out. If that's a tie, it has fewer at a table by
-// themselves, then fewer at silent tables, then fewer with a company of 1, then with 2, and so on.
+// themselves, then fewer at silent tables, then fewer moved, then fewer moved to another table,
+// then fewer with a company of 1, then with 2, and so on.
 pub fn Standing.is_better_than(self, other: Standing) -> Bool {
   // No gain for the others makes up for one more guest left out.
   claim if @guests_with[0] > other.guests_with[0] { not result }
@@ -124,8 +140,19 @@ pub fn Standing.is_better_than(self, other: Standing) -> Bool {
     result == (@at_silent_tables < other.at_silent_tables)
   }
 
+  // Nor does it make up for one more guest moved, or for one more moved to another table.
+  claim if @harms() == other.harms() and @moved != other.moved { result == (@moved < other.moved) }
+  claim if @harms() == other.harms()
+      and @moved == other.moved
+      and @changed_table != other.changed_table {
+    result == (@changed_table < other.changed_table)
+  }
+
   // Otherwise it's settled at the least company that they have different numbers of guests with.
-  claim if @sitting_alone == other.sitting_alone and @at_silent_tables == other.at_silent_tables {
+  claim if @sitting_alone == other.sitting_alone
+      and @at_silent_tables == other.at_silent_tables
+      and @moved == other.moved
+      and @changed_table == other.changed_table {
     result == any amount in 0..=max_company {
       @guests_with[amount] < other.guests_with[amount]
         and every less in 0..amount { @guests_with[less] == other.guests_with[less] }
@@ -138,6 +165,8 @@ pub fn Standing.is_better_than(self, other: Standing) -> Bool {
     return @at_silent_tables < other.at_silent_tables
   }
 
+  if @moved != other.moved { return @moved < other.moved }
+  if @changed_table != other.changed_table { return @changed_table < other.changed_table }
   @guests_with[1..] < other.guests_with[1..]
 }
 

@@ -28,6 +28,22 @@ test "a silent table counts for more than company, and for less than being left 
   expect silent.is_better_than(standing([0, 0, 0, 9, 9, 9], sitting_alone: 1, at_silent_tables: 1))
 }
 
+fn moving(moved: Int, changed_table: Int, others: Standing) -> Standing {
+  Standing { ..others, moved, changed_table }
+}
+
+test "any number of guests may be moved so that fewer are left out, alone or at silent tables" {
+  worse =
+    each(standing([0, 0, 0]), standing([0, 0, 9], 1), standing([0, 0, 9], at_silent_tables: 2))
+  expect moving(3, 3, standing([0, 0, 1])).is_better_than(worse)
+}
+
+test "fewer moves come before fewer changes of table, and both come before company" {
+  expect moving(1, 1, standing([1, 1])).is_better_than(moving(2, 0, standing([9, 9])))
+  expect moving(2, 0, standing([1, 1])).is_better_than(moving(2, 1, standing([9, 9])))
+  expect moving(2, 1, standing([2, 2])).is_better_than(moving(2, 1, standing([1, 9])))
+}
+
 test "a tie isn't better" { expect not standing([1, 2]).is_better_than(standing([2, 1])) }
 
 test "each step of company counts for more than all the steps above it" {
@@ -36,6 +52,7 @@ test "each step of company counts for more than all the steps above it" {
 }
 
 test "a plan's standing is the same as the plain count" (seed: u32) {
-  plan = first_seating(samples.random_luncheon(seed, 24)) catch _ { return }
+  drawn = samples.random_luncheon(seed, 24)
+  plan = first_seating(each(drawn, samples.with_old_plan(drawn, seed))) catch _ { return }
   expect Standing.of(plan) == samples.plain_standing(plan.luncheon, plan.places)
 }

@@ -15,6 +15,15 @@ pub fn Floor.of(plan: Plan) -> Floor {
   Floor { guest_at, place_of }
 }
 
+// Returns the place that each guest had in the old plan, if they had one and it's still there.
+pub fn old_places(luncheon: Luncheon) -> List<Size?> {
+  places = luncheon.places()
+  List.filled_by(luncheon.guests.size, guest => {
+    seat = try luncheon.old_seat(guest)
+    places.find_where(place => seat.is_same_as(place))
+  })
+}
+
 // Either place may be empty.
 pub fn Floor.swap(edit self, a: Size, b: Size) {
   @guest_at.swap(a, b)

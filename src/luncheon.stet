@@ -1,5 +1,6 @@
 // All that the committee has listed.
 import ./conversation { Guest }
+import ./old_plan { OldPlan, OldSeat }
 import ./room { Place, Table }
 
 // The places are numbered from 1, and each agrees with its table's position, shape and size.
@@ -37,6 +38,7 @@ pub type Luncheon {
   pub readonly tables: List<Table>,
   pub readonly guests: List<Guest>,
   pub readonly promised: List<Place?>,  // for each guest
+  pub old_plan: OldPlan? = none,        // the plan to keep
 }
   claim places_match_tables(@tables)
   claim friends_go_both_ways(@guests)
@@ -62,7 +64,7 @@ pub fn Luncheon.promise(edit self, guest: Size, place: Place) {
       and not (old @promised).has(place)
       and (place.fits_wheelchair or not @guests[guest].uses_wheelchair))
 
-  claim @tables == old @tables and @guests == old @guests
+  claim @tables == old @tables and @guests == old @guests and @old_plan == old @old_plan
   claim every at, promise in @promised {
     promise == if succeeds and at == guest { place } else { (old @promised)[at] }
   }
@@ -87,6 +89,13 @@ pub fn Luncheon.may_seat(self, guest: Size, place: Place) -> Bool {
 // Whether this is a wheelchair space that hasn't been promised.
 pub fn Luncheon.is_open_space(self, place: Place) -> Bool {
   place.fits_wheelchair and not @promised.has(place)
+}
+
+// Returns none for a new guest, and for everyone if no plan is being kept.
+pub fn Luncheon.old_seat(self, guest: Int) -> read OldSeat? {
+  some(old_plan) = @old_plan else return none
+  some(some(seat)) = old_plan.seats.get(guest) else return none
+  seat
 }
 
 // Returns every place in the room, table by table.

@@ -103,6 +103,19 @@ pub fn Plan.is_left_out(self, guest: Size) -> Bool {
   every other in 0..@places.size { not @can_talk(guest, other) }
 }
 
+// Whether this guest is in the old plan too, at another table or place number.
+pub fn Plan.has_moved(self, guest: Int) -> Bool {
+  @luncheon.old_seat(guest) is some(seat)
+    and @places.get(guest) is some(place)
+    and not seat.is_same_as(place)
+}
+
+pub fn Plan.has_changed_table(self, guest: Int) -> Bool {
+  @luncheon.old_seat(guest) is some(seat)
+    and @places.get(guest) is some(place)
+    and not seat.is_at_table_of(place)
+}
+
 // Returns the guests who have nobody to talk with.
 pub fn Plan.left_out(self) -> List<Size> {
   claim every guest in 0..@places.size {

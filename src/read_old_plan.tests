@@ -104,10 +104,6 @@ test "a printed plan reads back with everyone in their place, whatever their nam
   tables[0].name = odd_names[seed % odd_names.size]
 
   plan = first_seating(Luncheon(tables, guests)) catch _ { return }
-  seats: List<OldSeat?> = plan.places.map(place => {
-    table_name = tables[place.table_index].name
-    OldSeat { table_name, table_index: place.table_index, number: place.number }
-  })
-
+  seats: List<OldSeat?> = plan.places.map(place => samples.seat_at(plan.luncheon, place))
   expect read_old_plan(report(plan), plan.luncheon) == OldPlan { seats }
 }

@@ -3,6 +3,7 @@ import random
 import ./conversation { Guest, Hearing, Listening, can_talk }
 import ./fairness { Standing }
 import ./luncheon { Luncheon }
+import ./old_plan { OldPlan, OldSeat }
 import ./plan { Plan }
 import ./room { Place, Shape, Table }
 
@@ -70,6 +71,30 @@ pub fn with_promises(take luncheon: Luncheon, seed: Int, chance: F64) -> Luncheo
   luncheon
 }
 
+pub fn seat_at(luncheon: Luncheon, place: Place) -> OldSeat {
+  table_name = luncheon.tables[place.table_index].name
+  OldSeat { table_name, table_index: place.table_index, number: place.number }
+}
+
+// Makes up an old plan with no thought for the rules. Some guests are new, and some have lost their
+// place or their table.
+pub fn with_old_plan(take luncheon: Luncheon, seed: Int) -> Luncheon {
+  var rng = random.stream(seed, 2), places = luncheon.places(), seats = List<OldSeat?>()
+  rng.shuffle(edit places)
+  for guest in 0..luncheon.guests.size {
+    seat = seat_at(luncheon, places[guest])
+    seats.push(match rng.below(10) {
+      0 => none
+      1 => OldSeat { ..seat, number: seat.number + 10 }
+      2 => OldSeat { table_name: "Gone {guest}", table_index: none, number: seat.number }
+      else => seat
+    })
+  }
+
+  luncheon.old_plan = OldPlan { seats }
+  luncheon
+}
+
 fn add_plans(luncheon: Luncheon, edit chosen: List<Place>, edit plans: List<Plan>) {
   guest = luncheon.guests.get(chosen.size) else {
     plans.push(Plan.of(luncheon, chosen) else panic("each guest's place was checked"))
@@ -110,6 +135,12 @@ pub fn plain_standing(luncheon: Luncheon, places: [Place]) -> Standing {
     standing.guests_with[company] += 1
     if places.count(place => place.table_index == places[at].table_index) == 1 {
       standing.sitting_alone += 1
+    }
+
+    if luncheon.old_plan is some(old_plan) and old_plan.seats[at] is some(seat) {
+      is_at_other_table = seat.table_index != places[at].table_index
+      if is_at_other_table or seat.number != places[at].number { standing.moved += 1 }
+      if is_at_other_table { standing.changed_table += 1 }
     }
   }
 

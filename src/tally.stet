@@ -2,7 +2,7 @@
 // that are in earshot of a change.
 import ./conversation { Hearing, Listening, can_hear }
 import ./fairness { Standing, company_from }
-import ./floor { Floor }
+import ./floor { Floor, old_places }
 import ./luncheon { Luncheon }
 import ./room { Place }
 
@@ -43,6 +43,9 @@ fn links_from(here: Place, places: [Place]) -> List<Link> {
   links
 }
 
+// Where a guest sat in the old plan. The place, or the whole table, may be gone.
+data Home { place: Size?, table_index: Size? }
+
 // What stays the same wherever people sit.
 pub type Acoustics {
   links: List<List<Link>>,  // for each place
@@ -50,11 +53,13 @@ pub type Acoustics {
   table_count: Size,
   ears: List<Ears>,         // for each guest
   company: List<List<u8>>,  // for each two guests, what they add to each other's company
+  homes: List<Home?>,       // for each guest
 }
 
 pub fn Acoustics.of(luncheon: Luncheon) -> Acoustics {
   places = luncheon.places()
   guests = luncheon.guests
+  old_place_of = old_places(luncheon)
   Acoustics {
     links: places.map(place => links_from(place, places)),
     table_of: places.map(place => place.table_index),
@@ -62,6 +67,9 @@ pub fn Acoustics.of(luncheon: Luncheon) -> Acoustics {
     ears: guests.map(guest => ears_of(guest.hearing, guest.listening)),
     company: guests.map(guest => {
       List.filled_by(guests.size, other => company_from(guest, guests[other], other))
+    }),
+    homes: List.filled_by(guests.size, guest => {
+      Home { place: old_place_of[guest], table_index: (try luncheon.old_seat(guest)).table_index }
     }),
   }
 }
@@ -129,6 +137,10 @@ fn Tally.count(edit self, guest: Size, place: Size, sign: Int) {
   @parties[acoustics.table_of[place]] = after
   @standing.sitting_alone += after.alone() - before.alone()
   @standing.at_silent_tables += after.in_silence() - before.in_silence()
+  if acoustics.homes[guest] is some(home) {
+    if home.place != place { @standing.moved += sign }
+    if home.table_index != acoustics.table_of[place] { @standing.changed_table += sign }
+  }
 }
 
 fn Tally.seat(edit self, guest: Size, place: Size) {

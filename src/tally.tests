@@ -7,7 +7,8 @@ import ./samples
 
 test "after any swaps, the tally is the same as a count from scratch" {
   seed = each(0..200)
-  luncheon = samples.random_luncheon(seed, 24)
+  drawn = samples.random_luncheon(seed, 24)
+  luncheon = each(drawn, samples.with_old_plan(drawn, seed))
   places = luncheon.places()
   acoustics = Acoustics.of(luncheon)
   var floor = Floor.of(first_seating(luncheon) catch _ { return })

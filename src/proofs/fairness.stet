@@ -51,8 +51,12 @@ pub proof fn only_company_is_given_up_to_prevent_a_silent_table(
   }
 }
 
+spec fn moves_no_more(a: Standing, b: Standing) -> Bool {
+  a.moved < b.moved or (a.moved == b.moved and a.changed_table <= b.changed_table)
+}
+
 // If everyone in one plan has more company than some guest has in another, the first plan wins,
-// however well the rest do in the second.
+// however well the rest do in the second. But it may move more guests only if that one is left out.
 pub proof fn the_loneliest_guest_comes_first(
   fair: Plan,
   unfair: Plan,
@@ -63,6 +67,7 @@ pub proof fn the_loneliest_guest_comes_first(
   require of_fair.describes(fair), of_unfair.describes(unfair)
   require lonely < unfair.places.size
   require every guest in 0..fair.places.size { company(fair, guest) > company(unfair, lonely) }
+  require company(unfair, lonely) == 0 or moves_no_more(of_fair, of_unfair)
 
   claim of_fair.is_better_than(of_unfair)
 
@@ -79,6 +84,7 @@ proof fn having_nobody_that_lonely_wins(a: Standing, b: Standing, least: Int) {
   require 0 <= least <= max_company, b.guests_with[least] > 0
   require a.sitting_alone == 0 <= b.sitting_alone, a.at_silent_tables == 0 <= b.at_silent_tables
   require every amount in 0..=least { a.guests_with[amount] == 0 <= b.guests_with[amount] }
+  require least == 0 or moves_no_more(a, b)
 
   claim a.is_better_than(b)
 }
