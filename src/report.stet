@@ -1,8 +1,9 @@
 // Writes out a plan for the committee.
 import text_search
 import unicode
+import ./changes { Change, changes_in }
 import ./diagram { draw_table }
-import ./old_plan { door_list_title }
+import ./old_plan { OldPlan, OldSeat, door_list_title }
 import ./plan { Plan }
 import ./room { Place, Table }
 import ./spelling
@@ -19,8 +20,10 @@ fn seat_of(plan: Plan, guest: Size) -> Text {
 }
 
 // Accents don't count, so Émile comes before Eva, and Łucja is filed under L.
+fn filing_key(name: Str) -> Text { text_search.fold(spelling.visible(name)) }
+
 fn by_name(plan: Plan, guests: [Size]) -> List<Size> {
-  guests.sorted_by(guest => text_search.fold(spelling.visible(name_of(plan, guest))))
+  guests.sorted_by(guest => filing_key(name_of(plan, guest)))
 }
 
 fn heading(title: Str) -> Text { "{title}\n{"=".repeat(unicode.display_width(title))}\n" }
@@ -99,10 +102,35 @@ fn left_out_list(plan: Plan) -> Text {
   text
 }
 
+fn old_seat_text(seat: OldSeat) -> Text { "{seat.table_name}, place {seat.number}" }
+
+// Returns the guest's name, and what has changed for them.
+fn describe(plan: Plan, change: Change) -> (Text, Text) {
+  match change {
+    :moves(guest, was) => {
+      (name_of(plan, guest), "moves from {old_seat_text(was)} to {seat_of(plan, guest)}")
+    }
+    :new(guest) => (name_of(plan, guest), "new, at {seat_of(plan, guest)}")
+    :not_coming(absentee) => (absentee.name, "not coming, was at {old_seat_text(absentee.seat)}")
+  }
+}
+
+fn change_list(plan: Plan, old_plan: OldPlan) -> Text {
+  changes = changes_in(plan, old_plan.not_coming).map(change => describe(plan, change))
+  var text = heading("Changes")
+  if changes.is_empty() { text.add("None.\n") }
+  for (name, news) in changes.sorted_by(((name, _)) => filing_key(name)) {
+    text.add("{name}: {news}\n")
+  }
+
+  text
+}
+
 pub fn report(plan: Plan) -> Text {
   var sections: List<Text> = [key]
   for shown in plan.luncheon.tables { sections.push(table_section(plan, shown)) }
   sections.push(door_list(plan))
   sections.push(left_out_list(plan))
+  if plan.luncheon.old_plan is some(old_plan) { sections.push(change_list(plan, old_plan)) }
   sections.join("\n")
 }

@@ -1,7 +1,9 @@
+import random
 import ./entries { read_entries }
 import ./first_seating { first_seating }
 import ./luncheon { Luncheon }
 import ./read_guests { read_guests }
+import ./read_old_plan { read_old_plan }
 import ./read_room { read_tables }
 import ./samples
 
@@ -122,4 +124,69 @@ test "the lists of names are in alphabetical order, whatever the accents" {
   plan = plan_for(list, List.filled_by(10, at => at + 1))
   printed = each(door_list(plan), left_out_list(plan))
   expect printed.lines()[2..].map(line => line.cut(' ').0) == names
+}
+
+fn keeping(door_lines: Str, plan: Plan) -> Plan {
+  var luncheon = copy plan.luncheon
+  luncheon.old_plan = read_old_plan("Who sits where\n{door_lines}", luncheon)
+  Plan.of(luncheon, plan.places) else panic("the old plan has no say in the rules")
+}
+
+test "changes come last, in alphabetical order, and spelled as in today's list if they can be" {
+  list = "table: Rose\nshape: round\nplaces: 6\n"
+    + ["Zoe", "Eva", "Émile", "Bo", "Ada"].map(name => "guest: {name}\nlanguages: a\n").join("")
+  plan = plan_for(list, [1, 2, 3, 4, 5])
+  door_lines = """
+    ZOE  rose, place 9
+    éric  ROSE, place 2
+    émile  lily, place 3
+    Bo  Rose, place 4
+    cy  lily, place 1
+    Ada  Rose, place 1
+    """
+  changes = """
+
+    Changes
+    =======
+    Ada: moves from Rose, place 1 to Rose, place 5
+    cy: not coming, was at lily, place 1
+    Émile: moves from lily, place 3 to Rose, place 3
+    éric: not coming, was at Rose, place 2
+    Eva: new, at Rose, place 2
+    Zoe: moves from Rose, place 9 to Rose, place 1
+
+    """
+  expect report(keeping(door_lines, plan)) == report(plan) + changes
+
+  as_it_was = door_list(plan).lines()[2..].join("\n")
+  expect report(keeping(as_it_was, plan)) == report(plan) + "\nChanges\n=======\nNone.\n"
+}
+
+test "the changes are just the differences between the two door lists" (seed: u32) {
+  var rng = random.new(seed)
+  plan = first_seating(samples.random_luncheon(seed, 24)) catch _ { return }
+  var door_lines = "", expected = List<Text>()
+  for at, place in plan.places {
+    now = "T{place.table_index}, place {place.number}"
+    was = samples.pick(edit rng, [
+      "T{place.table_index}, place {at + 11}",
+      "X{at}, place {place.number}",
+    ])
+    match rng.below(4) {
+      0 => door_lines.add("G{at}  {now}\n")
+      1 => {
+        door_lines.add("G{at}  {was}\n")
+        expected.push("G{at}: moves from {was} to {now}")
+      }
+      else => {
+        door_lines.add("H{at}  {now}\n")
+        expected.push("G{at}: new, at {now}")
+        expected.push("H{at}: not coming, was at {now}")
+      }
+    }
+  }
+
+  printed = report(keeping(door_lines, plan)).cut_text("\nChanges\n=======\n").1 else ""
+  expect printed.lines().map(line => Text(line))
+    == expected.sorted_by(line => Text(line.cut(':').0))
 }
