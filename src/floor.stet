@@ -18,10 +18,7 @@ pub fn Floor.of(plan: Plan) -> Floor {
 // Returns the place that each guest had in the old plan, if they had one and it's still there.
 pub fn old_places(luncheon: Luncheon) -> List<Size?> {
   places = luncheon.places()
-  List.filled_by(luncheon.guests.size, guest => {
-    seat = try luncheon.old_seat(guest)
-    places.find_where(place => seat.is_same_as(place))
-  })
+  List.filled_by(luncheon.guests.size, guest => places.find(try luncheon.old_place(guest)))
 }
 
 // Either place may be empty.

@@ -98,6 +98,13 @@ pub fn Luncheon.old_seat(self, guest: Int) -> read OldSeat? {
   seat
 }
 
+// Returns none if the guest is new, or their place is gone.
+pub fn Luncheon.old_place(self, guest: Size) -> Place? {
+  seat = try @old_seat(guest)
+  its_table = try @tables.get(try seat.table_index)
+  its_table.places.first_where(place => place.number == seat.number)
+}
+
 // Returns every place in the room, table by table.
 pub fn Luncheon.places(self) -> List<Place> { @tables.flat_map(each_table => each_table.places) }
 

@@ -1,0 +1,32 @@
+import random
+import ./first_seating { first_seating }
+import ./old_plan { OldPlan, OldSeat }
+import ./samples
+
+fn who_stays(plan: Plan) -> List<Int> {
+  List
+    .filled_by(plan.places.size, guest => Int(guest))
+    .filter(guest => plan.luncheon.old_seat(guest) is not none and not plan.has_moved(guest))
+}
+
+test "no seating keeps all of the same guests in their old places, and another one too" {
+  seed = each(0..300)
+  drawn = samples.with_promises(samples.random_luncheon(seed, each(3..=6)), seed, 0.1)
+  luncheon = samples.with_old_plan(drawn, seed)
+  staying = who_stays(closest_seating(first_seating(luncheon) catch _ { return }))
+  for others in samples.every_plan(luncheon).map(who_stays) {
+    expect others == staying or not staying.all(guest => others.has(guest))
+  }
+}
+
+test "nobody moves if the new guests fit in the places that are left" (seed: u32) {
+  var rng = random.new(seed), luncheon = samples.random_luncheon(seed, 40)
+  monday = first_seating(samples.with_promises(luncheon, seed, 0.1)) catch _ { return }
+  seats: List<OldSeat?> = monday.places.map(place => {
+    if rng.chance(0.3) { none } else { samples.seat_at(luncheon, place) }
+  })
+
+  luncheon.old_plan = OldPlan { seats }
+  expect who_stays(closest_seating(first_seating(luncheon))).size
+    == seats.count(seat => seat is not none)
+}
