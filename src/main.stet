@@ -1,13 +1,16 @@
-// luncheon FILE [--seed N] [--effort N]
+// luncheon FILE [--keep OLD] [--seed N] [--effort N]
 //
 // Reads the committee's list of tables, noisy spots and guests, and prints a seating plan.
 import cli
 import io
 import system
+import ./closest_seating { closest_seating }
 import ./entries { Mistake, read_entries }
 import ./first_seating { NoSeating, first_seating }
 import ./luncheon { Luncheon }
+import ./old_plan { door_list_title }
 import ./read_guests { read_guests }
+import ./read_old_plan { BadOldPlan, read_old_plan }
 import ./read_promises { read_promises }
 import ./read_room { read_tables }
 import ./report { report }
@@ -20,16 +23,19 @@ type Effort = Int where 1 <= it <= 10_000
 
 // Seats the guests of a luncheon so that everyone has someone to talk with.
 data Options {
-  file: cli.FileOrDash,  // the list of tables, noisy spots and guests, or - for standard input
-  seed: Int = 1,         // another number starts the search afresh, for another plan
-  effort: Effort = 1,    // search N times as long
+  file: cli.FileOrDash,   // the list of tables, noisy spots and guests, or - for standard input
+  keep: cli.FileOrDash?,  // a saved plan, from which as few guests as possible are moved
+  seed: Int = 1,          // another number starts the search afresh, for another plan
+  effort: Effort = 1,     // search N times as long
 }
+  where keep is not some(old_file) or old_file.text() != "-" or file.text() != "-",
+    "FILE and OLD can't both be standard input"
 
-Options is cli.Cli { file as "FILE" }
+Options is cli.Cli { file as "FILE", keep as "--keep OLD" }
 
 type NothingToSeat {}
 
-fn read_luncheon(input: [u8]) -> Luncheon {
+fn read_luncheon(input: [u8], saved_plan: [u8]? = none) -> Luncheon {
   entries = read_entries(input)
   tables = read_tables(entries)
   list = read_guests(entries)
@@ -37,6 +43,7 @@ fn read_luncheon(input: [u8]) -> Luncheon {
 
   var luncheon = Luncheon(tables, list.guests)
   read_promises(entries, edit luncheon)
+  if saved_plan is some(saved) { luncheon.old_plan = read_old_plan(saved, luncheon) }
   for warning in list.warnings {
     Log.line(
       "luncheon: warning: line {warning.line_number}: {system.unquoted_line(warning.message)}"
@@ -72,22 +79,36 @@ fn explain(reason: NoSeating) -> Text {
   }
 }
 
+fn explain_old_plan(file: cli.FileOrDash, mistake: BadOldPlan) -> Text {
+  name = if file.path() is none { "standard input" } else { file.text() }
+  match mistake {
+    :no_door_list => "{name}: expected a saved plan, with the heading \"{door_list_title}\""
+    :bad_line(line_number, message) => "{name}: line {line_number}: {message}"
+  }
+}
+
+fn read_all(file: cli.FileOrDash) -> List<u8> { io.reader_or_stdin(file.path()).read_all() }
+
 fn stop(exit_code: u8, message: Str) -> u8 {
   io.report(exit_code, "luncheon: {system.unquoted_line(message)}")
 }
 
 fn main() -> u8 {
   options = cli.read<Options>("luncheon") catch e { return cli.report(e) }
-  input = io.reader_or_stdin(options.file.path()).read_all() catch e { return stop(2, "{e}") }
-  start = first_seating(read_luncheon(input)) catch e {
+  input = read_all(options.file) catch e { return stop(2, "{e}") }
+  saved_plan = options.keep.map(file => read_all(file)) catch e { return stop(2, "{e}") }
+  start = first_seating(read_luncheon(input, saved_plan)) catch e {
     return match e {
       Mistake(mistake) => stop(1, "line {mistake.line_number}: {mistake.message}")
+      BadOldPlan(mistake) =>
+        stop(1, explain_old_plan(options.keep else panic("it was read"), mistake))
       NothingToSeat(_) => stop(1, "the list has no guests")
       NoSeating(reason) => stop(1, "can't seat everyone: {explain(reason)}")
     }
   }
 
-  plan = improve(start, options.seed, options.effort * moves_per_guest)
+  closest = if saved_plan is none { start } else { closest_seating(start) }
+  plan = improve(closest, options.seed, options.effort * moves_per_guest)
   io.with_stdout(add => add(report(plan))) catch e {
     return stop(3, "the output is incomplete: {e}")
   }

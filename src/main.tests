@@ -1,7 +1,7 @@
 // These tests run the real main on a simulated machine.
 import random
 import unicode
-import server/scenarios { CommandResult, run_command }
+import server/scenarios { CommandResult, read_file, run_command, write_file }
 import ./conversation { Guest }
 import ./room { Table }
 import ./samples
@@ -524,4 +524,165 @@ test "lists that look the same mean the same" (seed: u32) {
   (plain, pasted) = (read_luncheon(list), read_luncheon(with_invisibles(list, edit rng)))
   expect pasted.tables.map(listed => Table { ..listed, name: as_seen(listed.name) }) == plain.tables
   expect pasted.guests.map(guest => Guest { ..guest, name: as_seen(guest.name) }) == plain.guests
+}
+
+// Saves the list and the old plan, and keeps that plan.
+fn keep(list: Str, old_plan: Str) -> CommandResult {
+  write_file("list", list)
+  write_file("monday", old_plan)
+  result = run_command("list --keep monday")
+  expect read_file("monday") == old_plan
+  result
+}
+
+// Returns the lines under the heading "Changes".
+fn changes_of(result: CommandResult) -> List<Text> {
+  expect result.exit_code == 0
+  changes = result.stdout.cut_text("\n\nChanges\n=======\n").1 else panic("there are no changes")
+  changes.lines().map(line => Text(line))
+}
+
+fn round_table(name: Str, size: Int, spaces: Str = "") -> Text {
+  "table: {name}\nshape: round\nplaces: {size}\nwheelchair spaces: {spaces}\n"
+}
+
+fn guest(name: Str, details: Str = "", languages: Str = "English") -> Text {
+  "guest: {name}\nlanguages: {languages}\n{details}\n"
+}
+
+fn door_list(lines: [Text]) -> Text { "Who sits where\n==============\n{lines.join("\n")}\n" }
+
+test "one guest cancels and another comes, and nobody else moves" with scenarios {
+  list = round_table("Rose", 5, "1")
+    + "noise: Kitchen door\nlevel: loud\nnear: Rose place 3\ntable: Lily\nshape: long\nplaces: 4\n"
+    + guest("Ada", "hearing: poor")
+    + guest("Bo")
+    + guest("Cy", "wheelchair: yes")
+    + guest("Di")
+    + guest("Luz", languages: "Spanish")
+    + guest("Paco", languages: "English, Spanish")
+    + guest("Ines", "hearing: poor", "Spanish")
+  monday = door_list([
+    "Ada   Rose, place 5",
+    "Bo    Rose, place 2",
+    "Cy    Rose, place 1",
+    "Di    Lily, place 3",
+    "Eve   Rose, place 4",
+    "Luz   Lily, place 1",
+    "Paco  Lily, place 2",
+  ])
+
+  with_tool(() => {
+    tuesday = keep(list, monday)
+    expect changes_of(tuesday)
+      == ["Eve: not coming, was at Rose, place 4", "Ines: new, at Lily, place 4"]
+
+    // A plan that was printed with --keep can be kept in its turn.
+    expect keep(list, tuesday.stdout).stdout
+      == tuesday.stdout.cut_text("Changes").0 + "Changes\n=======\nNone.\n"
+  })
+}
+
+test "a guest whose one companion cancels is moved to another" with scenarios {
+  list = round_table("Rose", 4)
+    + round_table("Lily", 4)
+    + guest("Ada", "friends: Bo")
+    + guest("Bo")
+    + guest("Cy", "friends: Di")
+    + guest("Luz", "hearing: poor\nlistens: right only", "Spanish")
+    + guest("Paco", "hearing: poor", "English, Spanish")
+    + guest("Di")
+  monday = door_list([
+    "Ada   Rose, place 1",
+    "Bo    Rose, place 2",
+    "Cy    Lily, place 1",
+    "Di    Lily, place 2",
+    "Ines  Lily, place 4",
+    "Luz   Lily, place 3",
+    "Paco  Rose, place 3",
+  ])
+
+  with_tool(() => {
+    expect changes_of(keep(list, monday)) == [
+      "Ines: not coming, was at Lily, place 4",
+      "Luz: moves from Lily, place 3 to Rose, place 4",
+    ]
+  })
+}
+
+test "a couple who need a wheelchair space stay at their table, and not with their friends"
+    with scenarios {
+  list = round_table("Rose", 5, "4")
+    + round_table("Lily", 4, "1")
+    + guest("Ada", "wheelchair: yes\nfriends: Di")
+    + guest("Bo", "friends: Eve\nsits with: Ada")
+    + guest("Cy")
+    + guest("Di")
+    + guest("Eve")
+  monday = door_list([
+    "Ada  Rose, place 1",
+    "Bo   Rose, place 2",
+    "Cy   Rose, place 3",
+    "Di   Lily, place 3",
+    "Eve  Lily, place 4",
+  ])
+
+  with_tool(() => {
+    expect changes_of(keep(list, monday + "\nChanges\n=======\nEve: new, at Lily, place 4\n")) == [
+      "Ada: moves from Rose, place 1 to Rose, place 4",
+      "Bo: moves from Rose, place 2 to Rose, place 5",
+    ]
+  })
+}
+
+test "nobody is moved just to join a friend, but a promise outranks the old plan" with scenarios {
+  list = round_table("Rose", 4)
+    + round_table("Lily", 2)
+    + guest("Ada", "friends: Cy")
+    + guest("Bo")
+    + guest("Cy")
+    + guest("Di")
+  monday = door_list([
+    "DI     lily, place 1",
+    "ada  Rose, place 1",
+    "Bo         ROSE, place 3",
+    "Cy  Lily, place 2",
+  ])
+
+  with_tool(() => {
+    expect changes_of(keep(list, monday)) == ["None."]
+    expect changes_of(keep(list + "sits at: Lily place 2", monday)) == [
+      "Cy: moves from Lily, place 2 to Lily, place 1",
+      "Di: moves from Lily, place 1 to Lily, place 2",
+    ]
+  })
+}
+
+test "an old plan with a mistake gets no plan, and no warnings" with scenarios {
+  with_tool(() => {
+    expect keep(pair, door_list(["Fay  Rose, place 1", "Émile  Rose, place 1"]))
+      == refusal("monday: line 4: Rose, place 1 is already taken, on line 3")
+    expect keep(pair, "")
+      == refusal("monday: expected a saved plan, with the heading \"Who sits where\"")
+    expect run_command("pair --keep -", input: door_list(["Fay"])) == refusal(
+      "standard input: line 3: expected a name, two spaces and a place, as in \"Ada  Rose, place 3\""
+    )
+  })
+}
+
+test "either file may be standard input, but not both, and the old plan has to be there"
+    with scenarios {
+  with_tool(() => {
+    monday = run_command("pair").stdout
+    kept = keep(pair, monday)
+    expect kept
+      == CommandResult { stdout: "{monday}\nChanges\n=======\nNone.\n", stderr: french_warning }
+    expect run_command("pair --keep -", input: monday) == kept
+    expect run_command("- --keep monday", input: pair) == kept
+
+    both = run_command("- --keep -", input: pair)
+    expect both.exit_code == 2 and both.stdout == "" and both.stderr.contains("standard input")
+    expect run_command("pair --keep x")
+      == CommandResult { exit_code: 2, stderr: "luncheon: \"x\": no such file or folder\n" }
+  })
 }
