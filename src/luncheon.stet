@@ -105,6 +105,11 @@ pub fn Luncheon.old_place(self, guest: Size) -> Place? {
   its_table.places.first_where(place => place.number == seat.number)
 }
 
+// Whether any other guest shares a language with this one.
+pub fn Luncheon.has_speaker_for(self, guest: Size) -> Bool {
+  any at, other in @guests { at != guest and other.shares_language_with(@guests[guest]) }
+}
+
 // Returns every place in the room, table by table.
 pub fn Luncheon.places(self) -> List<Place> { @tables.flat_map(each_table => each_table.places) }
 

@@ -4,7 +4,6 @@
 import cli
 import io
 import system
-import ./closest_seating { closest_seating }
 import ./entries { Mistake, read_entries }
 import ./first_seating { NoSeating, first_seating }
 import ./luncheon { Luncheon }
@@ -107,8 +106,7 @@ fn main() -> u8 {
     }
   }
 
-  closest = if saved_plan is none { start } else { closest_seating(start) }
-  plan = improve(closest, options.seed, options.effort * moves_per_guest)
+  plan = improve(start, options.seed, options.effort * moves_per_guest)
   io.with_stdout(add => add(report(plan))) catch e {
     return stop(3, "the output is incomplete: {e}")
   }

@@ -13,19 +13,19 @@ const max_mending_swaps = 10
 const max_group = 12
 
 // The places of one table.
-data Span { start: Size, size: Size }
+pub data Span { start: Size, size: Size }
 
 fn Span.around(self, place: Size, steps: Int) -> Size {
   @start + (place - @start + steps).floor_mod(@size)
 }
 
-fn Span.any_place(self, edit rng: random.Rng) -> Size { @start + rng.below(@size) }
+pub fn Span.any_place(self, edit rng: random.Rng) -> Size { @start + rng.below(@size) }
 
 pub type Mover {
   luncheon: read Luncheon,
-  table_of: List<Span>,         // for each place
-  beside: List<List<Size>>,     // for each place
-  fits_wheelchair: List<Bool>,  // for each place
+  pub readonly table_of: List<Span>,  // for each place
+  beside: List<List<Size>>,           // for each place
+  fits_wheelchair: List<Bool>,        // for each place
   wheelchair_spaces: List<Size>,
   promised: List<Size?>,            // for each guest
   speakers: Map<Text, List<Size>>,  // for each language
@@ -79,16 +79,18 @@ pub fn Mover.undo(edit self) {
   while @swaps.pop() is some((a, b)) { @floor.swap(a, b) }
 }
 
+// Picks someone who speaks one of this guest's languages. It may be the guest.
+pub fn Mover.any_speaker(self, guest: Size, edit rng: random.Rng) -> Size? {
+  language = try rng.choice(@luncheon.guests[guest].languages)
+  rng.choice(@speakers.get(language) else panic("every guest's languages were listed"))
+}
+
 // Picks the guest, a friend of theirs or someone who speaks their language.
 fn Mover.someone_to_join(self, guest: Size, edit rng: random.Rng) -> Size? {
-  listed = @luncheon.guests[guest]
   match rng.below(3) {
     0 => guest
-    1 => rng.choice(listed.friends)
-    else => {
-      language = try rng.choice(listed.languages)
-      rng.choice(@speakers.get(language) else panic("every guest's languages were listed"))
-    }
+    1 => rng.choice(@luncheon.guests[guest].friends)
+    else => @any_speaker(guest, edit rng)
   }
 }
 
@@ -135,11 +137,8 @@ fn Mover.mend(edit self, place: Size, edit rng: random.Rng) -> Bool {
   true
 }
 
-// Moves this guest. Returns false, with the seating unchanged, if the move came to nothing.
-pub fn Mover.try_move(edit self, guest: Size, edit rng: random.Rng) -> Bool {
-  @swaps.clear()
-  @swap_at_random(guest, edit rng)
-
+// Mends what the latest swaps broke, or else undoes them and returns false.
+fn Mover.settle(edit self, edit rng: random.Rng) -> Bool {
   // Only a swap can break a rule, so once both ends of every swap are in order, everything is.
   limit = @swaps.size + max_mending_swaps
   var checked = 0
@@ -154,4 +153,40 @@ pub fn Mover.try_move(edit self, guest: Size, edit rng: random.Rng) -> Bool {
   }
 
   true
+}
+
+// Moves this guest. Returns false, with the seating unchanged, if the move came to nothing.
+pub fn Mover.try_move(edit self, guest: Size, edit rng: random.Rng) -> Bool {
+  @swaps.clear()
+  @swap_at_random(guest, edit rng)
+  @settle(edit rng)
+}
+
+// Like `try_move`, but begins by swapping these two places.
+pub fn Mover.try_swap(edit self, from: Size, to: Size, edit rng: random.Rng) -> Bool {
+  @swaps.clear()
+  @swap(from, to)
+  @settle(edit rng)
+}
+
+// Like `try_swap`, but some neighbors on one side come along, who may do well only together.
+pub fn Mover.try_swap_rows(edit self, from: Size, to: Size, edit rng: random.Rng) -> Bool {
+  @swaps.clear()
+  (here, there) = (@table_of[from], @table_of[to])
+  most = min(min(here.size, there.size), max_group)
+  group = min(most, 2 + rng.below(1 + rng.below(most)))
+  (from_step, to_step) = (2 * rng.below(2) - 1, 2 * rng.below(2) - 1)
+  for step in 0..group {
+    @swap(here.around(from, step * from_step), there.around(to, step * to_step))
+  }
+
+  @settle(edit rng)
+}
+
+// Changes to another seating, in one move.
+pub fn Mover.move_to(edit self, other: Floor) {
+  @swaps.clear()
+  for guest, place in other.place_of {
+    if @floor.place_of[guest] != place { @swap(@floor.place_of[guest], place) }
+  }
 }

@@ -6,9 +6,16 @@ test "a move keeps the rules, is made of its swaps, and can be undone" {
   luncheon = samples.with_promises(samples.random_luncheon(seed, each(5, 20)), seed, each(0.0, 0.2))
   var mover = Mover(luncheon, Floor.of(first_seating(luncheon) catch _ { return }))
   var rng = random.new(seed)
-  for _ in 0..100 {
+  for _ in 0..200 {
     before = copy mover.floor
-    if not mover.try_move(rng.below(luncheon.guests.size), edit rng) {
+    (from, to) = (rng.below(before.guest_at.size), rng.below(before.guest_at.size))
+    is_made = match rng.below(4) {
+      0 => mover.try_swap(from, to, edit rng)
+      1 => mover.try_swap_rows(from, to, edit rng)
+      else => mover.try_move(rng.below(luncheon.guests.size), edit rng)
+    }
+
+    if not is_made {
       expect mover.floor == before
       continue
     }

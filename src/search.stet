@@ -3,10 +3,12 @@
 // guests.
 import parallel
 import random
+import ./closest_seating { closest_seating }
 import ./fairness { Standing, best_of, max_company }
 import ./floor { Floor }
 import ./moves { Mover }
 import ./plan { Plan }
+import ./repair { repair }
 import ./tally { Acoustics, Tally }
 
 // This doesn't depend on the number of cores, so a seed gives the same plan on any of them.
@@ -103,11 +105,19 @@ fn Walk.cool(edit self, from_stage: Int, to_stage: Int, moves: Int, edit rng: ra
   }
 }
 
-fn run(plan: Plan, acoustics: Acoustics, moves: Int, edit rng: random.Rng) -> Floor {
-  // Who is left out or alone comes first, so that's settled before silent tables cost anything.
+fn early_part(moves: Int) -> Int { moves * settled_stage / stages }
+
+// Who is left out or alone comes first, so that's settled before silent tables cost anything.
+fn settled(plan: Plan, acoustics: Acoustics, moves: Int, edit rng: random.Rng) -> Walk {
+  from plan, acoustics
+
   var walk = Walk(plan, acoustics, Floor.of(plan))
-  early_moves = moves * settled_stage / stages
-  walk.cool(0, settled_stage, early_moves, edit rng)
+  walk.cool(0, settled_stage, early_part(moves), edit rng)
+  walk
+}
+
+fn run(plan: Plan, acoustics: Acoustics, moves: Int, edit rng: random.Rng) -> Floor {
+  var walk = settled(plan, acoustics, moves, edit rng)
 
   // Breaking up a silent table may leave a guest out on the way, so it takes heat again.
   if walk.tally.standing.at_silent_tables > 0 or walk.best.standing.at_silent_tables > 0 {
@@ -116,7 +126,7 @@ fn run(plan: Plan, acoustics: Acoustics, moves: Int, edit rng: random.Rng) -> Fl
     walk.cool(reheated_stage, stages, moves / 2, edit rng)
   } else {
     walk.minds_silence = true
-    walk.cool(settled_stage, stages, moves - early_moves, edit rng)
+    walk.cool(settled_stage, stages, moves - early_part(moves), edit rng)
   }
 
   // The costs of well-off guests are too small to have counted yet, so finish by the exact order.
@@ -128,17 +138,49 @@ fn run(plan: Plan, acoustics: Acoustics, moves: Int, edit rng: random.Rng) -> Fl
   finish.best.floor
 }
 
+// Makes several independent runs of a search, and returns the best of their plans and this one.
+fn best_run(plan: Plan, seed: Int, search: fn(edit random.Rng) -> Floor) -> Plan {
+  claim result.luncheon == plan.luncheon
+  claim not Standing.of(plan).is_better_than(Standing.of(result))
+
+  found = parallel.filled_by(independent_runs, index => {
+    var rng = random.stream(seed, index)
+    search(edit rng)
+  })
+
+  proposed = found.map(floor => floor.to_plan(plan.luncheon) else panic("a move broke a rule"))
+  best_of(plan, proposed)
+}
+
+// Whether no plan could leave fewer guests out, alone or at silent tables.
+fn is_plainly_harmless(plan: Plan) -> Bool {
+  Standing.of(plan).at_silent_tables == 0
+    and plan.left_out().all(guest => not plan.luncheon.has_speaker_for(guest))
+}
+
+fn improve_on_old_plan(start: Plan, acoustics: Acoustics, seed: Int, moves: Int) -> Plan {
+  closest = closest_seating(start)
+  var found = best_run(closest, seed, (edit rng) => repair(closest, acoustics, moves / 5, edit rng))
+  var moves_left = moves - moves / 5
+
+  // It may take more than a repair to help someone, so do what a fresh search would do for them.
+  if not is_plainly_harmless(found) {
+    found =
+      best_run(found, seed, (edit rng) => settled(start, acoustics, moves, edit rng).best.floor)
+    moves_left -= moves / 5
+  }
+
+  repaired = best_run(found, seed, (edit rng) => repair(found, acoustics, moves_left, edit rng))
+  best_of(start, [closest, repaired])
+}
+
 // Returns the best plan that it finds, which is no worse than the one that it's given.
 pub fn improve(plan: Plan, seed: Int, moves_per_guest: Int) -> Plan {
   claim result.luncheon == plan.luncheon
   claim not Standing.of(plan).is_better_than(Standing.of(result))
 
   acoustics = Acoustics.of(plan.luncheon)
-  found = parallel.filled_by(independent_runs, index => {
-    var rng = random.stream(seed, index)
-    run(plan, acoustics, moves_per_guest * plan.places.size, edit rng)
-  })
-
-  proposed = found.map(floor => floor.to_plan(plan.luncheon) else panic("a move broke a rule"))
-  best_of(plan, proposed)
+  moves = moves_per_guest * plan.places.size
+  if plan.luncheon.old_plan is not none { return improve_on_old_plan(plan, acoustics, seed, moves) }
+  best_run(plan, seed, (edit rng) => run(plan, acoustics, moves, edit rng))
 }

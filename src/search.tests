@@ -1,6 +1,7 @@
 import ./conversation { Guest }
 import ./first_seating { first_seating }
 import ./luncheon { Luncheon }
+import ./old_plan { OldPlan }
 import ./room { Table }
 import ./samples
 
@@ -105,4 +106,26 @@ test "in a small room, a table is silent only to spare someone being left out or
   luncheon = Luncheon(drawn.tables, guests)
   found = improve(first_seating(luncheon) catch _ { return }, 1, 1000)
   expect harms_of(found) == samples.every_plan(luncheon).map(harms_of).min()
+}
+
+test "with an old plan, no seating of a small room is better than the one that's found" {
+  set_time_limit(120s)
+  seed = each(0..100)
+  drawn = samples.with_promises(samples.random_luncheon(seed, each(3..=7)), seed, 0.1)
+  luncheon = samples.with_old_plan(drawn, seed)
+  found = standing_of(improve(first_seating(luncheon) catch _ { return }, 1, 1000))
+  expect not samples.every_plan(luncheon).any(plan => standing_of(plan).is_better_than(found))
+}
+
+test "however short the search, an old plan that still fits is changed only to help someone" (
+  seed: u32,
+) {
+  var luncheon = samples.random_luncheon(seed, 16)
+  monday = improve(first_seating(luncheon) catch _ { return }, seed, each(0, 50))
+  luncheon.old_plan = OldPlan {
+    seats: monday.places.map(place => samples.seat_at(luncheon, place)),
+  }
+
+  found = improve(first_seating(luncheon), seed, each(0, 50))
+  expect found.places == monday.places or harms_of(found) < harms_of(monday)
 }

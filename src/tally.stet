@@ -1,5 +1,6 @@
 // Keeps a seating's standing up to date as guests change places, by looking only at the few places
 // that are in earshot of a change.
+import random
 import ./conversation { Hearing, Listening, can_hear }
 import ./fairness { Standing, company_from }
 import ./floor { Floor, old_places }
@@ -108,6 +109,17 @@ pub fn Tally.of(acoustics: Acoustics, floor: Floor) -> Tally {
 
 pub fn Tally.is_silent_at(self, place: Size) -> Bool {
   @parties[@acoustics.table_of[place]].in_silence() > 0
+}
+
+// Picks a place where this guest and whoever is at `near` would hear each other. It may miss one.
+pub fn Tally.place_in_earshot(self, guest: Size, near: Size, edit rng: random.Rng) -> Size? {
+  (ears, their_ears) = (@acoustics.ears[guest], @acoustics.ears[try @guest_at[near]])
+  for _ in 0..4 {
+    link = try rng.choice(@acoustics.links[near])
+    if (link.ears_here & their_ears) != 0 and (link.ears_there & ears) != 0 { return link.place }
+  }
+
+  none
 }
 
 fn Tally.add_company(edit self, guest: Size, amount: Int) {
