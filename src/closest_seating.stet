@@ -5,6 +5,10 @@ import ./luncheon { Luncheon }
 import ./plan { Plan, keeps_the_rules }
 import ./room { Place }
 
+// This is enough for a handful of changes. After many, a trial in a large room is slow, and the
+// search sends the remaining guests back sooner.
+const max_trials = 64
+
 pub spec fn moves_nobody(luncheon: Luncheon, places: [Place]) -> Bool {
   every guest, place in places {
     if luncheon.old_seat(guest) is some(seat) { seat.is_same_as(place) }
@@ -28,23 +32,33 @@ fn seating_for(held: Luncheon) -> List<Place>? {
   plan.places
 }
 
-// Holds each guest in turn, unless that leaves no way to seat everyone. Few guests are in the way,
-// so it tries many at once, and halves a group that fails.
+// Whether this guest's old place is still there, and is beside that of any partner.
+fn could_stay(luncheon: Luncheon, guest: Size) -> Bool {
+  place = luncheon.old_place(guest) else return false
+  partner = luncheon.guests[guest].partner else return true
+  luncheon.old_place(partner) is some(other) and place.is_beside(other)
+}
+
+// Holds guests, unless that leaves no way to seat everyone. Few are in the way, so it tries many at
+// once, and halves a group that fails.
 fn hold_as_many_as_fit(start: Plan) -> List<Place> {
   luncheon = start.luncheon
-  by_old_table = List
-    .filled_by(start.places.size, guest => Size(guest))
-    .sorted_by(guest => luncheon.old_place(guest)?.table_index else luncheon.tables.size)
+  var groups = Deque<List<Size>>(), held = copy luncheon, places = copy start.places
+  groups.push_back(
+    List
+      .filled_by(start.places.size, guest => Size(guest))
+      .filter(guest => could_stay(luncheon, guest))
+      .sorted_by(guest => luncheon.old_place(guest)?.table_index else panic("they could stay"))
+  )
 
-  var held = copy luncheon, places = copy start.places, groups: List<List<Size>> = [by_old_table]
-  while groups.pop() is some(group) {
+  for _ in 0..max_trials {
+    group = groups.pop_front() else break
     trial = holding(held, group)
-    if trial.promised == held.promised { continue }
     if seating_for(trial) is some(found) {
       (held, places) = (trial, found)
     } else if group.size > 1 {
-      groups.push(group[group.size / 2..])
-      groups.push(group[..group.size / 2])
+      groups.push_back(group[..group.size / 2])
+      groups.push_back(group[group.size / 2..])
     }
   }
 

@@ -9,13 +9,16 @@ fn who_stays(plan: Plan) -> List<Int> {
     .filter(guest => plan.luncheon.old_seat(guest) is not none and not plan.has_moved(guest))
 }
 
-test "no seating keeps all of the same guests in their old places, and another one too" {
+test "in a small room, no other guest could stay too, except by leaving their partner to move" {
   seed = each(0..300)
   drawn = samples.with_promises(samples.random_luncheon(seed, each(3..=6)), seed, 0.1)
   luncheon = samples.with_old_plan(drawn, seed)
   staying = who_stays(closest_seating(first_seating(luncheon) catch _ { return }))
   for others in samples.every_plan(luncheon).map(who_stays) {
-    expect others == staying or not staying.all(guest => others.has(guest))
+    if not staying.all(guest => others.has(guest)) { continue }
+    for guest in others.filter(other => not staying.has(other)) {
+      expect luncheon.guests[guest].partner is some(partner) and not others.has(partner)
+    }
   }
 }
 
