@@ -5,6 +5,8 @@ import ./luncheon { Luncheon }
 import ./plan { Plan, keeps_the_rules }
 import ./room { Place }
 
+part proofs/closest_seating
+
 // This is enough for a handful of changes. After many, a trial in a large room is slow, and the
 // search sends the remaining guests back sooner.
 const max_trials = 64
@@ -15,10 +17,22 @@ pub spec fn moves_nobody(luncheon: Luncheon, places: [Place]) -> Bool {
   }
 }
 
+// Each of today's guests is in the old plan, and has the same place.
+pub spec fn is_the_old_plan(plan: Plan) -> Bool {
+  every guest, place in plan.places {
+    plan.luncheon.old_seat(guest) is some(seat) and seat.is_same_as(place)
+  }
+}
+
 // Promises these guests their old places, where those can be promised.
 fn holding(luncheon: Luncheon, guests: [Size]) -> Luncheon {
+  claim holds_in_place(result, luncheon, guests)
+
   var held = copy luncheon
-  for guest in guests {
+  for at, guest in guests {
+    invariant holds_in_place(held, luncheon, guests[..at])
+
+    proof if guest < luncheon.guests.size { old_places_are_found(luncheon, guest) }
     if held.promised[guest] is none and luncheon.old_place(guest) is some(place) {
       held.promise(guest, place) catch _ {}
     }
@@ -28,6 +42,11 @@ fn holding(luncheon: Luncheon, guests: [Size]) -> Luncheon {
 }
 
 fn seating_for(held: Luncheon) -> List<Place>? {
+  claim if result is some(places) { keeps_the_rules(held, places) }
+  claim if result is none {
+    every places: List<Place> { not keeps_the_rules(held, places) }
+  }
+
   plan = seat_everyone(held) catch _ { return none }
   plan.places
 }
@@ -74,6 +93,11 @@ pub fn closest_seating(start: Plan) -> Plan {
     if keeps_the_rules(start.luncheon, places) and moves_nobody(start.luncheon, places) {
       moves_nobody(start.luncheon, result.places)
     }
+  }
+
+  // So an old plan that still seats everyone is the answer.
+  claim every kept: Plan {
+    if kept.luncheon == start.luncheon and is_the_old_plan(kept) { result == kept }
   }
 
   everyone = List.filled_by(start.places.size, guest => Size(guest))

@@ -3,8 +3,8 @@
 // guests.
 import parallel
 import random
-import ./closest_seating { closest_seating }
-import ./fairness { Standing, best_of, max_company }
+import ./closest_seating { closest_seating, is_the_old_plan }
+import ./fairness { Standing, best_of, max_company, nobody_has_moved }
 import ./floor { Floor }
 import ./moves { Mover }
 import ./plan { Plan }
@@ -159,6 +159,14 @@ fn is_plainly_harmless(plan: Plan) -> Bool {
 }
 
 fn improve_on_old_plan(start: Plan, acoustics: Acoustics, seed: Int, moves: Int) -> Plan {
+  claim result.luncheon == start.luncheon
+  claim not Standing.of(start).is_better_than(Standing.of(result))
+  claim every kept: Plan {
+    if kept.luncheon == start.luncheon and is_the_old_plan(kept) {
+      not Standing.of(kept).is_better_than(Standing.of(result))
+    }
+  }
+
   closest = closest_seating(start)
   var found = best_run(closest, seed, (edit rng) => repair(closest, acoustics, moves / 5, edit rng))
   var moves_left = moves - moves / 5
@@ -178,6 +186,17 @@ fn improve_on_old_plan(start: Plan, acoustics: Acoustics, seed: Int, moves: Int)
 pub fn improve(plan: Plan, seed: Int, moves_per_guest: Int) -> Plan {
   claim result.luncheon == plan.luncheon
   claim not Standing.of(plan).is_better_than(Standing.of(result))
+
+  // If the old plan still seats everyone by the rules, nobody moves just for more company.
+  claim every kept: Plan {
+    if Standing.of(kept) returns of_kept and Standing.of(result) returns of_result {
+      if kept.luncheon == plan.luncheon and is_the_old_plan(kept) {
+        nobody_has_moved(result) or of_result.harms() < of_kept.harms()
+      }
+    }
+  } by {
+    if nobody_has_moved(kept) { fairness.nobody_is_moved_just_for_company(kept, result) }
+  }
 
   acoustics = Acoustics.of(plan.luncheon)
   moves = moves_per_guest * plan.places.size

@@ -51,6 +51,25 @@ pub proof fn only_company_is_given_up_to_prevent_a_silent_table(
   }
 }
 
+pub spec fn nobody_has_moved(plan: Plan) -> Bool {
+  every guest in 0..plan.places.size { not plan.has_moved(guest) }
+}
+
+// To rank as high as a plan that moves nobody, one that moves anyone has to do less harm.
+pub proof fn nobody_is_moved_just_for_company(kept: Plan, other: Plan) {
+  require nobody_has_moved(kept)
+
+  claim every of_kept: Standing, of_other: Standing {
+    if of_kept.describes(kept)
+        and of_other.describes(other)
+        and not of_kept.is_better_than(of_other) {
+      nobody_has_moved(other) or of_other.harms() < of_kept.harms()
+    }
+  }
+
+  prove every guest in 0..other.places.size { range_list(0, other.places.size)[guest] == guest }
+}
+
 spec fn moves_no_more(a: Standing, b: Standing) -> Bool {
   a.moved < b.moved or (a.moved == b.moved and a.changed_table <= b.changed_table)
 }

@@ -13,12 +13,18 @@ proof fn no_more_than_the_room_has(used: [Place], luncheon: Luncheon) {
 
   claim used.size <= all_places(luncheon).size
   claim spaces_in(used) <= spaces_in(all_places(luncheon))
+  claim open_spaces_in(used, luncheon) <= open_spaces_in(all_places(luncheon), luncheon)
 
   pigeonhole(used, place => place, all_places(luncheon))
   pigeonhole(
     used.filter(place => place.fits_wheelchair),
     place => place,
     all_places(luncheon).filter(place => place.fits_wheelchair),
+  )
+  pigeonhole(
+    used.filter(place => luncheon.is_open_space(place)),
+    place => place,
+    all_places(luncheon).filter(place => luncheon.is_open_space(place)),
   )
 }
 
@@ -115,12 +121,7 @@ proof fn couples_leave_enough_spaces(
   promised_places_are_their_own(luncheon, places)
   prove open_spaces_in(lone_places, luncheon) == lone.size
   prove lone_places.all_distinct(place => place)
-  prove (paired + lone_places).all_distinct(place => place)
-  pigeonhole(
-    (paired + lone_places).filter(place => luncheon.is_open_space(place)),
-    place => place,
-    all_places(luncheon).filter(place => luncheon.is_open_space(place)),
-  )
+  no_more_than_the_room_has(paired + lone_places, luncheon)
 }
 
 proof fn couples_sit_in_pairs(luncheon: Luncheon, couples: [Couple], places: [Place]) {

@@ -25,6 +25,8 @@ pub spec fn plus(totals: Totals, kind: Kind) -> Totals {
 }
 
 pub spec fn totals_of(pairs: [Pair], needs: Needs) -> Totals {
+  claim result.one_space + result.two_spaces <= result.size
+
   last = pairs.last()
     else return Totals { promised: 0, size: 0, one_space: 0, two_spaces: 0, partner_spaces: 0 }
 
@@ -117,6 +119,31 @@ proof fn past_a_free_place(pairs: [Pair], index: Int, number: Int, needs: Needs)
   claim so_far(pairs, index, number, needs) == so_far(pairs, index, number - 1, needs)
 }
 
+proof fn only_one_ends_here(pairs: [Pair], at: Int, index: Int, number: Int, needs: Needs) {
+  require 0 <= at < pairs.size,
+    every other, pair in pairs { ends_at(pair, index, number) == (other == at) }
+
+  claim so_far(pairs, index, number, needs)
+    == plus(so_far(pairs, index, number - 1, needs), needs.kind_of(pairs[at]))
+
+  earlier = pairs[..pairs.size - 1]
+  if at == earlier.size {
+    past_a_free_place(earlier, index, number, needs)
+  } else {
+    only_one_ends_here(earlier, at, index, number, needs)
+  }
+}
+
+proof fn no_more_than_in_all(pairs: [Pair], index: Int, number: Int, needs: Needs) {
+  claim so_far(pairs, index, number, needs).one_space <= totals_of(pairs, needs).one_space
+  claim so_far(pairs, index, number, needs).two_spaces <= totals_of(pairs, needs).two_spaces
+  claim so_far(pairs, index, number, needs).partner_spaces <= totals_of(pairs, needs).partner_spaces
+
+  if pairs.size > 0 {
+    no_more_than_in_all(pairs[..pairs.size - 1], index, number, needs)
+  }
+}
+
 proof fn past_a_pair(pairs: [Pair], at: Int, index: Int, number: Int, needs: Needs) {
   require is_allowed(pairs, needs), 0 <= at < pairs.size, ends_at(pairs[at], index, number)
 
@@ -125,6 +152,9 @@ proof fn past_a_pair(pairs: [Pair], at: Int, index: Int, number: Int, needs: Nee
   claim is_within(so_far(pairs, index, number, needs), needs)
   claim needs.can_use(pairs[at])
   claim is_free(pairs, pairs[at].first.table_index, pairs[at].first.number)
+
+  only_one_ends_here(pairs, at, index, number, needs)
+  no_more_than_in_all(pairs, index, number, needs)
 }
 
 // The row's places follow each other at one table, and a pair that ends inside it lies in it.
