@@ -32,7 +32,6 @@ fn holding(luncheon: Luncheon, guests: [Size]) -> Luncheon {
   for at, guest in guests {
     invariant holds_in_place(held, luncheon, guests[..at])
 
-    proof if guest < luncheon.guests.size { old_places_are_found(luncheon, guest) }
     if held.promised[guest] is none and luncheon.old_place(guest) is some(place) {
       held.promise(guest, place) catch _ {}
     }

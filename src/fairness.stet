@@ -89,6 +89,7 @@ pub fn Standing.of(plan: Plan) -> Standing {
   companies = List.filled_by(plan.places.size, guest => company_in(plan, guest))
   var standing = Standing {}
   for at, own in plan.places {
+    // Each count is right for the guests before this one.
     invariant every amount in 0..=max_company {
       standing.guests_with[amount]
         == range_list(0, at).count(guest => company(plan, guest) == amount)

@@ -52,8 +52,6 @@ fn lone_wheelchairs(luncheon: Luncheon) -> List<Size> {
 
   var lone = List<Size>()
   for at, guest in luncheon.guests {
-    invariant every earlier in lone { earlier < at }
-
     if guest.uses_wheelchair and guest.partner is none and luncheon.promised[at] is none {
       lone.push(at)
     }

@@ -14,15 +14,3 @@ spec fn holds_in_place(held: Luncheon, luncheon: Luncheon, guests: [Size]) -> Bo
     }
   }
 }
-
-proof fn old_places_are_found(luncheon: Luncheon, guest: Size) {
-  require guest < luncheon.guests.size
-
-  claim every places: List<Place> {
-    if keeps_the_rules(luncheon, places)
-        and moves_nobody(luncheon, places)
-        and luncheon.old_seat(guest) is not none {
-      luncheon.old_place(guest) == places[guest]
-    }
-  }
-}

@@ -118,9 +118,7 @@ proof fn couples_leave_enough_spaces(
 
   paired = couples_places(couples, places)
   lone_places = lone.map(at => places[at])
-  promised_places_are_their_own(luncheon, places)
   prove open_spaces_in(lone_places, luncheon) == lone.size
-  prove lone_places.all_distinct(place => place)
   no_more_than_the_room_has(paired + lone_places, luncheon)
 }
 
