@@ -116,8 +116,8 @@ fn Repair.involve_around(edit self, place: Size) {
   }
 }
 
-// Picks the first of a few guests who is in trouble, or else the last of them. Returns none once
-// everyone who was involved has settled.
+// Picks one of those who are involved, and favors the ones in trouble. Returns none once they have
+// all settled.
 fn Repair.guest_to_move(edit self, edit rng: random.Rng) -> Size? {
   while not @involved.is_empty() {
     at = rng.below(@involved.size)

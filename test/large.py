@@ -1,6 +1,8 @@
 #!/usr/bin/env python3
 """Seats a large luncheon with the built program, $PROGRAM, and checks the printed plan against
-README.md's rules, which are written out again here. An argument sets the number of guests."""
+README.md's rules, which are written out again here. Then it keeps that plan through a few changes. An
+argument sets the number of guests."""
+import itertools
 import os
 import random
 import re
@@ -93,3 +95,36 @@ for name, guest in guests.items():
 
 silent = [name for name in guests if not printed[name][1]]
 assert re.findall(r"^(G\d+) \(", left_out, re.M) == silent == ["G0"], left_out
+
+# Then one guest cancels, another comes, and a third is promised someone else's place.
+with open("monday.txt", "w") as monday:
+    monday.write(plan.stdout)
+walkers = [name for name in guests if int(name[1:]) % 5 == 2 and guests[name]["wheelchair"] == "no"]
+gone, host, displaced = walkers[:3]
+lines[lines.index(f"guest: {gone}")] = "guest: Newcomer"
+lines.insert(lines.index(f"guest: {host}") + 1, "sits at: %s place %d" % seats[displaced])
+command += ["--keep", "monday.txt"]
+kept = subprocess.run(command, input="\n".join(lines), capture_output=True, text=True, check=True)
+before, after = [
+    dict(re.findall(r"^(\w+)  +(T\d+, place \d+)$", printed.stdout, re.M)) for printed in (plan, kept)
+]
+assert after[host] == before[displaced], "the promise is kept"
+
+moved = [name for name in before if name != gone and before[name] != after[name]]
+changes = {name: f"moves from {before[name]} to {after[name]}" for name in moved}
+changes |= {gone: f"not coming, was at {before[gone]}", "Newcomer": f"new, at {after['Newcomer']}"}
+expected = "".join(f"{name}: {changes[name]}\n" for name in sorted(changes))
+assert kept.stdout.endswith("\n\nChanges\n=======\n" + expected), kept.stdout.split("Changes")[1]
+
+# Nobody else moves, unless every way of seating the displaced guest and the new one leaves someone out.
+guests["Newcomer"] = guests.pop(gone)
+del seats[gone]
+seats[host] = seats.pop(displaced)
+places = {(name, number + 1) for name, table in tables.items() for number in range(table["size"])}
+two_will_do = False
+for pair in itertools.permutations(places - set(seats.values()), 2):
+    seats[displaced], seats["Newcomer"] = pair
+    parties = [[name for name in guests if seats[name][0] == table] for table in tables]
+    out = [a for party in parties for a in party if not any(can_talk(a, b) for b in party)]
+    two_will_do |= out == ["G0"]
+assert (len(moved) == 2) == two_will_do, moved
