@@ -49,7 +49,7 @@ None.
 - Only one mistake is reported at a time, and it may not be the earliest in the list. A list with no
   guests is a mistake.
 - A table has 1 to 1,000 places. There's no limit on tables or guests. A room with tables that large
-  may be slow.
+  may be slow, and so may one of a thousand guests where dozens of couples have one promised place.
 - A long table with an odd number of places has the extra one at place 1, facing nobody.
 - A noise reaches only the places that it names. One that's listed twice counts twice, since a room
   may have two fans.

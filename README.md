@@ -10,8 +10,9 @@ for the door, and anyone who is still left out, with the reason.
 The same list always gives the same plan. `--seed 2` searches afresh, and `--effort 10` searches ten
 times as long. On four cores, 40 guests take about a second, 300 take ten and 1,000 take forty.
 
-It exits with 0 if it printed a plan, even with someone left out, with 1 if the list has a mistake or
-can't be seated, with 2 for a wrong option or a file that it can't read, and with 3 if output was lost.
+It exits with 0 if it printed a plan, even with someone left out, with 1 if the list or the old plan
+has a mistake or the guests can't be seated, with 2 for a wrong option or a file that it can't read,
+and with 3 if output was lost.
 
 ## Writing the list
 The list is a plain text file. Capitals and indentation don't matter, entries can come in any order,
@@ -76,6 +77,38 @@ table has no places at its ends.
       4 ( ) 2         5 | | 2
          3            4 | | 3
 
+## Late changes
+1. On Monday, save the plan that you print.
+
+       tmp/luncheon list.txt > monday.txt
+
+2. When someone cancels or brings a sister, change `list.txt`.
+3. Make the new plan with `--keep`, and save it under a new name.
+
+       tmp/luncheon list.txt --keep monday.txt > thursday.txt
+
+4. Rewrite the place cards of the guests under "Changes", at the end. If more changes come, keep
+   `thursday.txt` in the same way.
+
+       Changes
+       =======
+       Ada: moves from Rose, place 3 to Lily, place 1
+       Bo: new, at Rose, place 4
+       Cy: not coming, was at Rose, place 2
+
+**Never save the new plan over the old one in the same command,** as in
+`--keep monday.txt > monday.txt`. The terminal empties the file before the program can read it, and
+Monday's plan is lost. The program itself never writes to it.
+
+Only the old plan's door list is read: the lines under "Who sits where", down to the first blank line.
+You can edit those by hand. Put two or more spaces, or a tab, after the name, as in
+`Ada Novak  Rose, place 3`. Guests and tables are matched by name, whatever the capitals.
+
+Guests are moved if their place is gone, to keep the rules for wheelchairs, couples and promises, or
+so that fewer are left out, alone or at silent tables. That may include helping someone who was left
+out on Monday. It takes about as long as a fresh plan, or half as long again if someone is hard to
+help.
+
 ## Who can talk
 Two guests can talk if they're at the same table, share a language, and each can hear the other.
 
@@ -90,11 +123,14 @@ Two guests can talk if they're at the same table, share a language, and each can
 1. As few guests as possible are left out.
 2. As few as possible have a table to themselves.
 3. As few as possible are at a silent table, where nobody can talk with anyone.
-4. As few as possible have just one person to talk with, then just two, and so on, where a friend
+4. With `--keep`, as few as possible are moved, and then as few as possible to another table. A guest
+   whose old place is gone, or no longer suits them, counts as moved.
+5. As few as possible have just one person to talk with, then just two, and so on, where a friend
    counts as two people.
 
 So guests may lose some company to prevent a silent table, but nobody is left out or put alone for
-it. The search is random, so in a large room a better plan may exist.
+it, and nobody is moved just for more company. The search is random, so in a large room a better plan
+may exist. Try `--effort` if a plan moves a great many guests.
 
 ## How sure it is
 **Checked on every run.** A plan is printed only if each guest has exactly one of the room's places,
@@ -111,15 +147,21 @@ promised a place has it. That check is proved to accept just the plans that keep
 - *The order of plans.* Plans rank in just the order above, and a friend counts as two. So a plan
   never ranks higher for preventing a silent table by leaving more guests out or alone, and no
   company makes up for one more guest at a silent table. If everyone in one plan has more company
-  than the loneliest guest in another, the first ranks higher.
+  than the loneliest guest in another, the first ranks higher, unless it loses on moves and that guest
+  isn't left out.
 - *The search.* The plan that's chosen ranks no lower than the seating that the search started from.
   That the search improves on its start is only tested.
-- *Refusals.* The committee is told "can't seat everyone" only if no seating keeps the rules. Which
-  reason it's given is only tested.
+- *Keeping a plan.* If the old plan still seats all of today's guests by the rules, nobody moves unless
+  the new plan ranks higher on guests left out, alone or at silent tables. The changes that are found
+  are exactly the guests who have moved, are new or aren't coming. Both are about the old plan as it
+  was read. Reading it, matching its names and printing the changes are only tested.
+- *Refusals.* The committee is told "can't seat everyone" only if no seating keeps the rules and the
+  promises. Which reason it's given is only tested.
 - *The list as it was read.* Friends and partners go both ways, and are other guests on the list.
   Each table's places are numbered from 1, and agree with its position, shape and size. Each guest
-  entry becomes one guest, and its "sits with" makes a couple with the guest of that name. Splitting
-  the text into entries, and reading the other details, are only tested.
+  entry becomes one guest, and its "sits with" makes a couple with the guest of that name. Each
+  "sits at" makes a promise. Which place it names, splitting the text into entries, and reading the
+  other details are only tested.
 
 These proofs are about runs that finish. None of them rules out stopping with an internal error, as
 the program would if a seating that it had built failed the check.
@@ -127,8 +169,12 @@ the program would if a seating that it had built failed the check.
 **Only tested.**
 - A list that has a seating gets one, with no internal error. That's compared with trying every
   seating in rooms of up to 7 places, and with an exact model in rooms of 24 and 40. It's also tried
-  on full rooms of up to 150 places that are known to have a seating.
-- The search finds the best plan in a room of up to 7 places, compared with trying every seating.
+  on full rooms of up to 150 places that are known to have a seating. With promises, it's tried on the
+  smallest rooms and on full ones of up to 100.
+- The search finds the best plan in a room of up to 7 places, compared with trying every seating, with
+  or without promises and an old plan.
+- After a handful of changes, the search moves the fewest guests, and the fewest to another table, in
+  18 rooms of 40 to 120 guests, which are built so that those numbers are known.
 - The search finds the fewest guests left out, alone and at silent tables in 35 rooms of 40 to 120
   guests, which are built so that those numbers are known.
 - The running counts that guide the search, which are compared with counting from scratch, and that
@@ -136,6 +182,8 @@ the program would if a seating that it had built failed the check.
 - Reading the list: generated luncheons are written out, and have to read back the same,
   whatever their line breaks and invisible characters. A generated `near` has to reach just the
   places that were meant, or be refused if it's unclear or empty.
+- Reading an old plan: a printed plan has to read back with everyone in their place, and "Changes" has
+  to be just the differences between the two door lists.
 - Warnings: just the languages that one guest lists get one, and a list that gets warnings is still
   read as it was written. A detail or a comment that strays onto a line of languages is refused.
 - Drawing and printing the plan, including that steps and sides at a long table match its drawing. A
