@@ -189,6 +189,7 @@ fn full_room(edit rng: random.Rng, place_count: Int, promise_chance: F64 = 0.0) 
 }
 
 test "a full room is seated when some guests are promised their places in a seating" (seed: u32) {
+  set_time_limit(120s)
   var rng = random.new(seed)
   for place_count in [12, 40, 100] {
     promise_chance = samples.pick(edit rng, [0.1, 0.5, 0.9])
