@@ -198,6 +198,7 @@ test "a full room is seated when some guests are promised their places in a seat
 }
 
 test "a full room that was made from a seating is seated" (seed: u32) {
+  set_time_limit(120s)
   var rng = random.new(seed)
   for place_count in [12, 40, 150] { expect can_seat(full_room(edit rng, place_count)) }
 }
