@@ -1,7 +1,10 @@
 # Notes
 
 ## Open questions about the spec
-None.
+- What should `--max-moves N` do if more than N guests have to move, because their places are gone or
+  for wheelchairs, couples and promises? The ticket doesn't say, and any plan would break either the
+  limit or one of rules 1 to 3 and 13. For now no plan is printed. It exits with 1, and the message
+  gives the smallest limit that it found a plan for, and who would move.
 
 ## Rules that must always hold
 1. Every guest has exactly one place, and nobody has to share it.
@@ -11,8 +14,10 @@ None.
    where they sit.
 5. Everyone who has nobody to talk with is named, and nobody else is.
 6. The loneliest guest comes first: nobody is left in silence so that others have more company.
-7. We're told that the guests can't be seated only if there really is no way to seat them.
-8. The search never returns a worse plan than the one that it started from.
+7. We're told that the guests can't be seated only if there really is no way to seat them. A limit on
+   moves that's too low is never reported in those words.
+8. The search never returns a worse plan than the one that it started from, unless that one moves more
+   guests than `--max-moves` allows.
 9. Friends and partners go both ways, and each place agrees with its table's position, shape and size.
 10. A warning never changes the plan.
 11. Nobody is left out, or given a table alone, to prevent a silent table. A table is silent if it
@@ -28,6 +33,9 @@ None.
 16. With `--keep`, plans that tie on those three rank by fewest guests moved, then by fewest moved to
     another table, and only then by company. Rules 1 to 3 and 13 hold whatever the old plan says.
 17. The old plan is never written to.
+18. A plan that's printed with `--max-moves N` moves at most N guests, counted as in rule 14. Plans
+    within the limit rank as they do without it, so the limit may leave someone out, but is no target.
+19. If the plan without `--max-moves` is within the limit, that very plan is printed.
 
 ## Other rules
 - A guest who walks may take a wheelchair space. It keeps its chair unless a wheelchair goes there.
@@ -67,3 +75,4 @@ None.
 - If a door-list line has more than one wide gap before its comma, the table's name begins at the gap
   that leaves one of today's tables. If no gap does, or several do, the line is a mistake.
 - A guest or a table whose name has changed counts as another one.
+- `--max-moves` takes digits only, and as many as you like.
