@@ -50,8 +50,23 @@ fn Prices.added_cost(self, before: Standing, after: Standing) -> F64 {
     + company_lost(before, after)
 }
 
+// The most guests that may be moved, if there's a limit. A search may pass it on the way.
+data Limit { max_moves: Size? }
+
+fn Limit.excess(self, standing: Standing) -> Int {
+  max_moves = @max_moves else return 0
+  max(standing.moved - max_moves, 0)
+}
+
+// Whichever is less far over the limit is better, and the usual order settles a tie.
+fn Limit.prefers(self, one: Standing, other: Standing) -> Bool {
+  if @excess(one) != @excess(other) { return @excess(one) < @excess(other) }
+  one.is_better_than(other)
+}
+
 // A seating that's being changed, and the best one that it has passed through.
 type Repair {
+  limit: Limit,
   mover: Mover,
   tally: Tally,
   old_place_of: List<Size?>,    // for each guest
@@ -63,12 +78,13 @@ type Repair {
   looks: Int = 1,  // how many times this attempt looks for a guest in trouble, before each move
 }
 
-fn Repair.new(plan: Plan, acoustics: Acoustics) -> Repair {
+fn Repair.new(plan: Plan, acoustics: Acoustics, limit: Limit) -> Repair {
   from plan, acoustics
 
   floor = Floor.of(plan)
   tally = Tally.of(acoustics, floor)
   Repair {
+    limit,
     mover: Mover(plan.luncheon, floor),
     old_place_of: old_places(plan.luncheon),
     shares_language: List.filled_by(
@@ -180,7 +196,7 @@ fn Repair.try_move(edit self, guest: Size, edit rng: random.Rng) -> Bool {
 fn Repair.weigh(edit self, should_keep: fn(Standing, Standing) -> Bool) {
   before = @tally.standing
   for (a, b) in @mover.swaps { @tally.swap(a, b) }
-  if @tally.standing.is_better_than(@best) {
+  if @limit.prefers(@tally.standing, @best) {
     (@best_floor, @best) = (@mover.floor, @tally.standing)
   }
 
@@ -219,8 +235,9 @@ fn Repair.anneal(
     temperature *= cooling
   }
 
+  limit = @limit
   for _ in warm_moves..moves {
-    @step(edit rng, (before, after) => not before.is_better_than(after))
+    @step(edit rng, (before, after) => not limit.prefers(before, after))
   }
 }
 
@@ -271,7 +288,12 @@ fn Repair.attempt(edit self, edit rng: random.Rng) -> Int? {
 
   prices = Prices.draw(edit rng)
   hot = between(1.0, 5.0, edit rng)
-  @anneal(moves, hot, 0.1, edit rng, (before, after) => prices.added_cost(before, after))
+  limit = @limit
+  @anneal(moves, hot, 0.1, edit rng, (before, after) => {
+    prices.added_cost(before, after)
+      + F64(limit.excess(after) - limit.excess(before)) * prices.left_out
+  })
+
   if is_chain { 2 * moves } else { moves }
 }
 
@@ -321,8 +343,14 @@ fn Repair.mingle(edit self, moves_per_guest: Int, edit rng: random.Rng) {
 }
 
 // Returns the best seating that it passes through.
-pub fn repair(plan: Plan, acoustics: Acoustics, moves: Int, edit rng: random.Rng) -> Floor {
-  var work = Repair(plan, acoustics)
+pub fn repair(
+  plan: Plan,
+  acoustics: Acoustics,
+  moves: Int,
+  edit rng: random.Rng,
+  max_moves: Size? = none,
+) -> Floor {
+  var work = Repair(plan, acoustics, Limit { max_moves })
   work.wander(moves * 4 / 5, edit rng)
   work.mingle(moves / plan.places.size / 2, edit rng)
   work.refine(moves / 5, edit rng)

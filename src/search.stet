@@ -138,18 +138,24 @@ fn run(plan: Plan, acoustics: Acoustics, moves: Int, edit rng: random.Rng) -> Fl
   finish.best.floor
 }
 
-// Makes several independent runs of a search, and returns the best of their plans and this one.
-fn best_run(plan: Plan, seed: Int, search: fn(edit random.Rng) -> Floor) -> Plan {
-  claim result.luncheon == plan.luncheon
-  claim not Standing.of(plan).is_better_than(Standing.of(result))
+// Makes several independent runs of a search, and returns their plans.
+fn runs_of(plan: Plan, seed: Int, search: fn(edit random.Rng) -> Floor) -> List<Plan> {
+  claim every found in result { found.luncheon == plan.luncheon }
 
-  found = parallel.filled_by(independent_runs, index => {
+  floors = parallel.filled_by(independent_runs, index => {
     var rng = random.stream(seed, index)
     search(edit rng)
   })
 
-  proposed = found.map(floor => floor.to_plan(plan.luncheon) else panic("a move broke a rule"))
-  best_of(plan, proposed)
+  floors.map(floor => floor.to_plan(plan.luncheon) else panic("a move broke a rule"))
+}
+
+// Returns the best of the runs' plans and this one.
+fn best_run(plan: Plan, seed: Int, search: fn(edit random.Rng) -> Floor) -> Plan {
+  claim result.luncheon == plan.luncheon
+  claim not Standing.of(plan).is_better_than(Standing.of(result))
+
+  best_of(plan, runs_of(plan, seed, search))
 }
 
 // Whether no plan could leave fewer guests out, alone or at silent tables.
@@ -202,4 +208,30 @@ pub fn improve(plan: Plan, seed: Int, moves_per_guest: Int) -> Plan {
   moves = moves_per_guest * plan.places.size
   if plan.luncheon.old_plan is not none { return improve_on_old_plan(plan, acoustics, seed, moves) }
   best_run(plan, seed, (edit rng) => run(plan, acoustics, moves, edit rng))
+}
+
+// No plan was found within the limit. `closest` moves the fewest guests of those that were.
+pub data OverLimit { closest: Plan }
+
+fn moved_in(plan: Plan) -> Int { Standing.of(plan).moved }
+
+// Like `improve`, but the plan moves at most `max_moves` guests.
+pub fn improve_within(max_moves: Size, plan: Plan, seed: Int, moves_per_guest: Int) -> Plan {
+  unlimited = improve(plan, seed, moves_per_guest)
+  if moved_in(unlimited) <= max_moves { return unlimited }
+
+  acoustics = Acoustics.of(plan.luncheon)
+  moves = moves_per_guest * plan.places.size
+  var start = closest_seating(plan)
+
+  // This doesn't depend on the limit, so a refusal can name a limit that will be met.
+  if moved_in(start) > max_moves {
+    closer = runs_of(start, seed, (edit rng) => repair(start, acoustics, moves / 5, edit rng, 0))
+    start = (closer + [unlimited]).min_by(found => moved_in(found)) else panic("it isn't empty")
+    if moved_in(start) > max_moves { fail OverLimit { closest: start } }
+  }
+
+  repaired =
+    runs_of(start, seed, (edit rng) => repair(start, acoustics, moves * 3 / 4, edit rng, max_moves))
+  best_of(start, repaired.filter(found => moved_in(found) <= max_moves))
 }

@@ -129,3 +129,41 @@ test "however short the search, an old plan that still fits is changed only to h
   found = improve(first_seating(luncheon), seed, each(0, 50))
   expect found.places == monday.places or harms_of(found) < harms_of(monday)
 }
+
+test "with a limit, no seating of a small room is within it and better than the one that's found" {
+  set_time_limit(120s)
+  seed = each(0..100)
+  drawn = samples.with_promises(samples.random_luncheon(seed, each(4..=7)), seed, 0.1)
+  luncheon = samples.with_old_plan(drawn, seed)
+  start = first_seating(luncheon) catch _ { return }
+  standings = samples.every_plan(luncheon).map(standing_of)
+  fewest = standings.map(standing => standing.moved).min() else panic("there's a seating")
+  for max_moves in max(fewest - 1, 0)..=fewest + 1 {
+    found = standing_of(improve_within(max_moves, start, 1, 300)) catch refusal {
+      expect standing_of(refusal.closest).moved == fewest > max_moves
+      continue
+    }
+
+    expect found.moved <= max_moves
+    expect not standings.any(other => other.moved <= max_moves and other.is_better_than(found))
+  }
+}
+
+test "however short the search, a limit is kept, and changes nothing if it's met anyway" (
+  seed: u32,
+) {
+  luncheon = samples.with_old_plan(samples.random_luncheon(seed, 16), seed)
+  start = first_seating(luncheon) catch _ { return }
+  effort = each(0, 20)
+  unlimited = improve(start, seed, effort)
+  moved = standing_of(unlimited).moved
+  expect improve_within(moved, start, seed, effort) == unlimited
+
+  // A refusal names the smallest limit that gets a plan.
+  _ = improve_within(0, start, seed, effort) catch refusal {
+    fewest = standing_of(refusal.closest).moved
+    expect 0 < fewest <= moved
+    expect standing_of(improve_within(fewest, start, seed, effort)).moved <= fewest
+    expect improve_within(fewest - 1, start, seed, effort) fails OverLimit { .. }
+  }
+}
