@@ -1,4 +1,4 @@
-// luncheon FILE [--keep OLD] [--seed N] [--effort N]
+// luncheon FILE [--keep OLD [--max-moves N]] [--seed N] [--effort N]
 //
 // Reads the committee's list of tables, noisy spots and guests, and prints a seating plan.
 import cli
@@ -8,29 +8,47 @@ import ./entries { Mistake, read_entries }
 import ./first_seating { NoSeating, first_seating }
 import ./luncheon { Luncheon }
 import ./old_plan { door_list_title }
+import ./plan { Plan }
 import ./read_guests { read_guests }
 import ./read_old_plan { BadOldPlan, read_old_plan }
 import ./read_promises { read_promises }
 import ./read_room { read_tables }
-import ./report { report }
-import ./search { improve }
+import ./report { names_of_moved, report }
+import ./search { improve, improve_within }
 
 const moves_per_guest = 10_000
 
 // At the top of this range, a search takes hours.
 type Effort = Int where 1 <= it <= 10_000
 
+// A number that's too large for a Size is more than any list has guests, so the largest will do.
+data MaxMoves { guests: Size }
+
+MaxMoves is Shown {
+  fn text(self) -> Text { "{@guests}" }
+}
+
+MaxMoves is FromText {
+  misfit = "must be a whole number from 0 up"
+
+  fn read(text: Str) -> MaxMoves? { MaxMoves { guests: try text.parse_size_clamped(10) } }
+}
+
 // Seats the guests of a luncheon so that everyone has someone to talk with.
 data Options {
   file: cli.FileOrDash,   // the list of tables, noisy spots and guests, or - for standard input
   keep: cli.FileOrDash?,  // a saved plan, from which as few guests as possible are moved
+  max_moves: MaxMoves?,   // with --keep, move at most N guests
   seed: Int = 1,          // another number starts the search afresh, for another plan
   effort: Effort = 1,     // search N times as long
 }
   where keep is not some(old_file) or old_file.text() != "-" or file.text() != "-",
-    "FILE and OLD can't both be standard input"
+    "FILE and OLD can't both be standard input",
+    max_moves is none or keep is not none, "--max-moves needs --keep"
 
-Options is cli.Cli { file as "FILE", keep as "--keep OLD" }
+Options is cli.Cli {
+  file as "FILE", keep as "--keep OLD", max_moves as "--max-moves N"
+}
 
 type NothingToSeat {}
 
@@ -86,6 +104,14 @@ fn explain_old_plan(file: cli.FileOrDash, mistake: BadOldPlan) -> Text {
   }
 }
 
+// The search is random, so this mustn't say that there's no such plan.
+fn explain_limit(limit: MaxMoves, closest: Plan) -> Text {
+  moved = names_of_moved(closest)
+  "found no plan within --max-moves {limit.guests}. Some guests have to move because a place is "
+    + "gone, or for a wheelchair, a couple or a promise. The closest plan that was found needs "
+    + "--max-moves {moved.size}, and moves {moved.join(", ")}"
+}
+
 fn read_all(file: cli.FileOrDash) -> List<u8> { io.reader_or_stdin(file.path()).read_all() }
 
 fn stop(exit_code: u8, message: Str) -> u8 {
@@ -106,7 +132,14 @@ fn main() -> u8 {
     }
   }
 
-  plan = improve(start, options.seed, options.effort * moves_per_guest)
+  effort = options.effort * moves_per_guest
+  plan = match options.max_moves {
+    none => improve(start, options.seed, effort)
+    some(limit) => improve_within(limit.guests, start, options.seed, effort) catch refusal {
+      return stop(1, explain_limit(limit, refusal.closest))
+    }
+  }
+
   io.with_stdout(add => add(report(plan))) catch e {
     return stop(3, "the output is incomplete: {e}")
   }

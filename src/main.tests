@@ -686,3 +686,159 @@ test "either file may be standard input, but not both, and the old plan has to b
       == CommandResult { exit_code: 2, stderr: "luncheon: \"x\": no such file or folder\n" }
   })
 }
+
+// Like `keep`, with a limit on moves.
+fn keep_within(max_moves: Str, list: Str, old_plan: Str) -> CommandResult {
+  write_file("list", list)
+  write_file("monday", old_plan)
+  run_command("list --keep monday --max-moves {max_moves}")
+}
+
+fn left_out_of(result: CommandResult) -> List<Text> {
+  rest = result.stdout.cut_text("\n\nLeft out\n========\n").1 else panic("there's no such list")
+  rest.cut_text("\n\n").0.lines().map(line => Text(line))
+}
+
+fn rose_and_lily(rose_size: Int, noisy_place: Int? = none) -> Text {
+  tables = round_table("Rose", rose_size) + "table: Lily\nshape: long\nplaces: 3\n"
+  place = noisy_place else return tables
+  tables + "noise: Kitchen door\nlevel: loud\nnear: Rose place {place}\n"
+}
+
+test "each move that's allowed helps those it can, up to the plan that has no limit"
+    with scenarios {
+  list = rose_and_lily(4, noisy_place: 3)
+    + guest("Ada", languages: "Czech, English")
+    + guest("Bo", "hearing: poor", "English, Spanish")
+    + guest("Cy", "hearing: poor", "Czech, English")
+    + guest("Di", languages: "Czech, English")
+    + guest("Eve")
+    + guest("Flo", "hearing: poor", "Spanish")
+  monday = door_list([
+    "Ada  Rose, place 1",
+    "Bo   Lily, place 3",
+    "Cy   Rose, place 3",
+    "Di   Rose, place 4",
+    "Eve  Lily, place 1",
+    "Flo  Rose, place 2",
+  ])
+
+  with_tool(() => {
+    as_it_stands = keep_within("0", list, monday)
+    expect as_it_stands.stdout.contains(monday) and changes_of(as_it_stands) == ["None."]
+    expect left_out_of(as_it_stands) == [
+      "Bo (Lily, place 3): from this place, can't hear anyone who speaks English or Spanish.",
+      "Cy (Rose, place 3): from this noisy place, can't hear anyone who speaks Czech or English.",
+      "Eve (Lily, place 1): can hear Bo, but can't be heard in return.",
+      "Flo (Rose, place 2): nobody else at this table speaks Spanish.",
+    ]
+
+    one = keep_within("1", list, monday)
+    expect changes_of(one) == ["Cy: moves from Rose, place 3 to Lily, place 2"]
+    expect left_out_of(one) == ["Flo (Rose, place 2): nobody else at this table speaks Spanish."]
+
+    // A later --keep can read it.
+    expect keep_within("0", list, one.stdout).stdout
+      == one.stdout.cut_text("Changes").0 + "Changes\n=======\nNone.\n"
+
+    unlimited = keep(list, monday)
+    expect changes_of(unlimited) == [
+      "Bo: moves from Lily, place 3 to Lily, place 2",
+      "Cy: moves from Rose, place 3 to Rose, place 2",
+      "Flo: moves from Rose, place 2 to Lily, place 3",
+    ]
+
+    for limit in ["3", "50", "9".repeat(30)] {
+      expect keep_within(limit, list, monday) == unlimited
+    }
+  })
+}
+
+test "if one move does as much as two, one guest moves" with scenarios {
+  list = rose_and_lily(5, noisy_place: 4)
+    + guest("Ada", "hearing: poor", "Czech")
+    + guest("Bo", "hearing: poor")
+    + guest("Cy", "hearing: poor", "Spanish")
+    + guest("Di", languages: "Czech, English")
+    + guest("Eve", "hearing: fair", "Spanish")
+    + guest("Flo", "hearing: fair", "Spanish")
+  monday = door_list([
+    "Ada  Rose, place 4",
+    "Bo   Rose, place 2",
+    "Cy   Lily, place 3",
+    "Di   Rose, place 3",
+    "Eve  Lily, place 1",
+    "Flo  Rose, place 5",
+  ])
+
+  with_tool(() => {
+    result = keep_within("2", list, monday)
+    expect changes_of(result) == ["Flo: moves from Rose, place 5 to Lily, place 2"]
+    expect left_out_of(result)
+      == ["Ada (Rose, place 4): from this noisy place, can't hear anyone who speaks Czech."]
+  })
+}
+
+test "guests who are new or aren't coming don't count toward the limit" with scenarios {
+  list = rose_and_lily(5)
+    + guest("Ada", "hearing: fair", "Czech")
+    + guest("Bo", languages: "Czech")
+    + guest("Cy", languages: "Czech")
+    + guest("Di")
+    + guest("Eve", languages: "Czech, English")
+    + guest("Flo", "hearing: poor", "Czech, English")
+  monday = door_list([
+    "Ada  Lily, place 3",
+    "Bo   Rose, place 1",
+    "Cy   Rose, place 4",
+    "Di   Lily, place 2",
+    "Eve  Rose, place 5",
+    "Hal  Rose, place 2",
+  ])
+
+  with_tool(() => {
+    result = keep_within("0", list, monday)
+    expect changes_of(result)
+      == ["Flo: new, at Lily, place 1", "Hal: not coming, was at Rose, place 2"]
+    expect left_out_of(result)
+      == ["Ada (Lily, place 3): can hear Flo, but can't be heard in return."]
+  })
+}
+
+test "a limit that the rules don't allow gets no plan, and the message names one that does"
+    with scenarios {
+  monday = door_list(["Ada  Rose, place 1", "Bo  Rose, place 2", "Cy  Rose, place 3"])
+  list = round_table("Rose", 3, "1")
+    + guest("Cy", each("wheelchair: yes", "sits at: Rose place 1"))
+    + guest("Bo")
+    + guest("Ada")
+  with_tool(() => {
+    for limit in ["0", "1"] {
+      expect keep_within(limit, list, monday) == refusal(
+        "found no plan within --max-moves {limit}. Some guests have to move because a place is "
+          + "gone, or for a wheelchair, a couple or a promise. The closest plan that was found "
+          + "needs --max-moves 2, and moves Ada, Cy"
+      )
+    }
+
+    expect changes_of(keep_within("2", list, monday)).size == 2
+
+    // The limit isn't blamed if there's no way without it either.
+    expect keep_within("0", list + guest("Di"), monday)
+      == refusal("can't seat everyone: the list has 4 guests and 3 places")
+  })
+}
+
+test "--max-moves needs --keep, and a whole number from 0 up" with scenarios {
+  with_tool(() => {
+    alone = run_command("pair --max-moves {each(0, 2)}")
+    expect alone.exit_code == 2 and alone.stdout == "" and alone.stderr.contains("needs --keep")
+
+    monday = run_command("pair").stdout
+    for limit in ["-1", "1.5", "two", "1e3", ""] {
+      wrong = keep_within(limit, pair, monday)
+      expect wrong.exit_code == 2 and wrong.stdout == ""
+      expect wrong.stderr.lines()[0].contains("--max-moves")
+    }
+  })
+}

@@ -102,6 +102,11 @@ fn left_out_list(plan: Plan) -> Text {
   text
 }
 
+pub fn names_of_moved(plan: Plan) -> List<Text> {
+  moved = everyone(plan).filter(guest => plan.has_moved(guest))
+  by_name(plan, moved).map(guest => Text(name_of(plan, guest)))
+}
+
 fn old_seat_text(seat: OldSeat) -> Text { "{seat.table_name}, place {seat.number}" }
 
 // Returns the guest's name, and what has changed for them.
