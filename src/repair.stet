@@ -22,6 +22,10 @@ data Prices { left_out: F64, alone: F64, silence: F64, change_of_table: F64 }
 // Each doubling is as likely as the next.
 fn between(low: F64, high: F64, edit rng: random.Rng) -> F64 { low * (high / low).pow(rng.float()) }
 
+fn attempt_length(edit rng: random.Rng) -> Int {
+  between(36.0, 1200.0, edit rng).to_int() else panic("it's in that range")
+}
+
 fn Prices.draw(edit rng: random.Rng) -> Prices {
   left_out = between(1.5, 20.0, edit rng)
   Prices {
@@ -76,6 +80,7 @@ type Repair {
   involved: List<Size> = [],  // the guests that this attempt may choose to move
   loose: List<Size> = [],  // the places where nobody was in their old place, as it began
   looks: Int = 1,  // how many times this attempt looks for a guest in trouble, before each move
+  minds_trouble: Bool = true,
 }
 
 fn Repair.new(plan: Plan, acoustics: Acoustics, limit: Limit) -> Repair {
@@ -99,7 +104,8 @@ fn Repair.new(plan: Plan, acoustics: Acoustics, limit: Limit) -> Repair {
 
 // Whether this guest is left out or at a silent table, and another seating might help.
 fn Repair.is_in_trouble(self, guest: Size) -> Bool {
-  @tally.company[guest] == 0
+  @minds_trouble
+    and @tally.company[guest] == 0
     and (@shares_language[guest] or @tally.is_silent_at(@mover.floor.place_of[guest]))
 }
 
@@ -276,7 +282,7 @@ fn Repair.attempt(edit self, edit rng: random.Rng) -> Int? {
 
   first = try rng.choice(guests)
   @begin_with([first])
-  moves = between(36.0, 1200.0, edit rng).to_int() else panic("it's in that range")
+  moves = attempt_length(edit rng)
   is_chain = rng.below(4) == 0
   if is_chain {
     most_moved = if @is_in_trouble(first) { @old_place_of.size } else { @best.moved + 1 }
@@ -354,5 +360,29 @@ pub fn repair(
   work.wander(moves * 4 / 5, edit rng)
   work.mingle(moves / plan.places.size / 2, edit rng)
   work.refine(moves / 5, edit rng)
+  work.best_floor
+}
+
+// Returns the seating that moves the fewest guests, of those that it passes through. It gives no
+// thought to who is left out, which would only lead it away.
+pub fn move_fewer(plan: Plan, acoustics: Acoustics, moves: Int, edit rng: random.Rng) -> Floor {
+  var work = Repair(plan, acoustics, Limit { max_moves: 0 }), used = 0, base = Floor.of(plan)
+  work.minds_trouble = false
+  while used < moves {
+    first = rng.choice(work.guests_where(guest => work.is_away(guest))) else break
+    work.begin_with([first])
+    work.kick(first, edit rng)
+
+    length = attempt_length(edit rng)
+    hot = between(0.3, 1.5, edit rng)
+    work.anneal(length, hot, 0.2, edit rng, (before, after) => F64(after.moved - before.moved))
+    used += length
+    if work.tally.standing.moved <= work.best.moved + 1 {
+      base = work.mover.floor
+    } else {
+      work.go_back_to(base)
+    }
+  }
+
   work.best_floor
 }

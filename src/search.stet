@@ -8,7 +8,7 @@ import ./fairness { Standing, best_of, max_company, nobody_has_moved }
 import ./floor { Floor }
 import ./moves { Mover }
 import ./plan { Plan }
-import ./repair { repair }
+import ./repair { move_fewer, repair }
 import ./tally { Acoustics, Tally }
 
 // This doesn't depend on the number of cores, so a seed gives the same plan on any of them.
@@ -226,12 +226,12 @@ pub fn improve_within(max_moves: Size, plan: Plan, seed: Int, moves_per_guest: I
 
   // This doesn't depend on the limit, so a refusal can name a limit that will be met.
   if moved_in(start) > max_moves {
-    closer = runs_of(start, seed, (edit rng) => repair(start, acoustics, moves / 5, edit rng, 0))
+    closer = runs_of(start, seed, (edit rng) => move_fewer(start, acoustics, moves / 4, edit rng))
     start = (closer + [unlimited]).min_by(found => moved_in(found)) else panic("it isn't empty")
     if moved_in(start) > max_moves { fail OverLimit { closest: start } }
   }
 
   repaired =
-    runs_of(start, seed, (edit rng) => repair(start, acoustics, moves * 3 / 4, edit rng, max_moves))
+    runs_of(start, seed, (edit rng) => repair(start, acoustics, moves / 2, edit rng, max_moves))
   best_of(start, repaired.filter(found => moved_in(found) <= max_moves))
 }
