@@ -68,6 +68,13 @@ fn Limit.prefers(self, one: Standing, other: Standing) -> Bool {
   one.is_better_than(other)
 }
 
+// The price of each move over the limit. One move may help several guests, so at a low price an
+// attempt may never come back within the limit, and at a high one it can't trade one move for
+// another.
+fn Limit.draw_price(self, prices: Prices, edit rng: random.Rng) -> F64 {
+  if @max_moves is none { 0.0 } else { prices.left_out * between(1.0, 6.0, edit rng) }
+}
+
 // A seating that's being changed, and the best one that it has passed through.
 type Repair {
   limit: Limit,
@@ -282,10 +289,17 @@ fn Repair.attempt(edit self, edit rng: random.Rng) -> Int? {
 
   first = try rng.choice(guests)
   @begin_with([first])
+
+  // At the limit, one guest can move only if another goes back.
+  if @limit.max_moves is not none and rng.below(2) == 0 {
+    for guest in @guests_where(guest => @is_away(guest)) { _ = @involved.push_unique(guest) }
+  }
+
   moves = attempt_length(edit rng)
   is_chain = rng.below(4) == 0
   if is_chain {
-    most_moved = if @is_in_trouble(first) { @old_place_of.size } else { @best.moved + 1 }
+    reach = @limit.max_moves.map(max_moves => max_moves + 2) else @old_place_of.size
+    most_moved = if @is_in_trouble(first) { reach } else { @best.moved + 1 }
     @unwind(edit rng)
     @follow_chains(moves, most_moved, edit rng)
   } else {
@@ -295,9 +309,10 @@ fn Repair.attempt(edit self, edit rng: random.Rng) -> Int? {
   prices = Prices.draw(edit rng)
   hot = between(1.0, 5.0, edit rng)
   limit = @limit
+  price_of_excess = limit.draw_price(prices, edit rng)
   @anneal(moves, hot, 0.1, edit rng, (before, after) => {
     prices.added_cost(before, after)
-      + F64(limit.excess(after) - limit.excess(before)) * prices.left_out
+      + F64(limit.excess(after) - limit.excess(before)) * price_of_excess
   })
 
   if is_chain { 2 * moves } else { moves }
