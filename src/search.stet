@@ -3,12 +3,13 @@
 // guests.
 import parallel
 import random
-import ./closest_seating { closest_seating, is_the_old_plan }
+import ./closest_seating { closest_seating, is_the_old_plan, moves_nobody }
 import ./fairness { Standing, best_of, max_company, nobody_has_moved }
 import ./floor { Floor }
 import ./moves { Mover }
-import ./plan { Plan }
+import ./plan { Plan, keeps_the_rules }
 import ./repair { move_fewer, repair }
+import ./room { Place }
 import ./tally { Acoustics, Tally }
 
 // This doesn't depend on the number of cores, so a seed gives the same plan on any of them.
@@ -213,16 +214,52 @@ pub fn improve(plan: Plan, seed: Int, moves_per_guest: Int) -> Plan {
 // No plan was found within the limit. `closest` moves the fewest guests of those that were.
 pub data OverLimit { closest: Plan }
 
-fn moved_in(plan: Plan) -> Int { Standing.of(plan).moved }
+spec fn count_moved(plan: Plan) -> Int {
+  range_list(0, plan.places.size).count(guest => plan.has_moved(guest))
+}
+
+fn moved_in(plan: Plan) -> Int {
+  claim result == count_moved(plan)
+
+  Standing.of(plan).moved
+}
 
 // Like `improve`, but the plan moves at most `max_moves` guests.
 pub fn improve_within(max_moves: Size, plan: Plan, seed: Int, moves_per_guest: Int) -> Plan {
+  claim if succeeds {
+    result.luncheon == plan.luncheon and count_moved(result) <= max_moves
+  }
+
+  // A limit that's met anyway changes nothing.
+  claim if improve(plan, seed, moves_per_guest) returns free and count_moved(free) <= max_moves {
+    succeeds and result == free
+  }
+
+  // No limit is refused, even 0, unless the rules make someone move.
+  claim every places: List<Place> {
+    if keeps_the_rules(plan.luncheon, places) and moves_nobody(plan.luncheon, places) { succeeds }
+  }
+
+  // If the old plan still seats everyone by the rules, nobody moves just for more company.
+  claim every kept: Plan {
+    if succeeds and Standing.of(kept) returns of_kept and Standing.of(result) returns of_result {
+      if kept.luncheon == plan.luncheon and is_the_old_plan(kept) {
+        nobody_has_moved(result) or of_result.harms() < of_kept.harms()
+      }
+    }
+  } by {
+    if nobody_has_moved(kept) { fairness.nobody_is_moved_just_for_company(kept, result) }
+  }
+
   unlimited = improve(plan, seed, moves_per_guest)
   if moved_in(unlimited) <= max_moves { return unlimited }
 
   acoustics = Acoustics.of(plan.luncheon)
   moves = moves_per_guest * plan.places.size
   var start = closest_seating(plan)
+  prove if moves_nobody(start.luncheon, start.places) { count_moved(start) == 0 } by {
+    prove nobody_has_moved(start)
+  }
 
   // This doesn't depend on the limit, so a refusal can name a limit that will be met.
   if moved_in(start) > max_moves {
