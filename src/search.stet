@@ -257,9 +257,7 @@ pub fn improve_within(max_moves: Size, plan: Plan, seed: Int, moves_per_guest: I
   acoustics = Acoustics.of(plan.luncheon)
   moves = moves_per_guest * plan.places.size
   var start = closest_seating(plan)
-  prove if moves_nobody(start.luncheon, start.places) { count_moved(start) == 0 } by {
-    prove nobody_has_moved(start)
-  }
+  prove if moves_nobody(start.luncheon, start.places) { count_moved(start) == 0 }
 
   // This doesn't depend on the limit, so a refusal can name a limit that will be met.
   if moved_in(start) > max_moves {
