@@ -11,8 +11,8 @@ The same list always gives the same plan. `--seed 2` searches afresh, and `--eff
 times as long. On four cores, 40 guests take about a second, 300 take ten and 1,000 take forty.
 
 It exits with 0 if it printed a plan, even with someone left out, with 1 if the list or the old plan
-has a mistake or the guests can't be seated, with 2 for a wrong option or a file that it can't read,
-and with 3 if output was lost.
+has a mistake, the guests can't be seated or it found no plan within `--max-moves`, with 2 for a wrong
+option or a file that it can't read, and with 3 if output was lost.
 
 ## Writing the list
 The list is a plain text file. Capitals and indentation don't matter, entries can come in any order,
@@ -109,6 +109,19 @@ so that fewer are left out, alone or at silent tables. That may include helping 
 out on Monday. It takes about as long as a fresh plan, or half as long again if someone is hard to
 help.
 
+If there's time to rewrite only a few place cards, set a limit:
+
+    tmp/luncheon list.txt --keep monday.txt --max-moves 2 > thursday.txt
+
+That moves at most 2 guests, and anyone who still has nobody is under "Left out". Guests who are new
+or aren't coming don't count. It moves fewer if that does as much good, and if the plan without a limit
+moves 2 or fewer, you get that very plan. It takes up to about twice as long as `--keep` alone.
+`--max-moves 0` draws your own door list as it stands, with any new guests in the free places.
+
+Guests who have to move count too, such as one whose place is gone. If it finds no plan within the
+limit, it prints none. The message gives the smallest limit that it did find a plan for, and who moves
+in the closest one. Run it again with that limit, or change the list or the door list.
+
 ## Who can talk
 Two guests can talk if they're at the same table, share a language, and each can hear the other.
 
@@ -129,8 +142,9 @@ Two guests can talk if they're at the same table, share a language, and each can
    counts as two people.
 
 So guests may lose some company to prevent a silent table, but nobody is left out or put alone for
-it, and nobody is moved just for more company. The search is random, so in a large room a better plan
-may exist. Try `--effort` if a plan moves a great many guests.
+it, and nobody is moved just for more company. With `--max-moves`, the same order chooses among the
+plans within the limit. The search is random, so in a large room a better plan may exist. Try
+`--effort` if a plan moves a great many guests, or if a limit is refused.
 
 ## How sure it is
 **Checked on every run.** A plan is printed only if each guest has exactly one of the room's places,
@@ -149,12 +163,16 @@ promised a place has it. That check is proved to accept just the plans that keep
   company makes up for one more guest at a silent table. If everyone in one plan has more company
   than the loneliest guest in another, the first ranks higher, unless it loses on moves and that guest
   isn't left out.
-- *The search.* The plan that's chosen ranks no lower than the seating that the search started from.
-  That the search improves on its start is only tested.
+- *The search.* Without `--max-moves`, the plan that's chosen ranks no lower than the seating that the
+  search started from. That the search improves on its start is only tested.
 - *Keeping a plan.* If the old plan still seats all of today's guests by the rules, nobody moves unless
   the new plan ranks higher on guests left out, alone or at silent tables. The changes that are found
   are exactly the guests who have moved, are new or aren't coming. Both are about the old plan as it
   was read. Reading it, matching its names and printing the changes are only tested.
+- *A limit on moves.* A plan that's chosen under a limit moves no more guests than that. If the plan
+  without the limit is within it, that very plan is chosen. No limit is refused if everyone could be
+  seated with nobody moving. What "Keeping a plan" says holds with a limit too. Reading `--max-moves`
+  and passing it to the search are only tested.
 - *Refusals.* The committee is told "can't seat everyone" only if no seating keeps the rules and the
   promises. Which reason it's given is only tested.
 - *The list as it was read.* Friends and partners go both ways, and are other guests on the list.
@@ -175,6 +193,12 @@ the program would if a seating that it had built failed the check.
   or without promises and an old plan.
 - After a handful of changes, the search moves the fewest guests, and the fewest to another table, in
   18 rooms of 40 to 120 guests, which are built so that those numbers are known.
+- With a limit, the search finds the best plan within it in a room of up to 7 places, and refuses only
+  if there's none. With limits of 1 to 5, it leaves the fewest guests out, with the fewest moves, in
+  three rooms of 40 to 120 guests, which are built so that those numbers are known.
+- In six crowded rooms of 40 to 120 guests, the smallest limit that gets a plan is the one that an
+  exact model gives. That isn't certain in every room, so a refusal says only that no plan was found.
+  The limit that it names has to get a plan.
 - The search finds the fewest guests left out, alone and at silent tables in 35 rooms of 40 to 120
   guests, which are built so that those numbers are known.
 - The running counts that guide the search, which are compared with counting from scratch, and that
