@@ -153,36 +153,37 @@ promised a place has it. That check is proved to accept just the plans that keep
 
 **Proved,** for rooms of any size.
 - *Who can talk.* Two guests count as able to talk exactly when they share a language and each can
-  hear the other, by the reaches above. The steps between two places are the shortest walk from chair
-  to chair, or across a long table. Going clockwise, everyone before the point straight across is on
-  the left, and everyone after it is on the right. That includes a long table with an odd number of
-  places. That `ENGLISH` and `English` are read as one language is only tested.
+  hear the other, by the reaches above. At every table, steps are the shortest walk from chair to
+  chair, or across a long table. Going clockwise, everyone before the point straight across is on the
+  left, and everyone after it is on the right.
 - *Who is left out.* The guests found to be left out are exactly those who can talk with nobody.
-- *The order of plans.* Plans rank in just the order above, and a friend counts as two. So a plan
-  never ranks higher for preventing a silent table by leaving more guests out or alone, and no
-  company makes up for one more guest at a silent table. If everyone in one plan has more company
-  than the loneliest guest in another, the first ranks higher, unless it loses on moves and that guest
-  isn't left out.
-- *The search.* Without `--max-moves`, the plan that's chosen ranks no lower than the seating that the
-  search started from. That the search improves on its start is only tested.
-- *Keeping a plan.* If the old plan still seats all of today's guests by the rules, nobody moves unless
-  the new plan ranks higher on guests left out, alone or at silent tables. The changes that are found
-  are exactly the guests who have moved, are new or aren't coming. Both are about the old plan as it
-  was read. Reading it, matching its names and printing the changes are only tested.
-- *A limit on moves.* A plan that's chosen under a limit moves no more guests than that. If the plan
-  without the limit is within it, that very plan is chosen. No limit is refused if everyone could be
-  seated with nobody moving. What "Keeping a plan" says holds with a limit too. Reading `--max-moves`
-  and passing it to the search are only tested.
-- *Refusals.* The committee is told "can't seat everyone" only if no seating keeps the rules and the
-  promises. Which reason it's given is only tested.
-- *The list as it was read.* Friends and partners go both ways, and are other guests on the list.
-  Each table's places are numbered from 1, and agree with its position, shape and size. Each guest
-  entry becomes one guest, and its "sits with" makes a couple with the guest of that name. Each
-  "sits at" makes a promise. Which place it names, splitting the text into entries, and reading the
-  other details are only tested.
+- *The order of plans.* Any two plans are compared in just the order above, so no company for the
+  others makes up for one more guest left out, alone or at a silent table.
+- *The search.* Without `--max-moves`, it never ends with a worse plan than it started from. That it
+  finds a good plan, or moves as few guests as it could, is only tested.
+- *Keeping a plan.* If nobody is new and the old plan still keeps the rules, guests move only for a
+  plan that does better on those left out, alone or at silent tables. That holds with a limit too. If
+  someone is new or has to move, it's only tested that nobody else moves just for company.
+- *Changes.* The changes that are found are exactly the guests who have moved, are new or aren't coming.
+- *A limit on moves.* The plan moves no more guests than the limit. If the plan without a limit is
+  within it, you get that very plan. If nobody has to move, no limit is refused. If someone does, a
+  limit may be refused even though a plan within it exists.
+- *Refusals.* You're told "can't seat everyone" only if no seating keeps the rules and the promises.
+  Which reason you're given is only tested.
+- *Reading the list.* No guest entry, "sits with" or "sits at" is lost, and "sits with" makes a couple
+  with the guest of that name. Friends and partners go both ways, and are other guests on the list.
+  Each table's places are numbered from 1, and agree with its shape and size.
 
-These proofs are about runs that finish. None of them rules out stopping with an internal error, as
-the program would if a seating that it had built failed the check.
+**Where the check and the proofs stop.** They're about the list, the old plan and the options as they
+were read. The rest of reading is only tested, such as splitting the text into entries, matching names
+and languages, and which place a "sits at" names. So is printing the plan.
+
+A guest who isn't found in the old door list is new, and may be put anywhere, even with
+`--max-moves 0`. That happens if their name is misspelled there, or comes after a blank line. So check
+that everyone whom "Changes" calls new really is.
+
+No proof rules out stopping with an internal error, as the program would if a seating that it had
+built failed the check.
 
 **Only tested.**
 - A list that has a seating gets one, with no internal error. That's compared with trying every
