@@ -842,3 +842,57 @@ test "--max-moves needs --keep, and a whole number from 0 up" with scenarios {
     }
   })
 }
+
+test "a detail or a remark in a guest's name gets no plan" with scenarios {
+  rose = round_table("Rose", 4, "3")
+  ada = guest("Ada")
+  with_tool(() => {
+    expect run_command("-", input: rose + ada + guest("Bo wheelchair: yes"))
+      == refusal("line 8: a guest's name can't hold \":\", but found \"Bo wheelchair: yes\"")
+    expect run_command("-", input: rose + guest("Ada # not coming") + guest("Bo"))
+      == refusal("line 5: a guest's name can't hold \"#\", but found \"Ada # not coming\"")
+
+    for label in ["friends", "sits with"] {
+      expect run_command("-", input: rose + ada + guest("Bo", "{label}: Ada # from the choir"))
+        == refusal("line 10: a guest's name can't hold \"#\", but found \"Ada # from the choir\"")
+    }
+
+    // The line at fault is given, and not the next one, whose languages would be Ada's second.
+    expect run_command(
+      "-",
+      input: rose + guest("Ada", "friends: Cy, Bo guest: Bo\nlanguages: Thai"),
+    ) == refusal("line 7: a guest's name can't hold \":\", but found \"Bo guest: Bo\"")
+  })
+}
+
+test "a table's name can't hold a colon, and a noise's can" with scenarios {
+  with_tool(() => {
+    expect run_command("-", input: pair.replace("Rose", "Rose places: 4"))
+      == refusal("line 1: a table's name can't hold \":\", but found \"Rose places: 4\"")
+    expect run_command("-", input: pair + "noise: Fan #2: old\nlevel: mild\nnear: Rose").exit_code
+      == 0
+  })
+}
+
+test "an old plan may have names that the list can't, and they match none of today's"
+    with scenarios {
+  list = round_table("Table #1", 3) + guest("Ada") + guest("Bo")
+  monday = door_list([
+    "Ada              Table #1, place 1",
+    "Bo               Table #1, place 2",
+    "Cy # not coming  Table #1, place 3",
+  ])
+
+  with_tool(() => {
+    expect changes_of(keep_within("0", list, monday))
+      == ["Cy # not coming: not coming, was at Table #1, place 3"]
+    expect changes_of(
+      keep_within("0", list + guest("Cy"), monday + "Bo: late  Table #1: A, place 1")
+    )
+      == [
+        "Bo: late: not coming, was at Table #1: A, place 1",
+        "Cy: new, at Table #1, place 3",
+        "Cy # not coming: not coming, was at Table #1, place 3",
+      ]
+  })
+}
