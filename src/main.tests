@@ -479,6 +479,29 @@ test "a detail or a remark that strays onto a line of languages is never swallow
   panic("the list was accepted")
 }
 
+test "a detail or a remark that strays onto any line is refused on that line" (seed: u32) {
+  var rng = random.new(seed)
+  luncheon = samples.with_promises(samples.random_luncheon(seed, 6), seed, 0.3)
+  lines = written_out(luncheon, seed).lines().map(line => Text(line))
+  for at, line in lines {
+    is_remark = rng.chance(0.5)
+
+    // A noise's name is never used, and a table's may be "Table #1".
+    if line.starts_with("noise:") or (is_remark and line.starts_with("table:")) { continue }
+    stray = samples.pick(edit rng, if is_remark { remarks } else { lines }).trim()
+    var damaged = copy lines
+    damaged[at] = line + samples.pick(edit rng, ["", " ", "\t", ",", ", "]) + stray
+    expect line_of_mistake(damaged.join("\n")) == at + 1
+  }
+}
+
+const remarks: List<Text> = ["#", "# not coming", "#1, then G0"]
+
+fn line_of_mistake(list: Str) -> Int? {
+  _ = read_luncheon(list) catch Mistake(mistake) { return mistake.line_number }
+  none
+}
+
 // These are the mandatory breaks of Unicode's line breaking rules (UAX #14).
 const line_endings = ["\n", "\r\n", "\r", "\u{b}", "\u{c}", "\u{85}", "\u{2028}", "\u{2029}"]
 
