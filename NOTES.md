@@ -36,6 +36,7 @@
 18. A plan that's printed with `--max-moves N` moves at most N guests, counted as in rule 14. Plans
     within the limit rank as they do without it, so the limit may leave someone out, but is no target.
 19. If the plan without `--max-moves` is within the limit, that very plan is printed.
+20. A detail that strays into a guest's name is never taken as part of it.
 
 ## Other rules
 - A guest who walks may take a wheelchair space. It keeps its chair unless a wheelchair goes there.
@@ -74,5 +75,6 @@
   twice is a mistake even if today's list no longer has them.
 - If a door-list line has more than one wide gap before its comma, the table's name begins at the gap
   that leaves one of today's tables. If no gap does, or several do, the line is a mistake.
-- A guest or a table whose name has changed counts as another one.
+- A guest or a table whose name has changed counts as another one. A name in an old plan may hold `:`
+  or `#` where one in the list can't, and then it matches none of today's.
 - `--max-moves` takes digits only, and as many as you like.

@@ -63,8 +63,11 @@ everyone, as when they split a couple, no plan is printed.
 
 Two spellings are two languages: `Espanol` isn't `Español`, though capitals don't matter. Each
 language that only one guest lists gets a warning on standard error, and the plan is printed as
-usual. A misspelling that two guests share gets no warning. A language can't hold `:` or `#`, so put
-each detail and each comment on a line of its own.
+usual. A misspelling that two guests share gets no warning.
+
+Put each detail and each comment on a line of its own. A language or a guest's name can't hold `:` or
+`#`, whether after `guest`, `friends` or `sits with`. A table's name can't hold `:`, but `Table #1` is
+fine.
 
 In `near`, name the table each time: `1 place 2, 1 place 3`. A bare number or range straight after
 some places, as in `1 places 2, 3`, is refused as unclear. For all of table 3, put it first:
@@ -210,6 +213,8 @@ built failed the check.
 - Reading an old plan: a printed plan has to read back with everyone in their place, and "Changes" has
   to be just the differences between the two door lists.
 - Warnings: just the languages that one guest lists get one, and a list that gets warnings is still
-  read as it was written. A detail or a comment that strays onto a line of languages is refused.
+  read as it was written.
+- A detail or a comment that strays onto another line is refused, with that line's number. The
+  exceptions are a noise's name, and a comment after a table's name, which becomes part of it.
 - Drawing and printing the plan, including that steps and sides at a long table match its drawing. A
   printed plan for 300 guests is checked against a separate copy of the rules.

@@ -23,6 +23,13 @@ pub fn Line.items(self) -> List<Str> {
   @value.split(',').map(item => item.trim()).filter(item => not item.is_empty())
 }
 
+// A colon or a hash shows that another detail, or a remark, has strayed into this part of the line.
+pub fn Line.refuse_marks(self, marks: [Char], what: Str, text: Str) {
+  if text.char_list().first_where(char => marks.has(char)) is some(mark) {
+    fail @mistake("{what} can't hold \"{mark}\", but found \"{text}\"")
+  }
+}
+
 // Returns the choice whose word is this line's value.
 pub fn Line.choice<T: Copy>(self, choices: [T], word: fn(T) -> Text) -> T {
   typed = unicode.name_key(@value)
@@ -69,6 +76,17 @@ fn read_line(number: Int, typed: Str) -> Line? {
   Line { number, label: unicode.name_key(label), value: value.trim() }
 }
 
+// This can't wait for the lines below, which would be blamed if a heading had strayed from them.
+fn check_names(line: Line) {
+  match line.label {
+    "table" => line.refuse_marks([':'], "a table's name", line.value)
+    "guest" | "friends" | "sits with" => for name in line.items() {
+      line.refuse_marks([':', '#'], "a guest's name", name)
+    }
+    else => {}
+  }
+}
+
 // Text that's pasted from other programs can end a line with any of these. CR LF has to come before
 // CR, so that it counts once.
 const other_line_breaks = ["\r\n", "\r", "\u{b}", "\u{c}", "\u{85}", "\u{2028}", "\u{2029}"]
@@ -88,6 +106,7 @@ pub fn read_entries(input: [u8]) -> List<Entry> {
     }
 
     line = read_line(index + 1, typed) else continue
+    check_names(line)
     if Kind.from_name(line.label) is some(kind) {
       if line.value.is_empty() { fail line.mistake("this {kind.name} needs a name") }
       typed_name = typed.cut(':').1 else panic("the line has a label")

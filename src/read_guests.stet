@@ -21,11 +21,7 @@ spec fn GuestList.keeps_couples_of(self, earlier: GuestList) -> Bool {
 fn read_languages(line: Line, edit spellings: Map<Text, Text>) -> List<Text> {
   var languages = List<Text>()
   for item in line.items() {
-    // These would be another detail, or a remark, that has strayed onto this line.
-    if item.char_list().first_where(char => char is ':' | '#') is some(mark) {
-      fail line.mistake("a language can't hold \"{mark}\", but found \"{item}\"")
-    }
-
+    line.refuse_marks([':', '#'], "a language", item)
     _ = languages.push_unique(spellings.get_or_insert(unicode.name_key(item), item))
   }
 
