@@ -919,3 +919,38 @@ test "an old plan may have names that the list can't, and they match none of tod
       ]
   })
 }
+
+// In the order Ada, Bo, Cy, Di, two are left out, and a swap would mend that.
+fn two_languages() -> Text {
+  round_table("Rose", 4)
+    + guest("Ada")
+    + guest("Bo", languages: "Spanish")
+    + guest("Cy", "hearing: poor")
+    + guest("Di", languages: "Spanish")
+}
+
+const in_order: List<Text> = [
+  "Ada  Rose, place 1", "Bo   Rose, place 2", "Cy   Rose, place 3", "Di   Rose, place 4",
+]
+
+test "the guests below a blank line or a page break in the door list stay too" with scenarios {
+  monday = "Who sits where\n==============\n\nAda  Rose, place 1\nBo  Rose, place 2\n\n"
+    + "Cy  Rose, place 3\n\u{c}Di  Rose, place 4\n\nCHANGES\n=======\nDi: new, at Rose, place 4\n"
+  with_tool(() => {
+    kept = keep_within("0", two_languages(), monday)
+    expect kept.stdout.contains(door_list(in_order)) and changes_of(kept) == ["None."]
+    expect left_out_of(kept) == [
+      "Ada (Rose, place 1): can hear Cy, but can't be heard in return.",
+      "Cy (Rose, place 3): from this place, can't hear anyone who speaks English.",
+    ]
+  })
+}
+
+test "a wrong line below a blank one in the door list gets no plan" with scenarios {
+  monday = door_list([in_order[0], in_order[1], "", in_order[2], "Di Rose 4"])
+  with_tool(() => {
+    expect keep_within("0", two_languages(), monday) == refusal(
+      "monday: line 7: expected a name, two spaces and a place, as in \"Ada  Rose, place 3\""
+    )
+  })
+}
