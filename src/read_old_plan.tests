@@ -1,3 +1,4 @@
+import random
 import ./conversation { Guest }
 import ./first_seating { first_seating }
 import ./report { report }
@@ -106,4 +107,44 @@ test "a printed plan reads back with everyone in their place, whatever their nam
   plan = first_seating(Luncheon(tables, guests)) catch _ { return }
   seats: List<OldSeat?> = plan.places.map(place => samples.seat_at(plan.luncheon, place))
   expect read_old_plan(report(plan), plan.luncheon) == OldPlan { seats }
+}
+
+// Each of these looks like nothing at all, or like the end of a page.
+const gaps: List<Text> = ["\n", " \t\n", "\r\n", "\u{c}", "\u{c}\n", "\u{200b}\n", "\u{a0}\u{2028}"]
+
+test "every line of a door list is used, or the first wrong one is named" {
+  var rng = random.new(each(0..500))
+  var text = "Who sits where\n", listed = List<Text>(), wrong_line: Int? = none
+  var lines: List<Text> = if rng.chance(0.7) { ["====="] } else { [] }
+  for number in 1..=rng.below(6) {
+    name = samples.pick(edit rng, ["G{number}", "Left out {number}", "Changes {number}"])
+    lines.push("{name}  Lily, place {number}")
+    listed.push(name)
+    if rng.chance(0.15) {
+      lines.push(samples.pick(edit rng, [
+        "Page 2", "=====", "Left out:", "Changes to come", "# Bo",
+      ]))
+    }
+  }
+
+  for at, line in lines {
+    while rng.chance(0.4) { text.add(samples.pick(edit rng, gaps)) }
+    if wrong_line is none and at > 0 and not line.contains(", place") {
+      wrong_line = split_lines(text).size
+    }
+
+    text.add(line + "\n")
+  }
+
+  while rng.chance(0.4) { text.add(samples.pick(edit rng, gaps)) }
+  if rng.chance(0.7) {
+    title = samples.pick(edit rng, ["Left out", "LEFT OUT", " left  out ", "Changes", "cHANGES"])
+    text.add("{title}\n=======\nZoe  Lily, place 9\nNone.\n")
+  }
+
+  if wrong_line is some(line_number) {
+    expect mistake_in(text).starts_with("{line_number}: expected a name")
+  } else {
+    expect read_old_plan(text, sample()).not_coming.map(absentee => absentee.name) == listed
+  }
 }
