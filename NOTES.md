@@ -37,6 +37,7 @@
     within the limit rank as they do without it, so the limit may leave someone out, but is no target.
 19. If the plan without `--max-moves` is within the limit, that very plan is printed.
 20. A detail that strays into a guest's name is never taken as part of it.
+21. Every line of the door list is used, or we're told which line is wrong.
 
 ## Other rules
 - A guest who walks may take a wheelchair space. It keeps its chair unless a wheelchair goes there.
@@ -52,6 +53,7 @@
 - A guest can sit with only one partner. Two guests, or two tables, can't have the same name, and a
   name can't hold a comma.
 - A line ends at any kind of line break, including the soft ones in text pasted from other programs.
+  So a page break adds one to the line numbers in messages.
 - Invisible characters, such as zero-width spaces and direction marks, don't change what a list
   means. A name is printed with just the ones that shape its letters, as in Persian.
 - A detail with nothing after its colon counts as left out. The same detail twice is a mistake.
@@ -69,8 +71,8 @@
 - A file of `-` means standard input. It can be the list or the old plan, but not both.
 - `sits at` needs a table and a place number, with no comma, even at a table for one.
 - A refusal points to "sits at" only if the guests could be seated without the promises.
-- The old plan's heading may have any capitals, and needs no underline. If it's there twice, the first
-  one counts. A door list with no lines is allowed, and then every guest is new.
+- The old plan's heading may have any capitals, and needs no underline. Blank lines may come between
+  the two. If it's there twice, the first one counts. A door list with no lines is allowed, and then every guest is new.
 - A door list has no comments, and its places are numbered from 1. A guest or a place that it gives
   twice is a mistake even if today's list no longer has them.
 - If a door-list line has more than one wide gap before its comma, the table's name begins at the gap

@@ -103,9 +103,10 @@ table has no places at its ends.
 `--keep monday.txt > monday.txt`. The terminal empties the file before the program can read it, and
 Monday's plan is lost. The program itself never writes to it.
 
-Only the old plan's door list is read: the lines under "Who sits where", down to the first blank line.
-You can edit those by hand. Put two or more spaces, or a tab, after the name, as in
-`Ada Novak  Rose, place 3`. Guests and tables are matched by name, whatever the capitals.
+Only the old plan's door list is read: the lines under "Who sits where", down to one that says just
+"Left out" or "Changes", or else to the end of the file. You can edit those by hand. Put two or more
+spaces, or a tab, after the name, as in `Ada Novak  Rose, place 3`. Blank lines and page breaks are
+skipped, and any other line is a mistake. Guests and tables are matched by name, whatever the capitals.
 
 Guests are moved if their place is gone, to keep the rules for wheelchairs, couples and promises, or
 so that fewer are left out, alone or at silent tables. That may include helping someone who was left
@@ -182,7 +183,7 @@ were read. The rest of reading is only tested, such as splitting the text into e
 and languages, and which place a "sits at" names. So is printing the plan.
 
 A guest who isn't found in the old door list is new, and may be put anywhere, even with
-`--max-moves 0`. That happens if their name is misspelled there, or comes after a blank line. So check
+`--max-moves 0`. That happens if their name is misspelled there, or the file is cut short. So check
 that everyone whom "Changes" calls new really is.
 
 No proof rules out stopping with an internal error, as the program would if a seating that it had
@@ -211,7 +212,8 @@ built failed the check.
   whatever their line breaks and invisible characters. A generated `near` has to reach just the
   places that were meant, or be refused if it's unclear or empty.
 - Reading an old plan: a printed plan has to read back with everyone in their place, and "Changes" has
-  to be just the differences between the two door lists.
+  to be just the differences between the two door lists. In generated door lists with gaps and stray
+  lines, every line has to be used, or the first wrong one named.
 - Warnings: just the languages that one guest lists get one, and a list that gets warnings is still
   read as it was written.
 - A detail or a comment that strays onto another line is refused, with that line's number. The

@@ -4,6 +4,10 @@ import ./room { Place }
 // The heading of the one part of a printed plan that's read back.
 pub const door_list_title = "Who sits where"
 
+// The headings of the parts that may come after it.
+pub const left_out_title = "Left out"
+pub const changes_title = "Changes"
+
 // The place may be gone. If the whole table is, it has no index, and is spelled as in the old plan.
 pub data OldSeat { table_name: Text, table_index: Size?, number: Int }
 

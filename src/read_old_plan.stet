@@ -2,7 +2,7 @@
 import unicode
 import ./entries { split_lines }
 import ./luncheon { Luncheon }
-import ./old_plan { Absentee, OldPlan, OldSeat, door_list_title }
+import ./old_plan { Absentee, OldPlan, OldSeat, changes_title, door_list_title, left_out_title }
 import ./spelling
 
 pub type BadOldPlan = no_door_list | bad_line(line_number: Int, message: Text)
@@ -50,25 +50,27 @@ fn read_listing(line: Str, tables: Map<Text, Size>) -> Listing? {
   if number > 0 and listings is [listing] { listing } else { none }
 }
 
-// Returns the indexes of the door list's first line, and of the line after its last.
-fn find_door_list(lines: [List<u8>]) -> (Int, Int) {
+// Returns the indexes of the door list's lines, without its underline or the blank ones.
+fn find_door_list(lines: [List<u8>]) -> List<Int> {
   keys = lines.map(line => key_of(line.utf8_lossy()))
   heading = keys.find(key_of(door_list_title)) else fail BadOldPlan.no_door_list
-  var start = heading + 1
-  if keys.get(start) is some(next) and not next.is_empty() and next.bytes.all(mark => mark == '=') {
-    start += 1
+  endings = [key_of(left_out_title), key_of(changes_title)]
+  var indexes = List<Int>()
+  for index in heading + 1..keys.size {
+    if endings.has(keys[index]) { break }
+    if not keys[index].is_empty() { indexes.push(index) }
   }
 
-  (start, start + (keys[start..].find("") else keys.size - start))
+  is_underlined = indexes.first() is some(first) and keys[first].bytes.all(mark => mark == '=')
+  if is_underlined { indexes[1..] } else { indexes }
 }
 
 fn read_door_list(input: [u8], tables: Map<Text, Size>) -> List<Listing> {
   lines = split_lines(input)
-  (start, end) = find_door_list(lines)
   var listings = List<Listing>()
   var guest_lines = Map<Text, Int>()
   var place_lines = Map<(Text, Int), Int>()
-  for index in start..end {
+  for index in find_door_list(lines) {
     line_number = index + 1
     line = lines[index].utf8()
       else fail BadOldPlan.bad_line(line_number, "this isn't UTF-8. Save the plan as UTF-8 text")

@@ -41,9 +41,10 @@ test "a door list may be edited by hand" {
   expect read_old_plan(title + line, sample()) == ada_at_head
 }
 
-test "only the lines from the heading to the first blank line count" {
-  before = concat(["Bo  Rose, place 1\nWho sits where (round table for 2)\n", [u8(0xe9)], "\n"])
-  after = "{each("", " \t")}\nBo  Rose, place 3\n{heading}Bo  Rose, place 4\n"
+test "only the lines from the heading to the next part count" {
+  before =
+    concat(["Bo  Rose, place 1\nChanges\nWho sits where (round table for 2)\n", [u8(0xe9)], "\n"])
+  after = "{each("", " \t\n")}{each("Left out", "Changes")}\nBo  Rose, place 3\n{heading}Bo  Rose, place 4\n"
   input = concat([before, heading, "Ada Novak  Head Table, place 2\n", after])
   expect read_old_plan(input, sample()) == ada_at_head
   expect read_old_plan(heading + after, sample()) == OldPlan { seats: [none, none] }
@@ -79,7 +80,7 @@ test "a line that can't be read is a mistake" {
     "Bo  Rose, place {"9".repeat(19)}",
     "Novak, Ada  Rose, place 1",
     "Ada  Novak  Lily, place 1",
-    "Left out",
+    "Left out:",
     "========",
   )
 
@@ -99,7 +100,8 @@ test "other mistakes in an old plan" {
 
 test "a printed plan reads back with everyone in their place, whatever their names" (seed: u32) {
   drawn = samples.random_luncheon(seed, 24)
-  odd_names = ["Who sits where", "====", "Rose place 1", "# 1", "a: b", "李明", "علی\u{200c}رضا"]
+  titles: List<Text> = ["Who sits where", "Left out", "Changes"]
+  odd_names = titles + ["====", "Rose place 1", "# 1", "a: b", "李明", "علی\u{200c}رضا"]
   var guests = copy drawn.guests, tables = copy drawn.tables
   for at, name in odd_names { guests[at].name = name }
   tables[0].name = odd_names[seed % odd_names.size]

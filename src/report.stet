@@ -3,7 +3,7 @@ import text_search
 import unicode
 import ./changes { Change, changes_in }
 import ./diagram { draw_table }
-import ./old_plan { OldPlan, OldSeat, door_list_title }
+import ./old_plan { OldPlan, OldSeat, changes_title, door_list_title, left_out_title }
 import ./plan { Plan }
 import ./room { Place, Table }
 import ./spelling
@@ -93,7 +93,7 @@ fn why_left_out(plan: Plan, at: Size) -> Text {
 
 fn left_out_list(plan: Plan) -> Text {
   left_out = by_name(plan, plan.left_out())
-  var text = heading("Left out")
+  var text = heading(left_out_title)
   if left_out.is_empty() { text.add("Nobody. Every guest has someone to talk with.\n") }
   for guest in left_out {
     text.add("{name_of(plan, guest)} ({seat_of(plan, guest)}): {why_left_out(plan, guest)}.\n")
@@ -122,7 +122,7 @@ fn describe(plan: Plan, change: Change) -> (Text, Text) {
 
 fn change_list(plan: Plan, old_plan: OldPlan) -> Text {
   changes = changes_in(plan, old_plan.not_coming).map(change => describe(plan, change))
-  var text = heading("Changes")
+  var text = heading(changes_title)
   if changes.is_empty() { text.add("None.\n") }
   for (name, news) in changes.sorted_by(((name, _)) => filing_key(name)) {
     text.add("{name}: {news}\n")
