@@ -954,3 +954,13 @@ test "a wrong line below a blank one in the door list gets no plan" with scenari
     )
   })
 }
+
+test "a file with two plans in it gets no plan, even if they agree" with scenarios {
+  with_tool(() => {
+    first = run_command("-", input: two_languages()).stdout
+    second = each(first, keep_within("0", two_languages(), door_list(in_order)).stdout)
+    expect keep_within("0", two_languages(), first + second) == refusal(
+      "monday: line 47: \"Who sits where\" is already on line 19. Save each plan in a file of its own"
+    )
+  })
+}
