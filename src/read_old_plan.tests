@@ -150,3 +150,22 @@ test "every line of a door list is used, or the first wrong one is named" {
     expect read_old_plan(text, sample()).not_coming.map(absentee => absentee.name) == listed
   }
 }
+
+// Each is a whole printed plan, or a door list that may be empty, cut short or wrong.
+fn some_plan(edit rng: random.Rng) -> Text {
+  title = samples.pick(edit rng, ["Who sits where", "WHO SITS WHERE", "\u{feff} who  sits where "])
+  match rng.below(3) {
+    0 => report(first_seating(sample()) catch _ { panic("there's room") })
+    1 => "{title}\nBo  Rose, place {1 + rng.below(2)}\n"
+    else => title + samples.pick(edit rng, ["\n", "\r\n=\r\n", "\nBo  Ro\n", "\u{c}Changes\n"])
+  }
+}
+
+test "one plan is never chosen from several, whatever they hold and whatever is between them" {
+  var rng = random.new(each(0..300))
+  plans = List.filled_by(2 + rng.below(2), _ => some_plan(edit rng))
+  between = samples.pick(edit rng, gaps + ["", "Thursday\n"])
+  above = plans[0] + between + plans[1].lower_ascii().cut_text("sits where").0
+  mistake = mistake_in(plans.join(between))
+  expect mistake.starts_with("{split_lines(above).size}: \"Who sits where\" is already on line")
+}
