@@ -72,7 +72,7 @@
 - `sits at` needs a table and a place number, with no comma, even at a table for one.
 - A refusal points to "sits at" only if the guests could be seated without the promises.
 - The old plan's heading may have any capitals, and needs no underline. Blank lines may come between
-  the two. If it's there twice, the first one counts. A door list with no lines is allowed, and then every guest is new.
+  the two. A door list with no lines is allowed, and then every guest is new.
 - A door list has no comments, and its places are numbered from 1. A guest or a place that it gives
   twice is a mistake even if today's list no longer has them.
 - If a door-list line has more than one wide gap before its comma, the table's name begins at the gap

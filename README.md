@@ -101,7 +101,8 @@ table has no places at its ends.
 
 **Never save the new plan over the old one in the same command,** as in
 `--keep monday.txt > monday.txt`. The terminal empties the file before the program can read it, and
-Monday's plan is lost. The program itself never writes to it.
+Monday's plan is lost. The program itself never writes to it. Don't save with `>>` either: a file with
+the heading "Who sits where" more than once is a mistake, even if its plans agree.
 
 Only the old plan's door list is read: the lines under "Who sits where", down to one that says just
 "Left out" or "Changes", or else to the end of the file. You can edit those by hand. Put two or more
@@ -213,7 +214,8 @@ built failed the check.
   places that were meant, or be refused if it's unclear or empty.
 - Reading an old plan: a printed plan has to read back with everyone in their place, and "Changes" has
   to be just the differences between the two door lists. In generated door lists with gaps and stray
-  lines, every line has to be used, or the first wrong one named.
+  lines, every line has to be used, or the first wrong one named. A file with several plans has to be
+  refused at the second heading.
 - Warnings: just the languages that one guest lists get one, and a list that gets warnings is still
   read as it was written.
 - A detail or a comment that strays onto another line is refused, with that line's number. The

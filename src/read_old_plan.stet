@@ -50,10 +50,21 @@ fn read_listing(line: Str, tables: Map<Text, Size>) -> Listing? {
   if number > 0 and listings is [listing] { listing } else { none }
 }
 
+// Returns the heading's index. With two plans in the file, there's no telling which one is wanted.
+fn find_heading(keys: [Text]) -> Int {
+  title = key_of(door_list_title)
+  heading = keys.find(title) else fail BadOldPlan.no_door_list
+  between = keys[heading + 1..].find(title) else return heading
+  fail BadOldPlan.bad_line(
+    heading + between + 2,
+    "\"{door_list_title}\" is already on line {heading + 1}. Save each plan in a file of its own",
+  )
+}
+
 // Returns the indexes of the door list's lines, without its underline or the blank ones.
 fn find_door_list(lines: [List<u8>]) -> List<Int> {
   keys = lines.map(line => key_of(line.utf8_lossy()))
-  heading = keys.find(key_of(door_list_title)) else fail BadOldPlan.no_door_list
+  heading = find_heading(keys)
   endings = [key_of(left_out_title), key_of(changes_title)]
   var indexes = List<Int>()
   for index in heading + 1..keys.size {

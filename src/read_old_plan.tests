@@ -44,7 +44,7 @@ test "a door list may be edited by hand" {
 test "only the lines from the heading to the next part count" {
   before =
     concat(["Bo  Rose, place 1\nChanges\nWho sits where (round table for 2)\n", [u8(0xe9)], "\n"])
-  after = "{each("", " \t\n")}{each("Left out", "Changes")}\nBo  Rose, place 3\n{heading}Bo  Rose, place 4\n"
+  after = "{each("", " \t\n")}{each("Left out", "Changes")}\nBo  Rose, place 3\n"
   input = concat([before, heading, "Ada Novak  Head Table, place 2\n", after])
   expect read_old_plan(input, sample()) == ada_at_head
   expect read_old_plan(heading + after, sample()) == OldPlan { seats: [none, none] }
