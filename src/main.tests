@@ -964,3 +964,28 @@ test "a file with two plans in it gets no plan, even if they agree" with scenari
     )
   })
 }
+
+test "Turkish and Greek names and languages match in capitals, and print as the list has them"
+    with scenarios {
+  list = round_table("Rose", 4)
+    + guest("Ada", languages: "İngilizce, ΕΛΛΗΝΙΚΑ")
+    + guest("Bo", languages: "ingilizce")
+    + guest("Ayşe Yılmaz", "hearing: poor\nlistens: left only", "ingilizce")
+    + guest("Μαρία", languages: "Ελληνικά")
+  monday = door_list(in_order[..2] + ["Ayşe YILMAZ  Rose, place 3", "ΜΑΡΙΑ  Rose, place 4"])
+  with_tool(() => {
+    kept = keep_within("0", list, monday)
+    expect changes_of(kept) == ["None."] and kept.stderr == ""
+    expect kept.stdout.contains("    1  Ada          Bo, Μαρία\n")
+    expect left_out_of(kept)
+      == ["Ayşe Yılmaz (Rose, place 3): from this place, can't hear anyone who speaks ingilizce."]
+  })
+}
+
+test "a guest who is listed again in capitals doesn't get a second chair" with scenarios {
+  (name, again) = each(("Ayşe Yılmaz", "AYŞE YILMAZ"), ("Μαρία", "ΜΑΡΙΑ"), ("Sıla", "Sila"))
+  with_tool(() => {
+    expect run_command("-", input: round_table("Rose", 4) + guest(name) + guest(again))
+      == refusal("line 8: {again} is already listed, on line 5")
+  })
+}
