@@ -48,6 +48,7 @@
   left out.
 - A friend who isn't on the guest list gets a warning, since not everyone comes each month. A partner
   who isn't on it is a mistake, and no plan is printed.
+- Under "Left out", a guest's languages are spelled as in that guest's own entry.
 - Warnings about friends and languages come together, in the order of their lines. They're given
   even if the guests then can't be seated, but not if the list or the old plan has a mistake.
 - A guest can sit with only one partner. Two guests, or two tables, can't have the same name, and a

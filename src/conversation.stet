@@ -13,11 +13,11 @@ pub type Listening = either | left | right | left_only | right_only
 
 const weak_side_loss = 2
 
-// `friends` and `partner` are positions in the list of guests. A language has one spelling in the
-// whole list.
+// `friends` and `partner` are positions in the list of guests.
 pub data Guest {
   name: Text,
-  languages: List<Text>,
+  languages: List<Text>,                  // their keys, which are the same however they're written
+  languages_as_written: List<Text> = [],  // the same ones, for printing
   hearing: Hearing = :good,
   listening: Listening = :either,
   uses_wheelchair: Bool = false,

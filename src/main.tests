@@ -407,7 +407,7 @@ fn guest_entry(guests: [Guest], at: Size, seed: Int) -> Text {
   friends = guest.friends.filter(friend => names_the_other(at, friend, seed))
   var text = """
     guest: {guest.name}
-      languages: {guest.languages.join(", ")}
+      languages: {guest.languages_as_written.join(", ")}
       hearing: {guest.hearing.name}
       listens: {guest.listening.name.replace("_", " ")}
       wheelchair: {if guest.uses_wheelchair { "yes" } else { "no" }}
@@ -449,7 +449,8 @@ test "a list that gets warnings still gives the search just the luncheon that wa
 ) {
   drawn = samples.random_luncheon(seed, 12)
   var guests = with_sorted_friends(drawn.guests)
-  guests[0].languages.push("Thai")
+  guests[0].languages.push("thai")
+  guests[0].languages_as_written.push("Thai")
   luncheon = Luncheon(drawn.tables, guests)
   list = written_out(luncheon, seed).replace("friends: ", "friends: Zoe, ")
   expect read_guests(read_entries(list)).warnings.size > guests.size

@@ -17,23 +17,28 @@ spec fn GuestList.keeps_couples_of(self, earlier: GuestList) -> Bool {
   }
 }
 
-// `spellings` holds the first spelling of each language, which stands for all the later ones.
-fn read_languages(line: Line, edit spellings: Map<Text, Text>) -> List<Text> {
-  var languages = List<Text>()
+// Maps the key of each language to its first spelling on this line.
+fn read_languages(line: Line) -> Map<Text, Text> {
+  var languages = Map<Text, Text>()
   for item in line.items() {
     line.refuse_marks([':', '#'], "a language", item)
-    _ = languages.push_unique(spellings.get_or_insert(unicode.name_key(item), item))
+    _ = languages.get_or_insert(unicode.name_key(item), item)
   }
 
   if languages.is_empty() { fail line.mistake("expected at least one language") }
   languages
 }
 
-fn read_guest(entry: Entry, edit spellings: Map<Text, Text>) -> Guest {
+fn read_guest(entry: Entry) -> Guest {
   claim if succeeds { result.friends.is_empty() and result.partner is none }
 
-  languages = read_languages(entry.required("languages"), edit spellings)
-  var guest = Guest { name: entry.printed_name, languages }
+  languages = read_languages(entry.required("languages"))
+  var guest = Guest {
+    name: entry.printed_name,
+    languages: languages.keys(),
+    languages_as_written: languages.values(),
+  }
+
   if entry.detail("hearing") is some(line) {
     guest.hearing = line.choice(Hearing.all, choice => choice.name)
   }
@@ -101,8 +106,8 @@ fn language_warnings(guests: [Guest], entries: [Entry]) -> List<Mistake> {
 
   for at, guest in guests {
     line = entries[at].required("languages")
-    for language in guest.languages {
-      if speaker_counts.get(language) == 1 {
+    for index, language in guest.languages_as_written {
+      if speaker_counts.get(guest.languages[index]) == 1 {
         warnings.push(line.mistake("only {guest.name} lists the language \"{language}\""))
       }
     }
@@ -127,8 +132,8 @@ pub fn read_guests(entries: [Entry]) -> GuestList {
 
   guest_entries = entries.filter(entry => entry.kind == :guest)
   names = Names.of(guest_entries)
-  var list = GuestList { guests: [], warnings: [] }, spellings = Map<Text, Text>()
-  for entry in guest_entries { list.guests.push(read_guest(entry, edit spellings)) }
+  var list = GuestList { guests: [], warnings: [] }
+  for entry in guest_entries { list.guests.push(read_guest(entry)) }
   for guest, entry in guest_entries {
     // Each request so far has been recorded.
     invariant list.guests.size == guest_entries.size and every done in 0..guest {

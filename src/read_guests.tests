@@ -11,7 +11,7 @@ fn mistake_in(list: Str) -> Text {
 
 test "a guest needs only a name and a language" {
   expect read_guests(read_entries(entry("Ada"))).guests
-    == [Guest { name: "Ada", languages: ["English"] }]
+    == [Guest { name: "Ada", languages: ["english"], languages_as_written: ["English"] }]
 }
 
 test "hearing, listening side and wheelchair" {
@@ -24,7 +24,9 @@ test "hearing, listening side and wheelchair" {
 
 test "a language is the same one whatever its capitals" {
   list = entry("Ada") + "guest: Luz\nlanguages: Español, ENGLISH, español"
-  expect read_guests(read_entries(list)).guests[1].languages == ["Español", "English"]
+  guests = read_guests(read_entries(list)).guests
+  expect guests[0].languages == ["english"] and guests[1].languages == ["español", "english"]
+  expect guests[1].languages_as_written == ["Español", "ENGLISH"]
 }
 
 test "friends and couples go both ways, whether one asks or both do" {

@@ -27,9 +27,11 @@ pub fn random_tables(edit rng: random.Rng, place_count: Int) -> List<Table> {
 }
 
 fn random_guest(edit rng: random.Rng, name: Str) -> Guest {
+  languages = pick(edit rng, ["a", "a", "a", "b", "a b", "c"]).words().map(word => Text(word))
   Guest {
     name,
-    languages: pick(edit rng, ["a", "a", "a", "b", "a b", "c"]).words().map(word => Text(word)),
+    languages,
+    languages_as_written: languages,
     hearing: pick(edit rng, Hearing.all),
     listening: if rng.chance(0.5) { :either } else { pick(edit rng, Listening.all) },
     uses_wheelchair: rng.chance(0.25),
