@@ -5,6 +5,9 @@
   for wheelchairs, couples and promises? The ticket doesn't say, and any plan would break either the
   limit or one of rules 1 to 3 and 13. For now no plan is printed. It exits with 1, and the message
   gives the smallest limit that it found a plan for, and who would move.
+- Is the iota under an old-style Greek letter, as in `ᾳ`, one of the marks that don't count? Software
+  writes its capitals as `ΑΙ`, so dropping it would break rule 22. For now it counts as the letter `ι`:
+  `Θρᾴκη` matches `ΘΡΑΙΚΗ`, and not `Θράκη` or `ΘΡΑΚΗ`.
 
 ## Rules that must always hold
 1. Every guest has exactly one place, and nobody has to share it.
@@ -38,6 +41,7 @@
 19. If the plan without `--max-moves` is within the limit, that very plan is printed.
 20. A detail that strays into a guest's name is never taken as part of it.
 21. Every line of the door list is used, or we're told which line is wrong.
+22. Writing a name or a language in capitals never changes what it matches.
 
 ## Other rules
 - A guest who walks may take a wheelchair space. It keeps its chair unless a wheelchair goes there.
@@ -75,7 +79,8 @@
 - The old plan's heading may have any capitals, and needs no underline. Blank lines may come between
   the two. A door list with no lines is allowed, and then every guest is new.
 - A door list has no comments, and its places are numbered from 1. A guest or a place that it gives
-  twice is a mistake even if today's list no longer has them.
+  twice is a mistake even if today's list no longer has them. So one with both `Sıla` and `Sila` has
+  to be edited before it can be kept.
 - If a door-list line has more than one wide gap before its comma, the table's name begins at the gap
   that leaves one of today's tables. If no gap does, or several do, the line is a mistake.
 - A guest or a table whose name has changed counts as another one. A name in an old plan may hold `:`

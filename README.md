@@ -61,7 +61,13 @@ A promise is kept even if that leaves someone out. It's a mistake to promise a p
 promise one that has no room for the guest's wheelchair. If the promises leave no way to seat
 everyone, as when they split a couple, no plan is printed.
 
-Two spellings are two languages: `Espanol` isn't `Español`, though capitals don't matter. Each
+Wherever names or languages are matched, in the list or in an old plan, capitals don't matter. For the
+sake of Turkish, `I`, `ı`, `İ` and `i` count as one letter, so `Sıla` and `Sila` are one name. Accents
+and other marks on Greek letters don't count, so `ΜΑΡΙΑ` is `Μαρία`, though the iota under `ᾳ` counts
+as a letter, as in its capitals `ΑΙ`. Other accents do count: `Ines` isn't `Inés`. Names are printed as
+today's list has them.
+
+Otherwise, two spellings are two languages: `Espanol` isn't `Español`. Each
 language that only one guest lists gets a warning on standard error, and the plan is printed as
 usual. A misspelling that two guests share gets no warning.
 
@@ -212,6 +218,8 @@ built failed the check.
 - Reading the list: generated luncheons are written out, and have to read back the same,
   whatever their line breaks and invisible characters. A generated `near` has to reach just the
   places that were meant, or be refused if it's unclear or empty.
+- Matching: each letter that has a capital is tried in both forms, in the Turkish and Greek ways too,
+  wherever a guest, a table or a language is matched.
 - Reading an old plan: a printed plan has to read back with everyone in their place, and "Changes" has
   to be just the differences between the two door lists. In generated door lists with gaps and stray
   lines, every line has to be used, or the first wrong one named. A file with several plans has to be

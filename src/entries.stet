@@ -1,6 +1,5 @@
 // The layout of the committee's list. Each line is `label: value`. A line labeled table, noise or
 // guest begins an entry, and the lines after it are that entry's details.
-import unicode
 import ./spelling
 
 // Something in the list that the committee should look at.
@@ -32,7 +31,7 @@ pub fn Line.refuse_marks(self, marks: [Char], what: Str, text: Str) {
 
 // Returns the choice whose word is this line's value.
 pub fn Line.choice<T: Copy>(self, choices: [T], word: fn(T) -> Text) -> T {
-  typed = unicode.name_key(@value)
+  typed = spelling.key_of(@value)
   if choices.first_where(choice => word(choice) == typed) is some(chosen) { return chosen }
 
   words = choices.map(choice => word(choice)).join(", ")
@@ -73,7 +72,7 @@ fn read_line(number: Int, typed: Str) -> Line? {
     message: "expected a label and a colon, as in \"guest: Ada\"",
   }
 
-  Line { number, label: unicode.name_key(label), value: value.trim() }
+  Line { number, label: spelling.key_of(label), value: value.trim() }
 }
 
 // This can't wait for the lines below, which would be blamed if a heading had strayed from them.
@@ -128,7 +127,7 @@ pub type Names { positions: Map<Text, Size> }
 pub fn Names.of(entries: [Entry]) -> Names {
   claim if succeeds {
     every key, position in result.positions {
-      position < entries.size and key == unicode.name_key(entries[position].name())
+      position < entries.size and key == spelling.key_of(entries[position].name())
     }
   }
 
@@ -138,7 +137,7 @@ pub fn Names.of(entries: [Entry]) -> Names {
       fail entry.heading.mistake("a name can't have a comma, since commas separate names")
     }
 
-    key = unicode.name_key(entry.name())
+    key = spelling.key_of(entry.name())
     if positions.get(key) is some(earlier) {
       line_number = entries[earlier].heading.number
       fail entry.heading.mistake("{entry.name()} is already listed, on line {line_number}")
@@ -150,4 +149,4 @@ pub fn Names.of(entries: [Entry]) -> Names {
   Names { positions }
 }
 
-pub fn Names.find(self, name: Str) -> Size? { @positions.get(unicode.name_key(name)) }
+pub fn Names.find(self, name: Str) -> Size? { @positions.get(spelling.key_of(name)) }

@@ -17,6 +17,12 @@ test "capitals, spacing, blanks and Windows text files make no difference" {
   expect Names.of(entries).find("ADA NOVAK") == 0
 }
 
+test "labels and choices may be typed in Turkish capitals" {
+  entries = read_entries("NOİSE: Fan\nGUEST: Ada\nFRİENDS: NOİSE")
+  expect entries[0].kind == :noise
+  expect entries[1].required("friends").choice(Kind.all, kind => kind.name) == :noise
+}
+
 test "a name can't send commands to a terminal" {
   entries = read_entries("guest: A\u{1b}[2J")
   expect entries[0].name() == "A\u{fffd}[2J" and entries[0].printed_name == "A\u{fffd}[2J"

@@ -1,8 +1,8 @@
 // Reads the guests, with their languages, friends and partners.
-import unicode
 import ./conversation { Guest, Hearing, Listening }
 import ./entries { Entry, Line, Mistake, Names }
 import ./luncheon { friends_go_both_ways, partners_go_both_ways }
+import ./spelling
 
 // A warning is about a mistake that doesn't stop the seating. They're in the order of the list.
 pub data GuestList { guests: List<Guest>, warnings: List<Mistake> }
@@ -22,7 +22,7 @@ fn read_languages(line: Line) -> Map<Text, Text> {
   var languages = Map<Text, Text>()
   for item in line.items() {
     line.refuse_marks([':', '#'], "a language", item)
-    _ = languages.get_or_insert(unicode.name_key(item), item)
+    _ = languages.get_or_insert(spelling.key_of(item), item)
   }
 
   if languages.is_empty() { fail line.mistake("expected at least one language") }
@@ -125,7 +125,7 @@ pub fn read_guests(entries: [Entry]) -> GuestList {
     result.guests.size == listed.size and every at, entry in listed {
       if entry.detail("sits with") is some(line) {
         result.guests[at].partner is some(partner)
-          and unicode.name_key(listed[partner].name()) == unicode.name_key(line.value)
+          and spelling.key_of(listed[partner].name()) == spelling.key_of(line.value)
       }
     }
   }

@@ -3,13 +3,11 @@ import unicode
 import ./entries { split_lines }
 import ./luncheon { Luncheon }
 import ./old_plan { Absentee, OldPlan, OldSeat, changes_title, door_list_title, left_out_title }
-import ./spelling
+import ./spelling { key_of }
 
 pub type BadOldPlan = no_door_list | bad_line(line_number: Int, message: Text)
 
 data Listing { name: Text, table_name: Text, number: Int }
-
-fn key_of(name: Str) -> Text { unicode.name_key(spelling.visible(name)) }
 
 // Maps the key of each name to its position.
 fn positions_of(names: [Text]) -> Map<Text, Size> {

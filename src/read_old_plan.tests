@@ -50,6 +50,11 @@ test "only the lines from the heading to the next part count" {
   expect read_old_plan(heading + after, sample()) == OldPlan { seats: [none, none] }
 }
 
+test "an iota that's written under a Greek letter counts, since capitals spell it out" {
+  expect mistake_in(heading + "Θρᾴκη  Rose, place 1\nΘΡΑΙΚΗ  Rose, place 2")
+    == "4: ΘΡΑΙΚΗ is already listed, on line 3"
+}
+
 test "a guest, a table or a place may be gone" {
   input = heading + "bo  LILY, place 1\n#1 علی\u{200c}رضا  rose, place 5000"
   expect read_old_plan(input, sample()) == OldPlan {

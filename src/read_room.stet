@@ -3,6 +3,7 @@ import unicode
 import ./entries { Entry, Line, Names }
 import ./luncheon { is_laid_out, places_match_tables }
 import ./room { Place, Shape, Table, TableSize, max_table_size }
+import ./spelling
 
 // `loss` is how many steps a noise takes off the reach of those who sit near it.
 table Level | loss: Size {
@@ -55,7 +56,7 @@ fn read_table(entry: Entry, index: Size) -> Table {
 // Splits "Rose places 3-5" or "Rose place 3" into the table's name and the numbers.
 fn split_spot(spot: Str) -> (Text, Text)? {
   words = spot.words().list()
-  at = try words.find_last_where(word => unicode.name_key(word) is "place" | "places")
+  at = try words.find_last_where(word => spelling.key_of(word) is "place" | "places")
   (words[..at].join(" "), words[at + 1..].join(" "))
 }
 

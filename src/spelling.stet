@@ -3,14 +3,39 @@
 import printf
 import unicode
 
+const dot_above = '\u{307}'
+
 fn tidy(text: Str, should_drop: fn(Char) -> Bool) -> Text {
   kept = unicode.split_where(text, should_drop).join("")
   words = unicode.words(kept).filter(word => not word.char_list().all(unicode.is_default_ignorable))
   printf.replace_control_chars(words.join(" "))
 }
 
-// Returns just what a reader sees. Compare text in this form, so that what looks the same is.
+// Returns just what a reader sees.
 pub fn visible(text: Str) -> Text { tidy(text, unicode.is_default_ignorable) }
+
+fn is_mark(char: Char) -> Bool {
+  unicode.category(char) is :nonspacing_mark | :spacing_mark | :enclosing_mark
+}
+
+// Whether writing this letter in capitals may drop the mark, or add it.
+fn varies_with_capitals(letter: Char, mark: Char) -> Bool {
+  unicode.script(letter) == :greek or (letter == 'i' and mark == dot_above)
+}
+
+// Compare names, languages and labels by this key, so that capitals and invisible characters never
+// count. Unicode's own key isn't enough. Turkish pairs i with İ and ı with I, so those four are one
+// letter here, and Greek capitals go without their accents.
+pub fn key_of(text: Str) -> Text {
+  var key = "", letter: Char = ' '
+  for char in unicode.nfd(unicode.name_key(visible(text))).replace("ı", "i").chars {
+    if is_mark(char) and varies_with_capitals(letter, char) { continue }
+    if not is_mark(char) { letter = char }
+    key.push_char(char)
+  }
+
+  unicode.nfc(key)
+}
 
 // The joiners and variation selectors that some scripts need, such as Persian and Japanese.
 fn shapes_letters(char: Char) -> Bool {
