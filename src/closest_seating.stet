@@ -99,6 +99,9 @@ pub fn closest_seating(start: Plan) -> Plan {
     if kept.luncheon == start.luncheon and is_the_old_plan(kept) { result == kept }
   }
 
+  // Each call may take as long as a fresh plan does.
+  claim seat_everyone.calls.size <= 2
+
   everyone = List.filled_by(start.places.size, guest => Size(guest))
   found = seating_for(holding(start.luncheon, everyone)) else hold_as_many_as_fit(start)
   Plan.of(start.luncheon, found) else panic("holding a guest broke a rule")

@@ -1,9 +1,11 @@
 #!/usr/bin/env python3
 """Times --keep with the built program, $PROGRAM, in a room of 300 where one of a couple at each table
-is promised a place after Monday."""
+is promised a place after Monday. Any arguments are seeds, for rooms where some guests use wheelchairs."""
 import os
+import random
 import resource
 import subprocess
+import sys
 
 # README.md says about twice. This leaves room for a busy machine, where the same run's time varies.
 MOST_TIMES_AS_LONG = 3
@@ -50,4 +52,11 @@ def moves_after_promises(spaces, wheelchairs, promised_place):
     return moves
 
 
-assert moves_after_promises("1, 4, 5, 8", [], 2) <= 108
+seeds = sys.argv[1:]
+if not seeds:
+    assert moves_after_promises("1, 4, 5, 8", [], 2) <= 108
+for seed in seeds:
+    rng = random.Random(int(seed))
+    spaces = rng.choice(["1, 4, 5, 8", "1, 3, 6, 7", "1-2, 5-6", "1, 4, 5, 7, 8"])
+    unpromised = [guest for guest in range(1, 301) if guest not in range(1, 60, 2)]
+    moves_after_promises(spaces, rng.sample(unpromised, rng.choice([5, 20, 50, 90])), rng.choice([2, 4]))
