@@ -1,7 +1,7 @@
 // Finds some way to seat everyone that keeps the rules, with no thought for conversation.
 import ./conversation { Guest }
 import ./luncheon { Luncheon }
-import ./pairing { Needs, Pair, Way, find_pairs, seats_the_couples, totals_of }
+import ./pairing { Needs, Pair, Way, find_pairs, has_pairs, seats_the_couples, totals_of }
 import ./plan { Plan, keeps_the_rules }
 import ./room { Place }
 
@@ -60,16 +60,9 @@ fn lone_wheelchairs(luncheon: Luncheon) -> List<Size> {
   lone
 }
 
-// Returns the place of each guest who has a partner.
-fn seat_couples(luncheon: Luncheon) -> Map<Size, Place> {
-  claim if fails {
-    every places: List<Place> { not keeps_the_rules(luncheon, places) }
-  }
-
-  couples = couples_in(luncheon)
-  lone = lone_wheelchairs(luncheon)
+fn needs_of(luncheon: Luncheon, couples: [Couple], lone: [Size]) -> Needs {
   open_spaces = luncheon.places().count(place => luncheon.is_open_space(place))
-  needs = Needs {
+  Needs {
     luncheon,
     promised_couples: couples.count(couple => couple.has_promise),
     couples: couples.count(couple => not couple.has_promise),
@@ -81,7 +74,17 @@ fn seat_couples(luncheon: Luncheon) -> Map<Size, Place> {
     ),
     spaces_for_couples: open_spaces - lone.size,
   }
+}
 
+// Returns the place of each guest who has a partner.
+fn seat_couples(luncheon: Luncheon) -> Map<Size, Place> {
+  claim if fails {
+    every places: List<Place> { not keeps_the_rules(luncheon, places) }
+  }
+
+  couples = couples_in(luncheon)
+  lone = lone_wheelchairs(luncheon)
+  needs = needs_of(luncheon, couples, lone)
   proof a_seating_gives_a_way(luncheon, couples, lone, needs)
   pairs = find_pairs(needs) else fail why_couples_dont_fit(luncheon, couples)
   var seated = Map<Size, Place>()
@@ -141,6 +144,12 @@ pub fn seat_everyone(luncheon: Luncheon) -> Plan {
 
   chosen = List.filled_by(guests.size, at => seated.get(at) else panic("everyone was seated"))
   Plan.of(luncheon, chosen) else panic("the first seating breaks a rule")
+}
+
+// Whether `seat_everyone` would succeed. It's far quicker, since it doesn't work out how.
+pub fn can_seat_everyone(luncheon: Luncheon) -> Bool {
+  luncheon.guests.size <= luncheon.places().size
+    and has_pairs(needs_of(luncheon, couples_in(luncheon), lone_wheelchairs(luncheon)))
 }
 
 // Names the couple if the cause is plain: both have promised places, and those aren't together.

@@ -23,8 +23,14 @@ fn sketch(shape: Shape, drawings: Str, parties: Str) -> Luncheon {
   Luncheon(tables, guests)
 }
 
+// The quick answer has to be the same.
 fn can_seat(luncheon: Luncheon) -> Bool {
-  _ = first_seating(luncheon) catch _ { return false }
+  _ = first_seating(luncheon) catch _ {
+    expect not can_seat_everyone(luncheon)
+    return false
+  }
+
+  expect can_seat_everyone(luncheon)
   true
 }
 
@@ -216,4 +222,19 @@ test "as more couples ask to sit together, a full room is refused just when it h
     expect is_seated == has_a_seating(luncheon)
     if not is_seated { break }
   }
+}
+
+test "as more places are promised, the quick answer changes just when the seating fails" {
+  var rng = random.new(each(0..200))
+  var luncheon = full_room(edit rng, 40), places = luncheon.places()
+  rng.shuffle(edit places)
+  for guest in 0..12 {
+    var trial = copy luncheon
+    trial.promise(guest, places[guest]) catch _ { continue }
+    if can_seat(trial) { luncheon = trial }
+  }
+}
+
+test "the quick answer is no if there are too few places or wheelchair spaces" {
+  expect not can_seat(each(sketch(:round, "..", ". . ."), sketch(:round, "W..", "W W")))
 }
