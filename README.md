@@ -117,8 +117,7 @@ skipped, and any other line is a mistake. Guests and tables are matched by name,
 
 Guests are moved if their place is gone, to keep the rules for wheelchairs, couples and promises, or
 so that fewer are left out, alone or at silent tables. That may include helping someone who was left
-out on Monday. It takes about as long as a fresh plan, or half as long again if someone is hard to
-help.
+out on Monday. It takes up to about twice as long as a fresh plan.
 
 If there's time to rewrite only a few place cards, set a limit:
 
@@ -213,6 +212,11 @@ built failed the check.
   The limit that it names has to get a plan.
 - The search finds the fewest guests left out, alone and at silent tables in 35 rooms of 40 to 120
   guests, which are built so that those numbers are known.
+- With 300 guests, and one of a couple at each table newly promised a place, `--keep` uses at most
+  three times the processor time of a fresh plan, and a limit at most three times that. With
+  `$PROGRAM` set, `slow/promised_couples.sh` tries such rooms with wheelchairs too.
+- The quick answer to whether more guests can stay in their old places, which is compared with the
+  exact search in the rooms of the first point above.
 - The running counts that guide the search, which are compared with counting from scratch, and that
   nobody's company can be more than the 22 that the counts have room for.
 - Reading the list: generated luncheons are written out, and have to read back the same,

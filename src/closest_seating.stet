@@ -1,6 +1,6 @@
 // Finds a seating that keeps the rules and is close to the old plan, with no thought for
 // conversation. It holds guests in their old places by promising them those places.
-import ./first_seating { seat_everyone }
+import ./first_seating { can_seat_everyone, seat_everyone }
 import ./luncheon { Luncheon }
 import ./plan { Plan, keeps_the_rules }
 import ./room { Place }
@@ -61,7 +61,7 @@ fn could_stay(luncheon: Luncheon, guest: Size) -> Bool {
 // once, and halves a group that fails.
 fn hold_as_many_as_fit(start: Plan) -> List<Place> {
   luncheon = start.luncheon
-  var groups = Deque<List<Size>>(), held = copy luncheon, places = copy start.places
+  var groups = Deque<List<Size>>(), held = copy luncheon
   groups.push_back(
     List
       .filled_by(start.places.size, guest => Size(guest))
@@ -72,15 +72,15 @@ fn hold_as_many_as_fit(start: Plan) -> List<Place> {
   for _ in 0..max_trials {
     group = groups.pop_front() else break
     trial = holding(held, group)
-    if seating_for(trial) is some(found) {
-      (held, places) = (trial, found)
+    if can_seat_everyone(trial) {
+      held = trial
     } else if group.size > 1 {
       groups.push_back(group[..group.size / 2])
       groups.push_back(group[group.size / 2..])
     }
   }
 
-  places
+  seating_for(held) else panic("guests were only held if there was a way")
 }
 
 // `start` is any seating, which shows that there is one.

@@ -44,6 +44,12 @@ def moves_after_promises(spaces, wheelchairs, promised_place):
     moves = kept.stdout.count(": moves from ")
     print(f"fresh {fresh_time:.0f} s, --keep {keep_time:.0f} s, limit {limit_time:.0f} s, {moves} moves")
 
+    # The promises may take every pair of spaces that a couple with two wheelchairs could have.
+    two_wheelchairs = any({guest, guest + 1} <= set(wheelchairs) for guest in range(61, 200, 2))
+    if two_wheelchairs and (spaces, promised_place) == ("1, 4, 5, 8", 4):
+        assert "can't seat everyone" in fresh.stderr == kept.stderr == limited.stderr
+        return None
+
     assert fresh.returncode == kept.returncode == 0, kept.stderr
     assert "Every guest has someone to talk with" in kept.stdout
     assert limited.returncode == 1 and "found no plan within --max-moves 5" in limited.stderr
