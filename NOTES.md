@@ -1,10 +1,6 @@
 # Notes
 
 ## Open questions about the spec
-- What should `--max-moves N` do if more than N guests have to move, because their places are gone or
-  for wheelchairs, couples and promises? The ticket doesn't say, and any plan would break either the
-  limit or one of rules 1 to 3 and 13. For now no plan is printed. It exits with 1, and the message
-  gives the smallest limit that it found a plan for, and who would move.
 - Is the iota under an old-style Greek letter, as in `ᾳ`, one of the marks that don't count? Software
   writes its capitals as `ΑΙ`, so dropping it would break rule 22. For now it counts as the letter `ι`:
   `Θρᾴκη` matches `ΘΡΑΙΚΗ`, and not `Θράκη` or `ΘΡΑΚΗ`.

@@ -67,9 +67,9 @@ and other marks on Greek letters don't count, so `ΜΑΡΙΑ` is `Μαρία`, t
 as a letter, as in its capitals `ΑΙ`. Other accents do count: `Ines` isn't `Inés`. Names are printed as
 today's list has them.
 
-Otherwise, two spellings are two languages: `Espanol` isn't `Español`. Each
-language that only one guest lists gets a warning on standard error, and the plan is printed as
-usual. A misspelling that two guests share gets no warning.
+Otherwise, two spellings are two languages: `Espanol` isn't `Español`. Each language that only one
+guest lists gets a warning on standard error, and the plan is printed as usual. A misspelling that two
+guests share gets no warning.
 
 Put each detail and each comment on a line of its own. A language or a guest's name can't hold `:` or
 `#`, whether after `guest`, `friends` or `sits with`. A table's name can't hold `:`, but `Table #1` is

@@ -47,7 +47,8 @@ def moves_after_promises(spaces, wheelchairs, promised_place):
     # The promises may take every pair of spaces that a couple with two wheelchairs could have.
     two_wheelchairs = any({guest, guest + 1} <= set(wheelchairs) for guest in range(61, 200, 2))
     if two_wheelchairs and (spaces, promised_place) == ("1, 4, 5, 8", 4):
-        assert "can't seat everyone" in fresh.stderr == kept.stderr == limited.stderr
+        assert "can't seat everyone" in fresh.stderr
+        assert kept.stderr == limited.stderr == fresh.stderr
         return None
 
     assert fresh.returncode == kept.returncode == 0, kept.stderr
