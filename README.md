@@ -64,8 +64,8 @@ everyone, as when they split a couple, no plan is printed.
 Wherever names or languages are matched, in the list or in an old plan, capitals don't matter. For the
 sake of Turkish, `I`, `ı`, `İ` and `i` count as one letter, so `Sıla` and `Sila` are one name. Accents
 and other marks on Greek letters don't count, so `ΜΑΡΙΑ` is `Μαρία`, though the iota under `ᾳ` counts
-as a letter, as in its capitals `ΑΙ`. Other accents do count: `Ines` isn't `Inés`. Names are printed as
-today's list has them.
+as the letter `ι`, as in its capitals `ΑΙ`. Other accents do count: `Ines` isn't `Inés`. Names are
+printed as today's list has them.
 
 Otherwise, two spellings are two languages: `Espanol` isn't `Español`. Each language that only one
 guest lists gets a warning on standard error, and the plan is printed as usual. A misspelling that two
