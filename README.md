@@ -156,6 +156,18 @@ it, and nobody is moved just for more company. With `--max-moves`, the same orde
 plans within the limit. The search is random, so in a large room a better plan may exist. Try
 `--effort` if a plan moves a great many guests, or if a limit is refused.
 
+## Known limits
+- A guest who isn't found in the old door list is new, and may be put anywhere, even with
+  `--max-moves 0`. That happens if their name is misspelled there, or the file is cut short. So check
+  that everyone whom "Changes" calls new really is.
+- Only commas separate languages. `English; Czech` is one language, and there's no warning if two
+  guests write it.
+- The reason under "Left out" is about the place that the guest was given. It may blame language where
+  only ending a noise would help.
+- A guest who is left out may sit among empty chairs, with no neighbor.
+- A room of 1,000 guests, with wheelchair spaces and 330 couples, of which 48 have one promised place,
+  takes over three minutes, whether the plan is fresh or kept.
+
 ## How sure it is
 **Checked on every run.** A plan is printed only if each guest has exactly one of the room's places,
 no place is shared, each wheelchair has room, each couple is side by side, and each guest who was
@@ -187,10 +199,6 @@ promised a place has it. That check is proved to accept just the plans that keep
 **Where the check and the proofs stop.** They're about the list, the old plan and the options as they
 were read. The rest of reading is only tested, such as splitting the text into entries, matching names
 and languages, and which place a "sits at" names. So is printing the plan.
-
-A guest who isn't found in the old door list is new, and may be put anywhere, even with
-`--max-moves 0`. That happens if their name is misspelled there, or the file is cut short. So check
-that everyone whom "Changes" calls new really is.
 
 No proof rules out stopping with an internal error, as the program would if a seating that it had
 built failed the check.
