@@ -16,7 +16,7 @@ import ./read_room { read_tables }
 import ./report { names_of_moved, report }
 import ./search { improve, improve_within }
 
-const moves_per_guest = 10_000
+const steps_per_guest = 10_000
 
 // At the top of this range, a search takes hours.
 type Effort = Int where 1 <= it <= 10_000
@@ -132,7 +132,7 @@ fn main() -> u8 {
     }
   }
 
-  effort = options.effort * moves_per_guest
+  effort = options.effort * steps_per_guest
   plan = match options.max_moves {
     none => improve(start, options.seed, effort)
     some(limit) => improve_within(limit.guests, start, options.seed, effort) catch refusal {

@@ -1,18 +1,18 @@
 // Improves a seating that's close to the old plan.
 //
 // Heating the whole room, as a fresh search does, would lose the old plan. So this makes thousands
-// of short attempts. Each begins by moving one guest who is away from their old place or in
+// of short attempts. Each begins with one guest who is away from their old place or in
 // trouble, and then anneals just the guests that this involves. The numbers here were tuned on
 // rooms of 40 to 120 guests.
 import random
 import ./fairness { Standing, max_company }
 import ./floor { Floor, old_places }
-import ./moves { Mover }
+import ./swaps { Swapper }
 import ./plan { Plan }
 import ./tally { Acoustics, Tally }
 
 // Costs and temperatures are in units of one guest moved. As in a fresh search, they only guide the
-// moves.
+// steps.
 const company_costs = List.filled_by(max_company + 1, company => 0.4 * F64(8).powi(-company))
 
 // Each attempt draws its own prices. High ones find long chains of moves that help one guest, and
@@ -78,15 +78,15 @@ fn Limit.draw_price(self, prices: Prices, edit rng: random.Rng) -> F64 {
 // A seating that's being changed, and the best one that it has passed through.
 type Repair {
   limit: Limit,
-  mover: Mover,
+  swapper: Swapper,
   tally: Tally,
   old_place_of: List<Size?>,    // for each guest
   shares_language: List<Bool>,  // for each guest, with anyone
   best_floor: Floor,
   best: Standing,
-  involved: List<Size> = [],  // the guests that this attempt may choose to move
+  involved: List<Size> = [],  // the guests that this attempt may take a step with
   loose: List<Size> = [],  // the places where nobody was in their old place, as it began
-  looks: Int = 1,  // how many times this attempt looks for a guest in trouble, before each move
+  looks: Int = 1,  // how many times this attempt looks for a guest in trouble, before each step
   minds_trouble: Bool = true,
 }
 
@@ -97,7 +97,7 @@ fn Repair.new(plan: Plan, acoustics: Acoustics, limit: Limit) -> Repair {
   tally = Tally.of(acoustics, floor)
   Repair {
     limit,
-    mover: Mover(plan.luncheon, floor),
+    swapper: Swapper(plan.luncheon, floor),
     old_place_of: old_places(plan.luncheon),
     shares_language: List.filled_by(
       plan.places.size,
@@ -113,12 +113,12 @@ fn Repair.new(plan: Plan, acoustics: Acoustics, limit: Limit) -> Repair {
 fn Repair.is_in_trouble(self, guest: Size) -> Bool {
   @minds_trouble
     and @tally.company[guest] == 0
-    and (@shares_language[guest] or @tally.is_silent_at(@mover.floor.place_of[guest]))
+    and (@shares_language[guest] or @tally.is_silent_at(@swapper.floor.place_of[guest]))
 }
 
 // A new guest is always away.
 fn Repair.is_away(self, guest: Size) -> Bool {
-  @old_place_of[guest] != @mover.floor.place_of[guest]
+  @old_place_of[guest] != @swapper.floor.place_of[guest]
 }
 
 fn Repair.is_unsettled(self, guest: Size) -> Bool { @is_away(guest) or @is_in_trouble(guest) }
@@ -131,23 +131,23 @@ fn Repair.begin_with(edit self, take guests: List<Size>) {
   @involved = guests
   @looks = 1
   @loose.clear()
-  for place, occupant in @mover.floor.guest_at {
+  for place, occupant in @swapper.floor.guest_at {
     if occupant is not some(guest) or @is_away(guest) { @loose.push(place) }
   }
 }
 
 // Involves whoever has come to this place, and anyone who is now in trouble at its table.
 fn Repair.involve_around(edit self, place: Size) {
-  span = @mover.table_of[place]
+  span = @swapper.table_of[place]
   for near in span.start..span.start + span.size {
-    guest = @mover.floor.guest_at[near] else continue
+    guest = @swapper.floor.guest_at[near] else continue
     if near == place or @is_in_trouble(guest) { _ = @involved.push_unique(guest) }
   }
 }
 
 // Picks one of those who are involved, and favors the ones in trouble. Returns none once they have
 // all settled.
-fn Repair.guest_to_move(edit self, edit rng: random.Rng) -> Size? {
+fn Repair.next_guest(edit self, edit rng: random.Rng) -> Size? {
   while not @involved.is_empty() {
     at = rng.below(@involved.size)
     if @is_unsettled(@involved[at]) {
@@ -168,96 +168,96 @@ fn Repair.guest_to_move(edit self, edit rng: random.Rng) -> Size? {
 // Returns the swap that takes this guest back to their old place, if they've left it and it's
 // there.
 fn Repair.way_back(self, guest: Size) -> (Size, Size)? {
-  if @is_away(guest) { (@mover.floor.place_of[guest], try @old_place_of[guest]) } else { none }
+  if @is_away(guest) { (@swapper.floor.place_of[guest], try @old_place_of[guest]) } else { none }
 }
 
 // Returns a swap that may put this guest in earshot of someone who speaks their language.
 fn Repair.meeting(self, guest: Size, edit rng: random.Rng) -> (Size, Size)? {
   for _ in 0..4 {
-    other = try @mover.any_speaker(guest, edit rng)
+    other = try @swapper.any_speaker(guest, edit rng)
     if other == guest { continue }
 
     is_joined = @is_in_trouble(guest) and rng.below(2) == 0
     (visitor, host) = if is_joined { (other, guest) } else { (guest, other) }
-    place_of = @mover.floor.place_of
+    place_of = @swapper.floor.place_of
     return (place_of[visitor], try @tally.place_in_earshot(visitor, place_of[host], edit rng))
   }
 
   none
 }
 
-// Returns a swap that's likely to help, or none to leave it to a fresh search's kind of move.
+// Returns a swap that's likely to help, or none to leave it to a fresh search's kind of step.
 fn Repair.choose_swap(self, guest: Size, edit rng: random.Rng) -> (Size, Size)? {
   if @way_back(guest) is some(swap) and rng.below(4) == 0 { return swap }
-  place = @mover.floor.place_of[guest]
+  place = @swapper.floor.place_of[guest]
   match rng.below(10) {
     0..=1 => (place, try rng.choice(@loose))
     2..=6 => @meeting(guest, edit rng)
-    7 => (@mover.table_of[place].any_place(edit rng), rng.below(@mover.table_of.size))
+    7 => (@swapper.table_of[place].any_place(edit rng), rng.below(@swapper.table_of.size))
     else => none
   }
 }
 
-fn Repair.try_move(edit self, guest: Size, edit rng: random.Rng) -> Bool {
-  (from, to) = @choose_swap(guest, edit rng) else return @mover.try_move(guest, edit rng)
-  if rng.below(5) == 0 { return @mover.try_swap_rows(from, to, edit rng) }
-  @mover.try_swap(from, to, edit rng)
+fn Repair.try_step(edit self, guest: Size, edit rng: random.Rng) -> Bool {
+  (from, to) = @choose_swap(guest, edit rng) else return @swapper.try_random_swap(guest, edit rng)
+  if rng.below(5) == 0 { return @swapper.try_swap_rows(from, to, edit rng) }
+  @swapper.try_swap(from, to, edit rng)
 }
 
-// Counts the move that was just made, and keeps it or takes it back. `should_keep` is given the
+// Counts the step that was just made, and keeps it or takes it back. `should_keep` is given the
 // standings before and after.
 fn Repair.weigh(edit self, should_keep: fn(Standing, Standing) -> Bool) {
   before = @tally.standing
-  for (a, b) in @mover.swaps { @tally.swap(a, b) }
+  for (a, b) in @swapper.swaps { @tally.swap(a, b) }
   if @limit.prefers(@tally.standing, @best) {
-    (@best_floor, @best) = (@mover.floor, @tally.standing)
+    (@best_floor, @best) = (@swapper.floor, @tally.standing)
   }
 
   if should_keep(before, @tally.standing) {
-    for at in 0..@mover.swaps.size {
-      (a, b) = @mover.swaps[at]
+    for at in 0..@swapper.swaps.size {
+      (a, b) = @swapper.swaps[at]
       @involve_around(a)
       @involve_around(b)
     }
   } else {
-    for (a, b) in reverse @mover.swaps { @tally.swap(a, b) }
-    @mover.undo()
+    for (a, b) in reverse @swapper.swaps { @tally.swap(a, b) }
+    @swapper.undo()
   }
 }
 
 fn Repair.step(edit self, edit rng: random.Rng, should_keep: fn(Standing, Standing) -> Bool) {
-  guest = @guest_to_move(edit rng) else return
-  if @try_move(guest, edit rng) { @weigh(should_keep) }
+  guest = @next_guest(edit rng) else return
+  if @try_step(guest, edit rng) { @weigh(should_keep) }
 }
 
-// Cools from `hot` to `cold`, and spends the last sixth of the moves on the exact order.
+// Cools from `hot` to `cold`, and spends the last sixth of the steps on the exact order.
 fn Repair.anneal(
   edit self,
-  moves: Int,
+  steps: Int,
   hot: F64,
   cold: F64,
   edit rng: random.Rng,
   added_cost: fn(Standing, Standing) -> F64,
 ) {
-  warm_moves = moves - moves / 6
-  cooling = (cold / hot).pow(1.0 / F64(warm_moves))
+  warm_steps = steps - steps / 6
+  cooling = (cold / hot).pow(1.0 / F64(warm_steps))
   var temperature = hot
-  for _ in 0..warm_moves {
+  for _ in 0..warm_steps {
     luck = rng.float()
     @step(edit rng, (before, after) => luck < (-added_cost(before, after) / temperature).exp())
     temperature *= cooling
   }
 
   limit = @limit
-  for _ in warm_moves..moves {
+  for _ in warm_steps..steps {
     @step(edit rng, (before, after) => not limit.prefers(before, after))
   }
 }
 
-// Makes one move of this guest, whatever it costs.
+// Takes one step with this guest, whatever it costs.
 fn Repair.kick(edit self, guest: Size, edit rng: random.Rng) {
   for _ in 0..10 {
-    if @try_move(guest, edit rng) { return @weigh((_, _) => true) }
+    if @try_step(guest, edit rng) { return @weigh((_, _) => true) }
   }
 }
 
@@ -266,21 +266,21 @@ fn Repair.unwind(edit self, edit rng: random.Rng) {
   for _ in 0..rng.below(24) {
     ways_back = @involved.filter_map(guest => @way_back(guest))
     (from, to) = rng.choice(ways_back) else return
-    if @mover.try_swap(from, to, edit rng) { @weigh((_, _) => true) }
+    if @swapper.try_swap(from, to, edit rng) { @weigh((_, _) => true) }
   }
 }
 
 // Helping one guest may leave out a second, and so on along a chain that ends well. This follows
 // such chains, with little regard for how many guests move, up to a limit.
-fn Repair.follow_chains(edit self, moves: Int, most_moved: Int, edit rng: random.Rng) {
+fn Repair.follow_chains(edit self, steps: Int, most_moved: Int, edit rng: random.Rng) {
   prices = Prices { ..Prices.draw(edit rng), left_out: 100.0 }
   @looks = 16
-  @anneal(moves, 10.0, 10.0, edit rng, (before, after) => {
+  @anneal(steps, 10.0, 10.0, edit rng, (before, after) => {
     if after.moved > most_moved { F64.infinity() } else { prices.added_cost(before, after) }
   })
 }
 
-// Returns the number of moves that it has used, or none if there's nothing to improve.
+// Returns the number of steps that it has used, or none if there's nothing to improve.
 fn Repair.attempt(edit self, edit rng: random.Rng) -> Int? {
   var guests = @guests_where(guest => @is_unsettled(guest))
   if guests.any(guest => @is_in_trouble(guest)) and rng.below(3) == 0 {
@@ -295,13 +295,13 @@ fn Repair.attempt(edit self, edit rng: random.Rng) -> Int? {
     for guest in @guests_where(guest => @is_away(guest)) { _ = @involved.push_unique(guest) }
   }
 
-  moves = attempt_length(edit rng)
+  steps = attempt_length(edit rng)
   is_chain = rng.below(4) == 0
   if is_chain {
     reach = @limit.max_moves.map(max_moves => max_moves + 2) else @old_place_of.size
     most_moved = if @is_in_trouble(first) { reach } else { @best.moved + 1 }
     @unwind(edit rng)
-    @follow_chains(moves, most_moved, edit rng)
+    @follow_chains(steps, most_moved, edit rng)
   } else {
     @kick(first, edit rng)
   }
@@ -310,28 +310,28 @@ fn Repair.attempt(edit self, edit rng: random.Rng) -> Int? {
   hot = between(1.0, 5.0, edit rng)
   limit = @limit
   price_of_excess = limit.draw_price(prices, edit rng)
-  @anneal(moves, hot, 0.1, edit rng, (before, after) => {
+  @anneal(steps, hot, 0.1, edit rng, (before, after) => {
     prices.added_cost(before, after)
       + F64(limit.excess(after) - limit.excess(before)) * price_of_excess
   })
 
-  if is_chain { 2 * moves } else { moves }
+  if is_chain { 2 * steps } else { steps }
 }
 
 fn Repair.go_back_to(edit self, floor: Floor) {
-  @mover.move_to(floor)
-  for (a, b) in @mover.swaps { @tally.swap(a, b) }
+  @swapper.change_to(floor)
+  for (a, b) in @swapper.swaps { @tally.swap(a, b) }
 }
 
 // Goes on from any seating that's nearly as good as the best, since a better one may be out of one
 // attempt's reach.
-fn Repair.wander(edit self, moves: Int, edit rng: random.Rng) {
+fn Repair.wander(edit self, steps: Int, edit rng: random.Rng) {
   var used = 0, base = copy @best_floor
-  while used < moves {
+  while used < steps {
     best_before = @best
     used += @attempt(edit rng) else break
     if @tally.standing.harms() == @best.harms() and @tally.standing.moved <= @best.moved + 1 {
-      base = @mover.floor
+      base = @swapper.floor
     } else {
       if @best != best_before or rng.below(100) == 0 { base = @best_floor }
       @go_back_to(base)
@@ -342,19 +342,19 @@ fn Repair.wander(edit self, moves: Int, edit rng: random.Rng) {
 }
 
 // Begins each attempt at the best seating.
-fn Repair.refine(edit self, moves: Int, edit rng: random.Rng) {
+fn Repair.refine(edit self, steps: Int, edit rng: random.Rng) {
   var used = 0
-  while used < moves {
+  while used < steps {
     used += @attempt(edit rng) else break
     @go_back_to(copy @best_floor)
   }
 }
 
 // Those who are away anyway may as well have good company, and they have to find it together.
-fn Repair.mingle(edit self, moves_per_guest: Int, edit rng: random.Rng) {
+fn Repair.mingle(edit self, steps_per_guest: Int, edit rng: random.Rng) {
   @begin_with(@guests_where(guest => @is_away(guest)))
-  moves = moves_per_guest * @involved.size
-  @anneal(moves, company_costs[1], company_costs[6], edit rng, (before, after) => {
+  steps = steps_per_guest * @involved.size
+  @anneal(steps, company_costs[1], company_costs[6], edit rng, (before, after) => {
     is_worse = (after.harms(), after.moved, after.changed_table)
       > (before.harms(), before.moved, before.changed_table)
     if is_worse { F64.infinity() } else { company_lost(before, after) }
@@ -367,23 +367,23 @@ fn Repair.mingle(edit self, moves_per_guest: Int, edit rng: random.Rng) {
 pub fn repair(
   plan: Plan,
   acoustics: Acoustics,
-  moves: Int,
+  steps: Int,
   edit rng: random.Rng,
   max_moves: Size? = none,
 ) -> Floor {
   var work = Repair(plan, acoustics, Limit { max_moves })
-  work.wander(moves * 4 / 5, edit rng)
-  work.mingle(moves / plan.places.size / 2, edit rng)
-  work.refine(moves / 5, edit rng)
+  work.wander(steps * 4 / 5, edit rng)
+  work.mingle(steps / plan.places.size / 2, edit rng)
+  work.refine(steps / 5, edit rng)
   work.best_floor
 }
 
 // Returns the seating that moves the fewest guests, of those that it passes through. It gives no
 // thought to who is left out, which would only lead it away.
-pub fn move_fewer(plan: Plan, acoustics: Acoustics, moves: Int, edit rng: random.Rng) -> Floor {
+pub fn move_fewer(plan: Plan, acoustics: Acoustics, steps: Int, edit rng: random.Rng) -> Floor {
   var work = Repair(plan, acoustics, Limit { max_moves: 0 }), used = 0, base = Floor.of(plan)
   work.minds_trouble = false
-  while used < moves {
+  while used < steps {
     first = rng.choice(work.guests_where(guest => work.is_away(guest))) else break
     work.begin_with([first])
     work.kick(first, edit rng)
@@ -393,7 +393,7 @@ pub fn move_fewer(plan: Plan, acoustics: Acoustics, moves: Int, edit rng: random
     work.anneal(length, hot, 0.2, edit rng, (before, after) => F64(after.moved - before.moved))
     used += length
     if work.tally.standing.moved <= work.best.moved + 1 {
-      base = work.mover.floor
+      base = work.swapper.floor
     } else {
       work.go_back_to(base)
     }

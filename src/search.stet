@@ -1,4 +1,4 @@
-// Improves a seating by simulated annealing: it makes random moves, keeps those that help, and
+// Improves a seating by simulated annealing: it makes random steps, keeps those that help, and
 // keeps fewer and fewer of those that hurt. The numbers here were tuned on rooms of 40 to 120
 // guests.
 import parallel
@@ -6,7 +6,7 @@ import random
 import ./closest_seating { closest_seating, is_the_old_plan, moves_nobody }
 import ./fairness { Standing, best_of, max_company, nobody_has_moved }
 import ./floor { Floor }
-import ./moves { Mover }
+import ./swaps { Swapper }
 import ./plan { Plan, keeps_the_rules }
 import ./repair { move_fewer, repair }
 import ./room { Place }
@@ -16,7 +16,7 @@ import ./tally { Acoustics, Tally }
 const independent_runs = 4
 
 // Each step down in company costs eight times the one above. So a run settles who is left out while
-// it's hot, and turns to the better-off guests as it cools. The costs only guide the moves: it's
+// it's hot, and turns to the better-off guests as it cools. The costs only guide the steps: it's
 // `is_better_than` that chooses the plan.
 const costs = List.filled_by(max_company + 1, company => F64(8).powi(-company))
 const cost_of_sitting_alone = 0.3
@@ -43,53 +43,53 @@ fn added_cost(before: Standing, after: Standing) -> F64 {
 data Found { floor: Floor, standing: Standing }
 
 // A seating that's being changed, and the best one that it has passed through.
-type Walk { mover: Mover, tally: Tally, best: Found, minds_silence: Bool = false }
+type Walk { swapper: Swapper, tally: Tally, best: Found, minds_silence: Bool = false }
 
 fn Walk.new(plan: Plan, acoustics: Acoustics, floor: Floor) -> Walk {
   from plan, acoustics
 
   tally = Tally.of(acoustics, floor)
   best = Found { floor, standing: tally.standing }
-  Walk { mover: Mover(plan.luncheon, floor), tally, best }
+  Walk { swapper: Swapper(plan.luncheon, floor), tally, best }
 }
 
 // Picks the loneliest of a few guests, or one of them who is at a silent table.
-fn Walk.guest_to_move(self, edit rng: random.Rng) -> Size {
+fn Walk.next_guest(self, edit rng: random.Rng) -> Size {
   company = @tally.company
   var chosen = rng.below(company.size)
   for _ in 0..rng.below(14) {
     other = rng.below(company.size)
     in_silence =
-      @minds_silence and company[other] == 0 and @tally.is_silent_at(@mover.floor.place_of[other])
+      @minds_silence and company[other] == 0 and @tally.is_silent_at(@swapper.floor.place_of[other])
     if in_silence or company[other] < company[chosen] { chosen = other }
   }
 
   chosen
 }
 
-// `should_keep` is given the standings before and after the move.
+// `should_keep` is given the standings before and after the step.
 fn Walk.step(edit self, edit rng: random.Rng, should_keep: fn(Standing, Standing) -> Bool) {
-  guest = @guest_to_move(edit rng)
-  if not @mover.try_move(guest, edit rng) { return }
+  guest = @next_guest(edit rng)
+  if not @swapper.try_random_swap(guest, edit rng) { return }
 
   before = @tally.standing
-  for (a, b) in @mover.swaps { @tally.swap(a, b) }
+  for (a, b) in @swapper.swaps { @tally.swap(a, b) }
   if @tally.standing.is_better_than(@best.standing) {
-    @best = Found { floor: @mover.floor, standing: @tally.standing }
+    @best = Found { floor: @swapper.floor, standing: @tally.standing }
   }
 
   if not should_keep(before, @tally.standing) {
-    for (a, b) in reverse @mover.swaps { @tally.swap(a, b) }
-    @mover.undo()
+    for (a, b) in reverse @swapper.swaps { @tally.swap(a, b) }
+    @swapper.undo()
   }
 }
 
-// Spreads the moves over these stages.
-fn Walk.cool(edit self, from_stage: Int, to_stage: Int, moves: Int, edit rng: random.Rng) {
+// Spreads the steps over these stages.
+fn Walk.cool(edit self, from_stage: Int, to_stage: Int, steps: Int, edit rng: random.Rng) {
   minds_silence = @minds_silence
   for stage in from_stage..to_stage {
     temperature = first_temperature * cooling_per_stage.powi(stage)
-    for _ in 0..moves.ceil_div(to_stage - from_stage) {
+    for _ in 0..steps.ceil_div(to_stage - from_stage) {
       luck = rng.float()
       alone_in_best = @best.standing.sitting_alone
       @step(edit rng, (before, after) => {
@@ -106,33 +106,33 @@ fn Walk.cool(edit self, from_stage: Int, to_stage: Int, moves: Int, edit rng: ra
   }
 }
 
-fn early_part(moves: Int) -> Int { moves * settled_stage / stages }
+fn early_part(steps: Int) -> Int { steps * settled_stage / stages }
 
 // Who is left out or alone comes first, so that's settled before silent tables cost anything.
-fn settled(plan: Plan, acoustics: Acoustics, moves: Int, edit rng: random.Rng) -> Walk {
+fn settled(plan: Plan, acoustics: Acoustics, steps: Int, edit rng: random.Rng) -> Walk {
   from plan, acoustics
 
   var walk = Walk(plan, acoustics, Floor.of(plan))
-  walk.cool(0, settled_stage, early_part(moves), edit rng)
+  walk.cool(0, settled_stage, early_part(steps), edit rng)
   walk
 }
 
-fn run(plan: Plan, acoustics: Acoustics, moves: Int, edit rng: random.Rng) -> Floor {
-  var walk = settled(plan, acoustics, moves, edit rng)
+fn run(plan: Plan, acoustics: Acoustics, steps: Int, edit rng: random.Rng) -> Floor {
+  var walk = settled(plan, acoustics, steps, edit rng)
 
   // Breaking up a silent table may leave a guest out on the way, so it takes heat again.
   if walk.tally.standing.at_silent_tables > 0 or walk.best.standing.at_silent_tables > 0 {
     walk = Walk(plan, acoustics, walk.best.floor)
     walk.minds_silence = true
-    walk.cool(reheated_stage, stages, moves / 2, edit rng)
+    walk.cool(reheated_stage, stages, steps / 2, edit rng)
   } else {
     walk.minds_silence = true
-    walk.cool(settled_stage, stages, moves - early_part(moves), edit rng)
+    walk.cool(settled_stage, stages, steps - early_part(steps), edit rng)
   }
 
   // The costs of well-off guests are too small to have counted yet, so finish by the exact order.
   var finish = Walk(plan, acoustics, walk.best.floor)
-  for _ in 0..moves / 5 {
+  for _ in 0..steps / 5 {
     finish.step(edit rng, (before, after) => not before.is_better_than(after))
   }
 
@@ -148,7 +148,7 @@ fn runs_of(plan: Plan, seed: Int, search: fn(edit random.Rng) -> Floor) -> List<
     search(edit rng)
   })
 
-  floors.map(floor => floor.to_plan(plan.luncheon) else panic("a move broke a rule"))
+  floors.map(floor => floor.to_plan(plan.luncheon) else panic("a step broke a rule"))
 }
 
 // Returns the best of the runs' plans and this one.
@@ -165,7 +165,7 @@ fn is_plainly_harmless(plan: Plan) -> Bool {
     and plan.left_out().all(guest => not plan.luncheon.has_speaker_for(guest))
 }
 
-fn improve_on_old_plan(start: Plan, acoustics: Acoustics, seed: Int, moves: Int) -> Plan {
+fn improve_on_old_plan(start: Plan, acoustics: Acoustics, seed: Int, steps: Int) -> Plan {
   claim result.luncheon == start.luncheon
   claim not Standing.of(start).is_better_than(Standing.of(result))
   claim every kept: Plan {
@@ -175,22 +175,22 @@ fn improve_on_old_plan(start: Plan, acoustics: Acoustics, seed: Int, moves: Int)
   }
 
   closest = closest_seating(start)
-  var found = best_run(closest, seed, (edit rng) => repair(closest, acoustics, moves / 5, edit rng))
-  var moves_left = moves - moves / 5
+  var found = best_run(closest, seed, (edit rng) => repair(closest, acoustics, steps / 5, edit rng))
+  var steps_left = steps - steps / 5
 
   // It may take more than a repair to help someone, so do what a fresh search would do for them.
   if not is_plainly_harmless(found) {
     found =
-      best_run(found, seed, (edit rng) => settled(start, acoustics, moves, edit rng).best.floor)
-    moves_left -= moves / 5
+      best_run(found, seed, (edit rng) => settled(start, acoustics, steps, edit rng).best.floor)
+    steps_left -= steps / 5
   }
 
-  repaired = best_run(found, seed, (edit rng) => repair(found, acoustics, moves_left, edit rng))
+  repaired = best_run(found, seed, (edit rng) => repair(found, acoustics, steps_left, edit rng))
   best_of(start, [closest, repaired])
 }
 
 // Returns the best plan that it finds, which is no worse than the one that it's given.
-pub fn improve(plan: Plan, seed: Int, moves_per_guest: Int) -> Plan {
+pub fn improve(plan: Plan, seed: Int, steps_per_guest: Int) -> Plan {
   claim result.luncheon == plan.luncheon
   claim not Standing.of(plan).is_better_than(Standing.of(result))
 
@@ -206,9 +206,9 @@ pub fn improve(plan: Plan, seed: Int, moves_per_guest: Int) -> Plan {
   }
 
   acoustics = Acoustics.of(plan.luncheon)
-  moves = moves_per_guest * plan.places.size
-  if plan.luncheon.old_plan is not none { return improve_on_old_plan(plan, acoustics, seed, moves) }
-  best_run(plan, seed, (edit rng) => run(plan, acoustics, moves, edit rng))
+  steps = steps_per_guest * plan.places.size
+  if plan.luncheon.old_plan is not none { return improve_on_old_plan(plan, acoustics, seed, steps) }
+  best_run(plan, seed, (edit rng) => run(plan, acoustics, steps, edit rng))
 }
 
 // No plan was found within the limit. `closest` moves the fewest guests of those that were.
@@ -225,13 +225,13 @@ fn moved_in(plan: Plan) -> Int {
 }
 
 // Like `improve`, but the plan moves at most `max_moves` guests.
-pub fn improve_within(max_moves: Size, plan: Plan, seed: Int, moves_per_guest: Int) -> Plan {
+pub fn improve_within(max_moves: Size, plan: Plan, seed: Int, steps_per_guest: Int) -> Plan {
   claim if succeeds {
     result.luncheon == plan.luncheon and count_moved(result) <= max_moves
   }
 
   // A limit that's met anyway changes nothing.
-  claim if improve(plan, seed, moves_per_guest) returns free and count_moved(free) <= max_moves {
+  claim if improve(plan, seed, steps_per_guest) returns free and count_moved(free) <= max_moves {
     succeeds and result == free
   }
 
@@ -251,22 +251,22 @@ pub fn improve_within(max_moves: Size, plan: Plan, seed: Int, moves_per_guest: I
     if nobody_has_moved(kept) { fairness.nobody_is_moved_just_for_company(kept, result) }
   }
 
-  unlimited = improve(plan, seed, moves_per_guest)
+  unlimited = improve(plan, seed, steps_per_guest)
   if moved_in(unlimited) <= max_moves { return unlimited }
 
   acoustics = Acoustics.of(plan.luncheon)
-  moves = moves_per_guest * plan.places.size
+  steps = steps_per_guest * plan.places.size
   var start = closest_seating(plan)
   prove if moves_nobody(start.luncheon, start.places) { count_moved(start) == 0 }
 
   // This doesn't depend on the limit, so a refusal can name a limit that will be met.
   if moved_in(start) > max_moves {
-    closer = runs_of(start, seed, (edit rng) => move_fewer(start, acoustics, moves / 4, edit rng))
+    closer = runs_of(start, seed, (edit rng) => move_fewer(start, acoustics, steps / 4, edit rng))
     start = (closer + [unlimited]).min_by(found => moved_in(found)) else panic("it isn't empty")
     if moved_in(start) > max_moves { fail OverLimit { closest: start } }
   }
 
   repaired =
-    runs_of(start, seed, (edit rng) => repair(start, acoustics, moves / 2, edit rng, max_moves))
+    runs_of(start, seed, (edit rng) => repair(start, acoustics, steps / 2, edit rng, max_moves))
   best_of(start, repaired.filter(found => moved_in(found) <= max_moves))
 }
