@@ -24,6 +24,13 @@ pub spec fn is_the_old_plan(plan: Plan) -> Bool {
   }
 }
 
+// Returns the place to promise a guest, or none if they're new or their old one is gone.
+fn old_place(luncheon: Luncheon, guest: Size) -> Place? {
+  seat = try luncheon.old_seat(guest)
+  its_table = try luncheon.tables.get(try seat.table_index)
+  its_table.places.first_where(place => place.number == seat.number)
+}
+
 // Promises these guests their old places, where those can be promised.
 fn holding(luncheon: Luncheon, guests: [Size]) -> Luncheon {
   claim holds_in_place(result, luncheon, guests)
@@ -32,7 +39,7 @@ fn holding(luncheon: Luncheon, guests: [Size]) -> Luncheon {
   for at, guest in guests {
     invariant holds_in_place(held, luncheon, guests[..at])
 
-    if held.promised[guest] is none and luncheon.old_place(guest) is some(place) {
+    if held.promised[guest] is none and old_place(luncheon, guest) is some(place) {
       held.promise(guest, place) catch _ {}
     }
   }
@@ -52,9 +59,9 @@ fn seating_for(held: Luncheon) -> List<Place>? {
 
 // Whether this guest's old place is still there, and is beside that of any partner.
 fn could_stay(luncheon: Luncheon, guest: Size) -> Bool {
-  place = luncheon.old_place(guest) else return false
+  place = old_place(luncheon, guest) else return false
   partner = luncheon.guests[guest].partner else return true
-  luncheon.old_place(partner) is some(other) and place.is_beside(other)
+  old_place(luncheon, partner) is some(other) and place.is_beside(other)
 }
 
 // Holds guests, unless that leaves no way to seat everyone. Few are in the way, so it tries many at
@@ -66,7 +73,7 @@ fn hold_as_many_as_fit(start: Plan) -> List<Place> {
     List
       .filled_by(start.places.size, guest => Size(guest))
       .filter(guest => could_stay(luncheon, guest))
-      .sorted_by(guest => luncheon.old_place(guest)?.table_index else panic("they could stay"))
+      .sorted_by(guest => old_place(luncheon, guest)?.table_index else panic("they could stay"))
   )
 
   for _ in 0..max_trials {

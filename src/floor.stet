@@ -15,12 +15,6 @@ pub fn Floor.of(plan: Plan) -> Floor {
   Floor { guest_at, place_of }
 }
 
-// Returns the place that each guest had in the old plan, if they had one and it's still there.
-pub fn old_places(luncheon: Luncheon) -> List<Size?> {
-  places = luncheon.places()
-  List.filled_by(luncheon.guests.size, guest => places.find(try luncheon.old_place(guest)))
-}
-
 // Either place may be empty.
 pub fn Floor.swap(edit self, a: Size, b: Size) {
   @guest_at.swap(a, b)
@@ -32,4 +26,19 @@ pub fn Floor.swap(edit self, a: Size, b: Size) {
 pub fn Floor.to_plan(self, luncheon: Luncheon) -> Plan? {
   places = luncheon.places()
   Plan.of(luncheon, @place_of.map(place => places[place]))
+}
+
+// An OldSeat in a Floor's terms, for the search alone. The place, or the whole table, may be gone.
+pub data Home { place: Size?, table_index: Size? }
+
+// Returns each guest's home, or none if they're new.
+pub fn homes_in(luncheon: Luncheon) -> List<Home?> {
+  places = luncheon.places()
+  List.filled_by(luncheon.guests.size, guest => {
+    seat = try luncheon.old_seat(guest)
+    Home {
+      place: places.find_where(place => seat.is_same_as(place)),
+      table_index: seat.table_index,
+    }
+  })
 }

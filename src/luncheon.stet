@@ -98,13 +98,6 @@ pub fn Luncheon.old_seat(self, guest: Int) -> read OldSeat? {
   seat
 }
 
-// Returns none if the guest is new, or their place is gone.
-pub fn Luncheon.old_place(self, guest: Size) -> Place? {
-  seat = try @old_seat(guest)
-  its_table = try @tables.get(try seat.table_index)
-  its_table.places.first_where(place => place.number == seat.number)
-}
-
 // Whether any other guest shares a language with this one.
 pub fn Luncheon.has_speaker_for(self, guest: Size) -> Bool {
   any at, other in @guests { at != guest and other.shares_language_with(@guests[guest]) }

@@ -1002,7 +1002,7 @@ fn matches_of(one: Str, other: Str) -> List<Bool> {
     luncheon.guests[0].shares_language_with(luncheon.guests[1]),
     luncheon.guests[0].friends == [1],
     luncheon.old_seat(0) is not none,
-    luncheon.old_place(0) is not none,
+    luncheon.old_seat(0) is some(seat) and seat.is_same_as(luncheon.places()[0]),
     line_of_mistake(with_bo + "sits with: {other}") is none,
     line_of_mistake(list + "sits at: {other} place 1") is none,
     line_of_mistake(list + "noise: Fan\nlevel: mild\nnear: {other}") is none,

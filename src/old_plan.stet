@@ -8,6 +8,9 @@ pub const door_list_title = "Who sits where"
 pub const left_out_title = "Left out"
 pub const changes_title = "Changes"
 
+// Where a guest sat in the old plan. This is the one record of it, and `Luncheon.old_seat` finds
+// it. Only the search uses another form, `floor.Home`, which is worked out from this one.
+//
 // The place may be gone. If the whole table is, it has no index, and is spelled as in the old plan.
 pub data OldSeat { table_name: Text, table_index: Size?, number: Int }
 

@@ -6,7 +6,7 @@
 // rooms of 40 to 120 guests.
 import random
 import ./fairness { Standing, max_company }
-import ./floor { Floor, old_places }
+import ./floor { Floor, homes_in }
 import ./swaps { Swapper }
 import ./plan { Plan }
 import ./tally { Acoustics, Tally }
@@ -80,7 +80,6 @@ type Repair {
   limit: Limit,
   swapper: Swapper,
   tally: Tally,
-  old_place_of: List<Size?>,    // for each guest
   shares_language: List<Bool>,  // for each guest, with anyone
   best_floor: Floor,
   best: Standing,
@@ -94,11 +93,10 @@ fn Repair.new(plan: Plan, acoustics: Acoustics, limit: Limit) -> Repair {
   from plan, acoustics
 
   floor = Floor.of(plan)
-  tally = Tally.of(acoustics, floor)
+  tally = Tally.of(acoustics, homes_in(plan.luncheon), floor)
   Repair {
     limit,
     swapper: Swapper(plan.luncheon, floor),
-    old_place_of: old_places(plan.luncheon),
     shares_language: List.filled_by(
       plan.places.size,
       guest => plan.luncheon.has_speaker_for(guest),
@@ -118,13 +116,13 @@ fn Repair.is_in_trouble(self, guest: Size) -> Bool {
 
 // A new guest is always away.
 fn Repair.is_away(self, guest: Size) -> Bool {
-  @old_place_of[guest] != @swapper.floor.place_of[guest]
+  @tally.homes[guest]?.place != @swapper.floor.place_of[guest]
 }
 
 fn Repair.is_unsettled(self, guest: Size) -> Bool { @is_away(guest) or @is_in_trouble(guest) }
 
 fn Repair.guests_where(self, test: fn(Size) -> Bool) -> List<Size> {
-  List.filled_by(@old_place_of.size, guest => Size(guest)).filter(test)
+  List.filled_by(@tally.homes.size, guest => Size(guest)).filter(test)
 }
 
 fn Repair.begin_with(edit self, take guests: List<Size>) {
@@ -168,7 +166,11 @@ fn Repair.next_guest(edit self, edit rng: random.Rng) -> Size? {
 // Returns the swap that takes this guest back to their old place, if they've left it and it's
 // there.
 fn Repair.way_back(self, guest: Size) -> (Size, Size)? {
-  if @is_away(guest) { (@swapper.floor.place_of[guest], try @old_place_of[guest]) } else { none }
+  if @is_away(guest) {
+    (@swapper.floor.place_of[guest], try @tally.homes[guest]?.place)
+  } else {
+    none
+  }
 }
 
 // Returns a swap that may put this guest in earshot of someone who speaks their language.
@@ -298,7 +300,7 @@ fn Repair.attempt(edit self, edit rng: random.Rng) -> Int? {
   steps = attempt_length(edit rng)
   is_chain = rng.below(4) == 0
   if is_chain {
-    reach = @limit.max_moves.map(max_moves => max_moves + 2) else @old_place_of.size
+    reach = @limit.max_moves.map(max_moves => max_moves + 2) else @tally.homes.size
     most_moved = if @is_in_trouble(first) { reach } else { @best.moved + 1 }
     @unwind(edit rng)
     @follow_chains(steps, most_moved, edit rng)

@@ -5,7 +5,7 @@ import parallel
 import random
 import ./closest_seating { closest_seating, is_the_old_plan, moves_nobody }
 import ./fairness { Standing, best_of, max_company, nobody_has_moved }
-import ./floor { Floor }
+import ./floor { Floor, homes_in }
 import ./swaps { Swapper }
 import ./plan { Plan, keeps_the_rules }
 import ./repair { move_fewer, repair }
@@ -48,7 +48,7 @@ type Walk { swapper: Swapper, tally: Tally, best: Found, minds_silence: Bool = f
 fn Walk.new(plan: Plan, acoustics: Acoustics, floor: Floor) -> Walk {
   from plan, acoustics
 
-  tally = Tally.of(acoustics, floor)
+  tally = Tally.of(acoustics, homes_in(plan.luncheon), floor)
   best = Found { floor, standing: tally.standing }
   Walk { swapper: Swapper(plan.luncheon, floor), tally, best }
 }

@@ -3,7 +3,7 @@
 import random
 import ./conversation { Hearing, Listening, can_hear }
 import ./fairness { Standing, company_from }
-import ./floor { Floor, old_places }
+import ./floor { Floor, Home }
 import ./luncheon { Luncheon }
 import ./room { Place }
 
@@ -44,23 +44,18 @@ fn links_from(here: Place, places: [Place]) -> List<Link> {
   links
 }
 
-// Where a guest sat in the old plan. The place, or the whole table, may be gone.
-data Home { place: Size?, table_index: Size? }
-
-// What stays the same wherever people sit.
+// Who could talk with whom from which places. It stays the same wherever people sit.
 pub type Acoustics {
   links: List<List<Link>>,  // for each place
   table_of: List<Size>,     // for each place
   table_count: Size,
   ears: List<Ears>,         // for each guest
   company: List<List<u8>>,  // for each two guests, what they add to each other's company
-  homes: List<Home?>,       // for each guest
 }
 
 pub fn Acoustics.of(luncheon: Luncheon) -> Acoustics {
   places = luncheon.places()
   guests = luncheon.guests
-  old_place_of = old_places(luncheon)
   Acoustics {
     links: places.map(place => links_from(place, places)),
     table_of: places.map(place => place.table_index),
@@ -68,9 +63,6 @@ pub fn Acoustics.of(luncheon: Luncheon) -> Acoustics {
     ears: guests.map(guest => ears_of(guest.hearing, guest.listening)),
     company: guests.map(guest => {
       List.filled_by(guests.size, other => company_from(guest, guests[other], other))
-    }),
-    homes: List.filled_by(guests.size, guest => {
-      Home { place: old_place_of[guest], table_index: (try luncheon.old_seat(guest)).table_index }
     }),
   }
 }
@@ -86,17 +78,19 @@ fn Party.in_silence(self) -> Int {
 
 pub type Tally {
   acoustics: read Acoustics,
+  pub readonly homes: List<Home?>,  // for each guest
   guest_at: List<Size?>,
   pub readonly company: List<Int>,  // for each guest
   parties: List<Party>,             // for each table
   pub readonly standing: Standing = Standing {},
 }
 
-pub fn Tally.of(acoustics: Acoustics, floor: Floor) -> Tally {
+pub fn Tally.of(acoustics: Acoustics, take homes: List<Home?>, floor: Floor) -> Tally {
   from acoustics
 
   var tally = Tally {
     acoustics,
+    homes,
     guest_at: List.filled(floor.guest_at.size, none),
     company: List.filled(floor.place_of.size, 0),
     parties: List.filled(acoustics.table_count, Party {}),
@@ -149,7 +143,7 @@ fn Tally.count(edit self, guest: Size, place: Size, sign: Int) {
   @parties[acoustics.table_of[place]] = after
   @standing.sitting_alone += after.alone() - before.alone()
   @standing.at_silent_tables += after.in_silence() - before.in_silence()
-  if acoustics.homes[guest] is some(home) {
+  if @homes[guest] is some(home) {
     if home.place != place { @standing.moved += sign }
     if home.table_index != acoustics.table_of[place] { @standing.changed_table += sign }
   }

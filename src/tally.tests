@@ -2,6 +2,7 @@ import random
 import ./conversation { Guest }
 import ./fairness { max_company }
 import ./first_seating { first_seating }
+import ./floor { homes_in }
 import ./room { Shape, Table }
 import ./samples
 
@@ -12,7 +13,7 @@ test "after any swaps, the tally is the same as a count from scratch" {
   places = luncheon.places()
   acoustics = Acoustics.of(luncheon)
   var floor = Floor.of(first_seating(luncheon) catch _ { return })
-  var tally = Tally.of(acoustics, floor), rng = random.new(seed)
+  var tally = Tally.of(acoustics, homes_in(luncheon), floor), rng = random.new(seed)
   for _ in 0..40 {
     expect tally.standing == samples.plain_standing(luncheon, floor.place_of.map(at => places[at]))
     expect floor.place_of.count(place => tally.is_silent_at(place))
@@ -34,7 +35,7 @@ test "a full table of friends reaches the most company that there can be, and no
   luncheon = Luncheon([Table("Rose", 0, shape, size)], guests)
   acoustics = Acoustics.of(luncheon)
   plan = first_seating(luncheon)
-  standing = Tally.of(acoustics, Floor.of(plan)).standing
+  standing = Tally.of(acoustics, homes_in(luncheon), Floor.of(plan)).standing
   expect standing == Standing.of(plan)
   expect standing.guests_with.sum() == size
   expect (standing.guests_with[max_company] > 0) == (shape == :long and size >= 13)
