@@ -3,10 +3,10 @@
 // 120 guests.
 import random
 import ./fairness { Standing, max_company }
-import ./floor { Floor, homes_in }
+import ./floor { Floor }
 import ./plan { Plan }
-import ./swaps { Swapper }
-import ./tally { Acoustics, Tally }
+import ./tally { Acoustics }
+import ./walk { Walk }
 
 // Each level of company costs eight times the one above it. So a run settles who is left out while
 // it's hot, and turns to the better-off guests as it cools. The costs only guide the steps: it's
@@ -33,59 +33,45 @@ fn added_cost(before: Standing, after: Standing) -> F64 {
   added
 }
 
-data Found { floor: Floor, standing: Standing }
-
-// A seating that's being changed, and the best one that it has passed through.
-type Walk { swapper: Swapper, tally: Tally, best: Found, minds_silence: Bool = false }
-
-fn Walk.new(plan: Plan, acoustics: Acoustics, floor: Floor) -> Walk {
-  from plan, acoustics
-
-  tally = Tally.of(acoustics, homes_in(plan.luncheon), floor)
-  best = Found { floor, standing: tally.standing }
-  Walk { swapper: Swapper(plan.luncheon, floor), tally, best }
-}
-
 // Picks the loneliest of a few guests, or one of them who is at a silent table.
-fn Walk.next_guest(self, edit rng: random.Rng) -> Size {
-  company = @tally.company
+fn next_guest(walk: Walk, minds_silence: Bool, edit rng: random.Rng) -> Size {
+  company = walk.tally.company
   var chosen = rng.below(company.size)
   for _ in 0..rng.below(14) {
     other = rng.below(company.size)
     in_silence =
-      @minds_silence and company[other] == 0 and @tally.is_silent_at(@swapper.floor.place_of[other])
+      minds_silence and company[other] == 0 and walk.tally.is_silent_at(walk.place_of(other))
     if in_silence or company[other] < company[chosen] { chosen = other }
   }
 
   chosen
 }
 
-// `should_keep` is given the standings before and after the step.
-fn Walk.step(edit self, edit rng: random.Rng, should_keep: fn(Standing, Standing) -> Bool) {
-  guest = @next_guest(edit rng)
-  if not @swapper.try_random_swap(guest, edit rng) { return }
-
-  before = @tally.standing
-  for (a, b) in @swapper.swaps { @tally.swap(a, b) }
-  if @tally.standing.is_better_than(@best.standing) {
-    @best = Found { floor: @swapper.floor, standing: @tally.standing }
-  }
-
-  if not should_keep(before, @tally.standing) {
-    for (a, b) in reverse @swapper.swaps { @tally.swap(a, b) }
-    @swapper.undo()
-  }
+fn step(
+  edit walk: Walk,
+  minds_silence: Bool,
+  edit rng: random.Rng,
+  should_keep: fn(Standing, Standing) -> Bool,
+) {
+  guest = next_guest(walk, minds_silence, edit rng)
+  if walk.swapper.try_random_swap(guest, edit rng) { _ = walk.weigh(should_keep) }
 }
 
 // Spreads the steps over these stages.
-fn Walk.cool(edit self, from_stage: Int, to_stage: Int, steps: Int, edit rng: random.Rng) {
-  minds_silence = @minds_silence
+fn cool(
+  edit walk: Walk,
+  from_stage: Int,
+  to_stage: Int,
+  steps: Int,
+  edit rng: random.Rng,
+  minds_silence: Bool = false,
+) {
   for stage in from_stage..to_stage {
     temperature = first_temperature * cooling_per_stage.powi(stage)
     for _ in 0..steps.ceil_div(to_stage - from_stage) {
       luck = rng.float()
-      alone_in_best = @best.standing.sitting_alone
-      @step(edit rng, (before, after) => {
+      alone_in_best = walk.best.standing.sitting_alone
+      step(edit walk, minds_silence, edit rng, (before, after) => {
         var cost = added_cost(before, after)
         if minds_silence {
           // A silent table can cost more than a table for one, but mustn't be traded for one.
@@ -106,7 +92,7 @@ fn settled(plan: Plan, acoustics: Acoustics, steps: Int, edit rng: random.Rng) -
   from plan, acoustics
 
   var walk = Walk(plan, acoustics, Floor.of(plan))
-  walk.cool(0, settled_stage, early_part(steps), edit rng)
+  cool(edit walk, 0, settled_stage, early_part(steps), edit rng)
   walk
 }
 
@@ -122,17 +108,20 @@ pub fn anneal(plan: Plan, acoustics: Acoustics, steps: Int, edit rng: random.Rng
   // Breaking up a silent table may leave a guest out on the way, so it takes heat again.
   if walk.tally.standing.at_silent_tables > 0 or walk.best.standing.at_silent_tables > 0 {
     walk = Walk(plan, acoustics, walk.best.floor)
-    walk.minds_silence = true
-    walk.cool(reheated_stage, stages, steps / 2, edit rng)
+    cool(edit walk, reheated_stage, stages, steps / 2, edit rng, minds_silence: true)
   } else {
-    walk.minds_silence = true
-    walk.cool(settled_stage, stages, steps - early_part(steps), edit rng)
+    cool(edit walk, settled_stage, stages, steps - early_part(steps), edit rng, minds_silence: true)
   }
 
   // The costs of well-off guests are too small to have counted yet, so finish by the exact order.
   var finish = Walk(plan, acoustics, walk.best.floor)
   for _ in 0..steps / 5 {
-    finish.step(edit rng, (before, after) => not before.is_better_than(after))
+    step(
+      edit finish,
+      minds_silence: false,
+      edit rng,
+      (before, after) => not before.is_better_than(after),
+    )
   }
 
   finish.best.floor

@@ -6,10 +6,10 @@
 // rooms of 40 to 120 guests.
 import random
 import ./fairness { Standing, max_company }
-import ./floor { Floor, homes_in }
-import ./swaps { Swapper }
+import ./floor { Floor }
 import ./plan { Plan }
-import ./tally { Acoustics, Tally }
+import ./tally { Acoustics }
+import ./walk { Goal, Walk }
 
 // Costs and temperatures are in units of one guest moved. As in a fresh search, they only guide the
 // steps.
@@ -54,91 +54,61 @@ fn Prices.added_cost(self, before: Standing, after: Standing) -> F64 {
     + company_lost(before, after)
 }
 
-// The most guests that may be moved, if there's a limit. A search may pass it on the way.
-data Limit { max_moves: Size? }
-
-fn Limit.excess(self, standing: Standing) -> Int {
-  max_moves = @max_moves else return 0
-  max(standing.moved - max_moves, 0)
-}
-
-// Whichever is less far over the limit is better, and the usual order settles a tie.
-fn Limit.prefers(self, one: Standing, other: Standing) -> Bool {
-  if @excess(one) != @excess(other) { return @excess(one) < @excess(other) }
-  one.is_better_than(other)
-}
-
 // The price of each move over the limit. One move may help several guests, so at a low price an
 // attempt may never come back within the limit, and at a high one it can't trade one move for
 // another.
-fn Limit.draw_price(self, prices: Prices, edit rng: random.Rng) -> F64 {
-  if @max_moves is none { 0.0 } else { prices.left_out * between(1.0, 6.0, edit rng) }
+fn Prices.draw_for_excess(self, goal: Goal, edit rng: random.Rng) -> F64 {
+  if goal is :best_within(_) { @left_out * between(1.0, 6.0, edit rng) } else { 0.0 }
 }
 
-// A seating that's being changed, and the best one that it has passed through.
 type Repair {
-  limit: Limit,
-  swapper: Swapper,
-  tally: Tally,
+  walk: Walk,
   shares_language: List<Bool>,  // for each guest, with anyone
-  best_floor: Floor,
-  best: Standing,
   involved: List<Size> = [],  // the guests that this attempt may take a step with
   loose: List<Size> = [],  // the places where nobody was in their old place, as it began
   looks: Int = 1,  // how many times this attempt looks for a guest in trouble, before each step
   minds_trouble: Bool = true,
 }
 
-fn Repair.new(plan: Plan, acoustics: Acoustics, limit: Limit) -> Repair {
+fn Repair.new(plan: Plan, acoustics: Acoustics, goal: Goal) -> Repair {
   from plan, acoustics
 
-  floor = Floor.of(plan)
-  tally = Tally.of(acoustics, homes_in(plan.luncheon), floor)
-  Repair {
-    limit,
-    swapper: Swapper(plan.luncheon, floor),
-    shares_language: List.filled_by(
-      plan.places.size,
-      guest => plan.luncheon.has_speaker_for(guest),
-    ),
-    best_floor: floor,
-    best: tally.standing,
-    tally,
-  }
+  shares_language = List.filled_by(plan.places.size, guest => plan.luncheon.has_speaker_for(guest))
+  Repair { walk: Walk(plan, acoustics, Floor.of(plan), goal), shares_language }
 }
 
 // Whether this guest is left out or at a silent table, and another seating might help.
 fn Repair.is_in_trouble(self, guest: Size) -> Bool {
   @minds_trouble
-    and @tally.company[guest] == 0
-    and (@shares_language[guest] or @tally.is_silent_at(@swapper.floor.place_of[guest]))
+    and @walk.tally.company[guest] == 0
+    and (@shares_language[guest] or @walk.tally.is_silent_at(@walk.place_of(guest)))
 }
 
 // A new guest is always away.
 fn Repair.is_away(self, guest: Size) -> Bool {
-  @tally.homes[guest]?.place != @swapper.floor.place_of[guest]
+  @walk.tally.homes[guest]?.place != @walk.place_of(guest)
 }
 
 fn Repair.is_unsettled(self, guest: Size) -> Bool { @is_away(guest) or @is_in_trouble(guest) }
 
 fn Repair.guests_where(self, test: fn(Size) -> Bool) -> List<Size> {
-  List.filled_by(@tally.homes.size, guest => Size(guest)).filter(test)
+  List.filled_by(@walk.tally.homes.size, guest => Size(guest)).filter(test)
 }
 
 fn Repair.begin_with(edit self, take guests: List<Size>) {
   @involved = guests
   @looks = 1
   @loose.clear()
-  for place, occupant in @swapper.floor.guest_at {
+  for place, occupant in @walk.swapper.floor.guest_at {
     if occupant is not some(guest) or @is_away(guest) { @loose.push(place) }
   }
 }
 
 // Involves whoever has come to this place, and anyone who is now in trouble at its table.
 fn Repair.involve_around(edit self, place: Size) {
-  span = @swapper.table_of[place]
+  span = @walk.swapper.table_of[place]
   for near in span.start..span.start + span.size {
-    guest = @swapper.floor.guest_at[near] else continue
+    guest = @walk.swapper.floor.guest_at[near] else continue
     if near == place or @is_in_trouble(guest) { _ = @involved.push_unique(guest) }
   }
 }
@@ -166,23 +136,19 @@ fn Repair.next_guest(edit self, edit rng: random.Rng) -> Size? {
 // Returns the swap that takes this guest back to their old place, if they've left it and it's
 // there.
 fn Repair.way_back(self, guest: Size) -> (Size, Size)? {
-  if @is_away(guest) {
-    (@swapper.floor.place_of[guest], try @tally.homes[guest]?.place)
-  } else {
-    none
-  }
+  if @is_away(guest) { (@walk.place_of(guest), try @walk.tally.homes[guest]?.place) } else { none }
 }
 
 // Returns a swap that may put this guest in earshot of someone who speaks their language.
 fn Repair.meeting(self, guest: Size, edit rng: random.Rng) -> (Size, Size)? {
   for _ in 0..4 {
-    other = try @swapper.any_speaker(guest, edit rng)
+    other = try @walk.swapper.any_speaker(guest, edit rng)
     if other == guest { continue }
 
     is_joined = @is_in_trouble(guest) and rng.below(2) == 0
     (visitor, host) = if is_joined { (other, guest) } else { (guest, other) }
-    place_of = @swapper.floor.place_of
-    return (place_of[visitor], try @tally.place_in_earshot(visitor, place_of[host], edit rng))
+    in_earshot = try @walk.tally.place_in_earshot(visitor, @walk.place_of(host), edit rng)
+    return (@walk.place_of(visitor), in_earshot)
   }
 
   none
@@ -191,39 +157,29 @@ fn Repair.meeting(self, guest: Size, edit rng: random.Rng) -> (Size, Size)? {
 // Returns a swap that's likely to help, or none to leave it to a fresh search's kind of step.
 fn Repair.choose_swap(self, guest: Size, edit rng: random.Rng) -> (Size, Size)? {
   if @way_back(guest) is some(swap) and rng.below(4) == 0 { return swap }
-  place = @swapper.floor.place_of[guest]
+  place = @walk.place_of(guest)
   match rng.below(10) {
     0..=1 => (place, try rng.choice(@loose))
     2..=6 => @meeting(guest, edit rng)
-    7 => (@swapper.table_of[place].any_place(edit rng), rng.below(@swapper.table_of.size))
+    7 => (@walk.swapper.table_of[place].any_place(edit rng), rng.below(@walk.swapper.table_of.size))
     else => none
   }
 }
 
 fn Repair.try_step(edit self, guest: Size, edit rng: random.Rng) -> Bool {
-  (from, to) = @choose_swap(guest, edit rng) else return @swapper.try_random_swap(guest, edit rng)
-  if rng.below(5) == 0 { return @swapper.try_swap_rows(from, to, edit rng) }
-  @swapper.try_swap(from, to, edit rng)
+  (from, to) =
+    @choose_swap(guest, edit rng) else return @walk.swapper.try_random_swap(guest, edit rng)
+  if rng.below(5) == 0 { return @walk.swapper.try_swap_rows(from, to, edit rng) }
+  @walk.swapper.try_swap(from, to, edit rng)
 }
 
-// Counts the step that was just made, and keeps it or takes it back. `should_keep` is given the
-// standings before and after.
+// A step that's kept involves the guests that it affects.
 fn Repair.weigh(edit self, should_keep: fn(Standing, Standing) -> Bool) {
-  before = @tally.standing
-  for (a, b) in @swapper.swaps { @tally.swap(a, b) }
-  if @limit.prefers(@tally.standing, @best) {
-    (@best_floor, @best) = (@swapper.floor, @tally.standing)
-  }
-
-  if should_keep(before, @tally.standing) {
-    for at in 0..@swapper.swaps.size {
-      (a, b) = @swapper.swaps[at]
-      @involve_around(a)
-      @involve_around(b)
-    }
-  } else {
-    for (a, b) in reverse @swapper.swaps { @tally.swap(a, b) }
-    @swapper.undo()
+  if not @walk.weigh(should_keep) { return }
+  for at in 0..@walk.swapper.swaps.size {
+    (a, b) = @walk.swapper.swaps[at]
+    @involve_around(a)
+    @involve_around(b)
   }
 }
 
@@ -250,9 +206,9 @@ fn Repair.anneal(
     temperature *= cooling
   }
 
-  limit = @limit
+  goal = @walk.goal
   for _ in warm_steps..steps {
-    @step(edit rng, (before, after) => not limit.prefers(before, after))
+    @step(edit rng, (before, after) => not goal.prefers(before, after))
   }
 }
 
@@ -268,7 +224,7 @@ fn Repair.unwind(edit self, edit rng: random.Rng) {
   for _ in 0..rng.below(24) {
     ways_back = @involved.filter_map(guest => @way_back(guest))
     (from, to) = rng.choice(ways_back) else return
-    if @swapper.try_swap(from, to, edit rng) { @weigh((_, _) => true) }
+    if @walk.swapper.try_swap(from, to, edit rng) { @weigh((_, _) => true) }
   }
 }
 
@@ -293,15 +249,20 @@ fn Repair.attempt(edit self, edit rng: random.Rng) -> Int? {
   @begin_with([first])
 
   // At the limit, one guest can move only if another goes back.
-  if @limit.max_moves is not none and rng.below(2) == 0 {
+  if @walk.goal is :best_within(_) and rng.below(2) == 0 {
     for guest in @guests_where(guest => @is_away(guest)) { _ = @involved.push_unique(guest) }
   }
 
   steps = attempt_length(edit rng)
   is_chain = rng.below(4) == 0
   if is_chain {
-    reach = @limit.max_moves.map(max_moves => max_moves + 2) else @tally.homes.size
-    most_moved = if @is_in_trouble(first) { reach } else { @best.moved + 1 }
+    reach = if @walk.goal is :best_within(max_moves) {
+      max_moves + 2
+    } else {
+      @walk.tally.homes.size
+    }
+
+    most_moved = if @is_in_trouble(first) { reach } else { @walk.best.standing.moved + 1 }
     @unwind(edit rng)
     @follow_chains(steps, most_moved, edit rng)
   } else {
@@ -310,37 +271,33 @@ fn Repair.attempt(edit self, edit rng: random.Rng) -> Int? {
 
   prices = Prices.draw(edit rng)
   hot = between(1.0, 5.0, edit rng)
-  limit = @limit
-  price_of_excess = limit.draw_price(prices, edit rng)
+  goal = @walk.goal
+  price_of_excess = prices.draw_for_excess(goal, edit rng)
   @anneal(steps, hot, 0.1, edit rng, (before, after) => {
     prices.added_cost(before, after)
-      + F64(limit.excess(after) - limit.excess(before)) * price_of_excess
+      + F64(goal.excess(after) - goal.excess(before)) * price_of_excess
   })
 
   if is_chain { 2 * steps } else { steps }
 }
 
-fn Repair.go_back_to(edit self, floor: Floor) {
-  @swapper.change_to(floor)
-  for (a, b) in @swapper.swaps { @tally.swap(a, b) }
-}
-
 // Goes on from any seating that's nearly as good as the best, since a better one may be out of one
 // attempt's reach.
 fn Repair.wander(edit self, steps: Int, edit rng: random.Rng) {
-  var used = 0, base = copy @best_floor
+  var used = 0, base = copy @walk.best.floor
   while used < steps {
-    best_before = @best
+    best_before = @walk.best.standing
     used += @attempt(edit rng) else break
-    if @tally.standing.harms() == @best.harms() and @tally.standing.moved <= @best.moved + 1 {
-      base = @swapper.floor
+    if @walk.tally.standing.harms() == @walk.best.standing.harms()
+        and @walk.tally.standing.moved <= @walk.best.standing.moved + 1 {
+      base = @walk.swapper.floor
     } else {
-      if @best != best_before or rng.below(100) == 0 { base = @best_floor }
-      @go_back_to(base)
+      if @walk.best.standing != best_before or rng.below(100) == 0 { base = @walk.best.floor }
+      @walk.go_back_to(base)
     }
   }
 
-  @go_back_to(@best_floor)
+  @walk.go_back_to_best()
 }
 
 // Begins each attempt at the best seating.
@@ -348,7 +305,7 @@ fn Repair.refine(edit self, steps: Int, edit rng: random.Rng) {
   var used = 0
   while used < steps {
     used += @attempt(edit rng) else break
-    @go_back_to(copy @best_floor)
+    @walk.go_back_to_best()
   }
 }
 
@@ -362,7 +319,7 @@ fn Repair.mingle(edit self, steps_per_guest: Int, edit rng: random.Rng) {
     if is_worse { F64.infinity() } else { company_lost(before, after) }
   })
 
-  @go_back_to(@best_floor)
+  @walk.go_back_to_best()
 }
 
 // Returns the best seating that it passes through.
@@ -371,19 +328,19 @@ pub fn repair(
   acoustics: Acoustics,
   steps: Int,
   edit rng: random.Rng,
-  max_moves: Size? = none,
+  goal: Goal = :best_plan,
 ) -> Floor {
-  var work = Repair(plan, acoustics, Limit { max_moves })
+  var work = Repair(plan, acoustics, goal)
   work.wander(steps * 4 / 5, edit rng)
   work.mingle(steps / plan.places.size / 2, edit rng)
   work.refine(steps / 5, edit rng)
-  work.best_floor
+  work.walk.best.floor
 }
 
 // Returns the seating that moves the fewest guests, of those that it passes through. It gives no
 // thought to who is left out, which would only lead it away.
 pub fn move_fewer(plan: Plan, acoustics: Acoustics, steps: Int, edit rng: random.Rng) -> Floor {
-  var work = Repair(plan, acoustics, Limit { max_moves: 0 }), used = 0, base = Floor.of(plan)
+  var work = Repair(plan, acoustics, :best_within(0)), used = 0, base = Floor.of(plan)
   work.minds_trouble = false
   while used < steps {
     first = rng.choice(work.guests_where(guest => work.is_away(guest))) else break
@@ -394,12 +351,12 @@ pub fn move_fewer(plan: Plan, acoustics: Acoustics, steps: Int, edit rng: random
     hot = between(0.3, 1.5, edit rng)
     work.anneal(length, hot, 0.2, edit rng, (before, after) => F64(after.moved - before.moved))
     used += length
-    if work.tally.standing.moved <= work.best.moved + 1 {
-      base = work.swapper.floor
+    if work.walk.tally.standing.moved <= work.walk.best.standing.moved + 1 {
+      base = work.walk.swapper.floor
     } else {
-      work.go_back_to(base)
+      work.walk.go_back_to(base)
     }
   }
 
-  work.best_floor
+  work.walk.best.floor
 }

@@ -141,7 +141,10 @@ pub fn improve_within(max_moves: Size, plan: Plan, seed: Int, steps_per_guest: I
     if moved_in(start) > max_moves { fail OverLimit { closest: start } }
   }
 
-  repaired =
-    runs_of(start, seed, (edit rng) => repair(start, acoustics, steps / 2, edit rng, max_moves))
+  repaired = runs_of(
+    start,
+    seed,
+    (edit rng) => repair(start, acoustics, steps / 2, edit rng, :best_within(max_moves)),
+  )
   best_of(start, repaired.filter(found => moved_in(found) <= max_moves))
 }
