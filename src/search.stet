@@ -6,9 +6,10 @@ import random
 import ./annealing { anneal, settle }
 import ./closest_seating { closest_seating, is_the_old_plan, moves_nobody }
 import ./fairness { Standing, best_of, nobody_has_moved }
+import ./fewest_moves { move_fewer }
 import ./floor { Floor }
 import ./plan { Plan, keeps_the_rules }
-import ./repair { move_fewer, repair }
+import ./repair { repair }
 import ./room { Place }
 import ./tally { Acoustics }
 

@@ -7,13 +7,17 @@ import ./swaps { Swapper }
 import ./tally { Acoustics, Tally }
 
 // What a search is looking for. It may pass a limit on moves on the way.
-pub type Goal = best_plan | best_within(max_moves: Size)
+pub type Goal = best_plan | best_within(max_moves: Size) | fewest_moves
 
-// Returns how many more guests have moved than the goal allows.
+// Whether the search tries to help guests who are left out or at a silent table.
+pub fn Goal.minds_trouble(self) -> Bool { self is not :fewest_moves }
+
+// Returns how many more guests have moved than the goal aims for.
 pub fn Goal.excess(self, standing: Standing) -> Int {
   match self {
     :best_plan => 0
     :best_within(max_moves) => max(standing.moved - max_moves, 0)
+    :fewest_moves => standing.moved
   }
 }
 
