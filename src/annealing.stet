@@ -24,6 +24,16 @@ const cooling_per_stage = 0.9
 const settled_stage = 60  // after this, it seldom changes how many are left out or alone
 const reheated_stage = 8  // hot enough to split up a table's guests
 
+// How a run spends its steps. The early stages get their share of them, and the later stages get
+// the rest. A run that's heated again has many more stages left, so it gets a half in place of that
+// rest.
+fn early_part(steps: Int) -> Int { steps * settled_stage / stages }
+fn later_part(steps: Int) -> Int { steps - early_part(steps) }
+fn reheated_part(steps: Int) -> Int { steps / 2 }
+
+// The finish is extra. It keeps no step that hurts, so it soon runs out of ones that help.
+fn finishing_part(steps: Int) -> Int { steps / 5 }
+
 fn added_cost(before: Standing, after: Standing) -> F64 {
   var added = F64(after.sitting_alone - before.sitting_alone) * cost_of_sitting_alone
   for company, cost in costs {
@@ -85,8 +95,6 @@ fn cool(
   }
 }
 
-fn early_part(steps: Int) -> Int { steps * settled_stage / stages }
-
 // Who is left out or alone comes first, so that's settled before silent tables cost anything.
 fn settled(plan: Plan, acoustics: Acoustics, steps: Int, edit rng: random.Rng) -> Walk {
   from plan, acoustics
@@ -108,14 +116,14 @@ pub fn anneal(plan: Plan, acoustics: Acoustics, steps: Int, edit rng: random.Rng
   // Breaking up a silent table may leave a guest out on the way, so it takes heat again.
   if walk.tally.standing.at_silent_tables > 0 or walk.best.standing.at_silent_tables > 0 {
     walk = Walk(plan, acoustics, walk.best.floor)
-    cool(edit walk, reheated_stage, stages, steps / 2, edit rng, minds_silence: true)
+    cool(edit walk, reheated_stage, stages, reheated_part(steps), edit rng, minds_silence: true)
   } else {
-    cool(edit walk, settled_stage, stages, steps - early_part(steps), edit rng, minds_silence: true)
+    cool(edit walk, settled_stage, stages, later_part(steps), edit rng, minds_silence: true)
   }
 
   // The costs of well-off guests are too small to have counted yet, so finish by the exact order.
   var finish = Walk(plan, acoustics, walk.best.floor)
-  for _ in 0..steps / 5 {
+  for _ in 0..finishing_part(steps) {
     step(
       edit finish,
       minds_silence: false,

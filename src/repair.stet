@@ -52,9 +52,30 @@ fn Prices.draw_for_excess(self, goal: Goal, edit rng: random.Rng) -> F64 {
   if goal is :best_within(_) { @left_out * between(1.0, 6.0, edit rng) } else { 0.0 }
 }
 
-// Helping one guest may leave out a second, and so on along a chain that ends well. This follows
-// such chains, with little regard for how many guests move, up to a limit.
-fn follow_chains(edit work: LocalWalk, steps: Int, most_moved: Int, edit rng: random.Rng) {
+fn one_time_in(times: Int, edit rng: random.Rng) -> Bool { rng.below(times) == 0 }
+
+// Picks the guest that an attempt begins with. Those in trouble matter most, but may be few among
+// those who are away, so one attempt in three is kept for them.
+fn first_guest(work: LocalWalk, edit rng: random.Rng) -> Size? {
+  unsettled = work.guests_where(guest => work.is_unsettled(guest))
+  in_trouble = unsettled.filter(guest => work.is_in_trouble(guest))
+  if not in_trouble.is_empty() and one_time_in(3, edit rng) { return rng.choice(in_trouble) }
+  rng.choice(unsettled)
+}
+
+// Returns the most guests that may have moved along a chain that begins with this guest. If the
+// guest is only away, a chain is worth following just while it's about as short as the best plan's.
+// If they're in trouble, it may be any length, or pass a limit by the two moves of one swap.
+fn most_moved_in_chain(work: LocalWalk, first: Size) -> Int {
+  if not work.is_in_trouble(first) { return work.walk.best.standing.moved + 1 }
+  if work.walk.goal is :best_within(max_moves) { max_moves + 2 } else { work.guest_count() }
+}
+
+// Helping one guest may leave out a second, and so on along a chain that ends well. This undoes
+// some earlier moves, and then follows such chains with little regard for how many guests move.
+fn follow_chains(edit work: LocalWalk, first: Size, steps: Int, edit rng: random.Rng) {
+  most_moved = most_moved_in_chain(work, first)
+  work.unwind(edit rng)
   prices = Prices { ..Prices.draw(edit rng), left_out: 100.0 }
   work.favor_trouble()
   work.anneal(steps, 10.0, 10.0, edit rng, (before, after) => {
@@ -62,40 +83,31 @@ fn follow_chains(edit work: LocalWalk, steps: Int, most_moved: Int, edit rng: ra
   })
 }
 
-// Returns the number of steps that it has used, or none if there's nothing to improve.
+// Upsets the seating around one guest, and lets it settle again. Returns the number of steps that
+// it has used, or none if there's nothing to improve.
 fn attempt(edit work: LocalWalk, edit rng: random.Rng) -> Int? {
-  var guests = work.guests_where(guest => work.is_unsettled(guest))
-  if guests.any(guest => work.is_in_trouble(guest)) and rng.below(3) == 0 {
-    guests = guests.filter(guest => work.is_in_trouble(guest))
-  }
-
-  first = try rng.choice(guests)
+  goal = work.walk.goal
+  first = try first_guest(work, edit rng)
   work.begin_with([first])
 
-  // At the limit, one guest can move only if another goes back.
-  if work.walk.goal is :best_within(_) and rng.below(2) == 0 {
+  // At the limit, one guest can move only if another goes back, so half of the attempts involve all
+  // who could. The other half spend their steps near the first guest, as they would with no limit.
+  if goal is :best_within(_) and one_time_in(2, edit rng) {
     for guest in work.guests_away() { work.involve(guest) }
   }
 
+  // Following chains doubles an attempt's steps, so most attempts begin with just a kick.
   steps = attempt_length(edit rng)
-  is_chain = rng.below(4) == 0
+  is_chain = one_time_in(4, edit rng)
   if is_chain {
-    reach = if work.walk.goal is :best_within(max_moves) {
-      max_moves + 2
-    } else {
-      work.guest_count()
-    }
-
-    most_moved = if work.is_in_trouble(first) { reach } else { work.walk.best.standing.moved + 1 }
-    work.unwind(edit rng)
-    follow_chains(edit work, steps, most_moved, edit rng)
+    follow_chains(edit work, first, steps, edit rng)
   } else {
     work.kick(first, edit rng)
   }
 
+  // It starts hot enough to move a few guests for no gain, and ends too cold to move one.
   prices = Prices.draw(edit rng)
   hot = between(1.0, 5.0, edit rng)
-  goal = work.walk.goal
   price_of_excess = prices.draw_for_excess(goal, edit rng)
   work.anneal(steps, hot, 0.1, edit rng, (before, after) => {
     prices.added_cost(before, after)
@@ -116,7 +128,9 @@ fn wander(edit work: LocalWalk, steps: Int, edit rng: random.Rng) {
     if now.harms() == best.harms() and now.moved <= best.moved + 1 {
       base = work.walk.swapper.floor
     } else {
-      if best != best_before or rng.below(100) == 0 { base = work.walk.best.floor }
+      // It starts afresh from a new best, and now and then from the old one, in case it has
+      // strayed.
+      if best != best_before or one_time_in(100, edit rng) { base = work.walk.best.floor }
       work.walk.go_back_to(base)
     }
   }
@@ -154,6 +168,8 @@ pub fn repair(
   edit rng: random.Rng,
   goal: Goal = :best_plan,
 ) -> Floor {
+  // Wandering decides who moves, so it gets most of the steps, and refining gets the rest. Mingling
+  // is extra: half of a guest's share of the steps, for each guest who is away.
   var work = LocalWalk(plan, acoustics, goal)
   wander(edit work, steps * 4 / 5, edit rng)
   mingle(edit work, steps / plan.places.size / 2, edit rng)

@@ -16,6 +16,20 @@ import ./tally { Acoustics }
 // This doesn't depend on the number of cores, so a seed gives the same plan on any of them.
 const independent_runs = 4
 
+// Each search gets a share of the steps that a fresh plan takes. With these shares, --keep
+// takes up to about twice as long as a fresh plan, and --max-moves about twice as long again.
+//
+// The first repair is short, since it only has to show whether anyone is hard to help.
+fn first_repair_share(steps: Int) -> Int { steps / 5 }
+
+// If someone is, a fresh search comes next. The last repair gives up this much toward its time.
+fn given_up_for_settling(steps: Int) -> Int { steps / 5 }
+
+// With a limit, these two come after the whole search without one, so together they get less than
+// it did. Counting moves is the simpler job, and gets the smaller share.
+fn fewest_moves_share(steps: Int) -> Int { steps / 4 }
+fn limited_repair_share(steps: Int) -> Int { steps / 2 }
+
 // Makes several independent runs of a search, and returns their plans.
 fn runs_of(plan: Plan, seed: Int, search: fn(edit random.Rng) -> Floor) -> List<Plan> {
   claim every found in result { found.luncheon == plan.luncheon }
@@ -52,13 +66,15 @@ fn improve_on_old_plan(start: Plan, acoustics: Acoustics, seed: Int, steps: Int)
   }
 
   closest = closest_seating(start)
-  var found = best_run(closest, seed, (edit rng) => repair(closest, acoustics, steps / 5, edit rng))
-  var steps_left = steps - steps / 5
+  first_steps = first_repair_share(steps)
+  var found =
+    best_run(closest, seed, (edit rng) => repair(closest, acoustics, first_steps, edit rng))
+  var steps_left = steps - first_steps
 
   // It may take more than a repair to help someone, so do what a fresh search would do for them.
   if not is_plainly_harmless(found) {
     found = best_run(found, seed, (edit rng) => settle(start, acoustics, steps, edit rng))
-    steps_left -= steps / 5
+    steps_left -= given_up_for_settling(steps)
   }
 
   repaired = best_run(found, seed, (edit rng) => repair(found, acoustics, steps_left, edit rng))
@@ -137,15 +153,17 @@ pub fn improve_within(max_moves: Size, plan: Plan, seed: Int, steps_per_guest: I
 
   // This doesn't depend on the limit, so a refusal can name a limit that will be met.
   if moved_in(start) > max_moves {
-    closer = runs_of(start, seed, (edit rng) => move_fewer(start, acoustics, steps / 4, edit rng))
+    closer = runs_of(start, seed, (edit rng) => {
+      move_fewer(start, acoustics, fewest_moves_share(steps), edit rng)
+    })
+
     start = (closer + [unlimited]).min_by(found => moved_in(found)) else panic("it isn't empty")
     if moved_in(start) > max_moves { fail OverLimit { closest: start } }
   }
 
-  repaired = runs_of(
-    start,
-    seed,
-    (edit rng) => repair(start, acoustics, steps / 2, edit rng, :best_within(max_moves)),
-  )
+  repaired = runs_of(start, seed, (edit rng) => {
+    repair(start, acoustics, limited_repair_share(steps), edit rng, :best_within(max_moves))
+  })
+
   best_of(start, repaired.filter(found => moved_in(found) <= max_moves))
 }
