@@ -7,8 +7,9 @@ import ./room { Place }
 
 part proofs/closest_seating
 
-// This is enough for a handful of changes. After many, a trial in a large room is slow, and the
-// search sends the remaining guests back sooner.
+// A trial is quick, but it still goes over the whole room, and after many changes there could be
+// two for each guest. This many can single out a handful of guests who are in the way, and it's
+// left to the repair to send any others back. Another number would give other plans.
 const max_trials = 64
 
 pub spec fn moves_nobody(luncheon: Luncheon, places: [Place]) -> Bool {
@@ -87,6 +88,7 @@ fn hold_as_many_as_fit(start: Plan) -> List<Place> {
     }
   }
 
+  // This relies on `can_seat_everyone`, which is only tested.
   seating_for(held) else panic("guests were only held if there was a way")
 }
 

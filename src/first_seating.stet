@@ -146,7 +146,8 @@ pub fn seat_everyone(luncheon: Luncheon) -> Plan {
   Plan.of(luncheon, chosen) else panic("the first seating breaks a rule")
 }
 
-// Whether `seat_everyone` would succeed. It's far quicker, since it doesn't work out how.
+// Whether `seat_everyone` would succeed. It's far quicker, since it doesn't work out how. That
+// the two agree is only tested.
 pub fn can_seat_everyone(luncheon: Luncheon) -> Bool {
   luncheon.guests.size <= luncheon.places().size
     and has_pairs(needs_of(luncheon, couples_in(luncheon), lone_wheelchairs(luncheon)))

@@ -1,16 +1,20 @@
-// Finds pairs of neighboring places for all the couples at once, or shows that there are none.
+// Two searches for pairs of neighboring places, for all the couples at once.
+//
+// `find_pairs`, in this file, finds the pairs, and is proved to give up only if there are none.
+// `has_pairs`, in quick_pairing.stet, just says whether there are any. It's far quicker, but is
+// only tested. Both go around a table by `around_table`.
 //
 // Taking the first free pair for each couple won't do. It can strand single chairs, or use up the
 // wheelchair spaces. But what's left for other couples depends only on how many pairs have two
-// wheelchair spaces, how many have one and how many have none. So this goes around the room once,
-// and for each of the first two counts it keeps the choice that has the most pairs.
+// wheelchair spaces, how many have one and how many have none. So `find_pairs` goes around the room
+// once, and for each of the first two counts it keeps the choice that has the most pairs.
 //
 // A pair with a promised place is only for that guest and their partner. Such pairs are counted
 // apart, and come first: no number of others makes up for one.
 import ./luncheon { Luncheon, is_laid_out }
 import ./room { Place, Table }
 
-part proofs/pairing
+part quick_pairing, proofs/pairing
 
 pub data Pair { first: Place, second: Place }
 
@@ -247,63 +251,4 @@ pub fn find_pairs(needs: Needs) -> List<Pair>? {
   }
 
   none
-}
-
-// How many more pairs have to have two wheelchair spaces, how many more at least one, and how many
-// open spaces are left for them. A pair that no wheelchair needs only uses up spaces, so there are
-// far fewer of these than of Counts.
-data Wanted { two_spaces: Int, any_space: Int, spaces_left: Int }
-
-// Returns none if these pairs take too many spaces.
-fn Wanted.after(self, counts: Counts) -> Wanted? {
-  spaces_left = @spaces_left - counts.one_space - 2 * counts.two_spaces - counts.partner_spaces
-  if spaces_left < 0 { return none }
-  Wanted {
-    two_spaces: max(@two_spaces - counts.two_spaces, 0),
-    any_space: max(@any_space - counts.one_space - counts.two_spaces, 0),
-    spaces_left,
-  }
-}
-
-// The most pairs without a promise that leave just so much wanted.
-type Sizes = Map<Wanted, Int>
-
-// Adds one table's choices to those of the tables before it.
-fn with_table(sizes: Sizes, choices: Choices) -> Sizes {
-  var larger = Sizes()
-  for wanted, size in sizes {
-    for counts, choice in choices {
-      still_wanted = wanted.after(counts) else continue
-      edit most = larger.get_or_insert(still_wanted, 0)
-      most = max(most, size + choice.size)
-    }
-  }
-
-  larger
-}
-
-// Whether `find_pairs` would find any. This is far quicker, since it goes around each table by
-// itself, and then only adds up the counts.
-pub fn has_pairs(needs: Needs) -> Bool {
-  at_first = Wanted {
-    two_spaces: needs.with_two_wheelchairs,
-    any_space: needs.with_one_wheelchair + needs.with_two_wheelchairs,
-    spaces_left: needs.spaces_for_couples,
-  }
-
-  var sizes = Sizes(), promised = 0
-  sizes[at_first] = 0
-  for each_table in needs.luncheon.tables {
-    var choices = around_table(no_pairs_yet(), each_table.places, needs)
-
-    // No other table can make up for a promised pair that's missing here.
-    most = choices.map((_, choice) => choice.promised).max() else panic("no pairs is a choice")
-    choices.retain((_, choice) => choice.promised == most)
-    promised += most
-    sizes = with_table(sizes, choices)
-  }
-
-  promised == needs.promised_couples and sizes.any((wanted, size) => {
-    wanted.two_spaces == 0 and wanted.any_space == 0 and size >= needs.couples
-  })
 }
