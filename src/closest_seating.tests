@@ -1,5 +1,5 @@
 import random
-import ./first_seating { first_seating }
+import ./first_seating { seat_everyone_or_explain }
 import ./old_plan { OldPlan, OldSeat }
 import ./samples
 
@@ -13,7 +13,7 @@ test "in a small room, no other guest could stay too, except by leaving their pa
   seed = each(0..300)
   drawn = samples.with_promises(samples.random_luncheon(seed, each(3..=6)), seed, 0.1)
   luncheon = samples.with_old_plan(drawn, seed)
-  staying = who_stays(closest_seating(first_seating(luncheon) catch _ { return }))
+  staying = who_stays(closest_seating(seat_everyone_or_explain(luncheon) catch _ { return }))
   for others in samples.every_plan(luncheon).map(who_stays) {
     if not staying.all(guest => others.has(guest)) { continue }
     for guest in others.filter(other => not staying.has(other)) {
@@ -24,12 +24,12 @@ test "in a small room, no other guest could stay too, except by leaving their pa
 
 test "nobody moves if the new guests fit in the places that are left" (seed: u32) {
   var rng = random.new(seed), luncheon = samples.random_luncheon(seed, 40)
-  monday = first_seating(samples.with_promises(luncheon, seed, 0.1)) catch _ { return }
+  monday = seat_everyone_or_explain(samples.with_promises(luncheon, seed, 0.1)) catch _ { return }
   seats: List<OldSeat?> = monday.places.map(place => {
     if rng.chance(0.3) { none } else { samples.seat_at(luncheon, place) }
   })
 
   luncheon.old_plan = OldPlan { seats }
-  expect who_stays(closest_seating(first_seating(luncheon))).size
+  expect who_stays(closest_seating(seat_everyone_or_explain(luncheon))).size
     == seats.count(seat => seat is not none)
 }

@@ -1,4 +1,4 @@
-import ./first_seating { first_seating }
+import ./first_seating { seat_everyone_or_explain }
 import ./samples
 
 fn standing(companies: [Int], sitting_alone: Int = 0, at_silent_tables: Int = 0) -> Standing {
@@ -53,6 +53,9 @@ test "each step of company counts for more than all the steps above it" {
 
 test "a plan's standing is the same as the plain count" (seed: u32) {
   drawn = samples.random_luncheon(seed, 24)
-  plan = first_seating(each(drawn, samples.with_old_plan(drawn, seed))) catch _ { return }
+  plan = seat_everyone_or_explain(each(drawn, samples.with_old_plan(drawn, seed))) catch _ {
+    return
+  }
+
   expect Standing.of(plan) == samples.plain_standing(plan.luncheon, plan.places)
 }

@@ -107,7 +107,8 @@ fn seat_couples(luncheon: Luncheon) -> Map<Size, Place> {
   seated
 }
 
-// Its reason for failing never mentions the promises, as that of `first_seating` may.
+// Its reason for failing blames the room even if the promises are at fault, so it isn't one to
+// print.
 pub fn seat_everyone(luncheon: Luncheon) -> Plan {
   // It fails only if there's no way at all to seat everyone.
   claim if fails {
@@ -166,7 +167,9 @@ fn why_promises_dont_fit(luncheon: Luncheon) -> NoSeating {
   :promises_dont_fit
 }
 
-pub fn first_seating(luncheon: Luncheon) -> Plan {
+// Like `seat_everyone`, but a failure takes a second search, to find the reason to give the
+// committee.
+pub fn seat_everyone_or_explain(luncheon: Luncheon) -> Plan {
   // It fails only if there's no way at all to seat everyone.
   claim if fails {
     every seating: List<Place> { not keeps_the_rules(luncheon, seating) }

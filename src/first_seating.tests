@@ -25,7 +25,7 @@ fn sketch(shape: Shape, drawings: Str, parties: Str) -> Luncheon {
 
 // The quick answer has to be the same.
 fn can_seat(luncheon: Luncheon) -> Bool {
-  _ = first_seating(luncheon) catch _ {
+  _ = seat_everyone_or_explain(luncheon) catch _ {
     expect not can_seat_everyone(luncheon)
     return false
   }
@@ -35,16 +35,16 @@ fn can_seat(luncheon: Luncheon) -> Bool {
 }
 
 test "too few places, or too few wheelchair spaces" {
-  expect first_seating(sketch(:round, "..", ". . .")) fails :too_few_places(3, 2)
-  expect first_seating(sketch(:round, "W..", "W W")) fails :too_few_spaces(2, 1)
+  expect seat_everyone_or_explain(sketch(:round, "..", ". . .")) fails :too_few_places(3, 2)
+  expect seat_everyone_or_explain(sketch(:round, "W..", "W W")) fails :too_few_spaces(2, 1)
 }
 
 test "there can be enough places, and still no room for the couples" {
-  expect first_seating(sketch(:round, "... ...", ".. .. ..")) fails :couples_dont_fit
-  expect first_seating(sketch(:long, "......", ".. .. ..")) fails :couples_dont_fit
-  expect first_seating(sketch(:round, "W.W.", "WW")) fails :no_spaces_together("G", "G")
-  expect first_seating(sketch(:round, "WW W.W.", "WW WW")) fails :couples_dont_fit
-  expect first_seating(sketch(:round, "W.W.", "W W ..")) fails :couples_dont_fit
+  expect seat_everyone_or_explain(sketch(:round, "... ...", ".. .. ..")) fails :couples_dont_fit
+  expect seat_everyone_or_explain(sketch(:long, "......", ".. .. ..")) fails :couples_dont_fit
+  expect seat_everyone_or_explain(sketch(:round, "W.W.", "WW")) fails :no_spaces_together("G", "G")
+  expect seat_everyone_or_explain(sketch(:round, "WW W.W.", "WW WW")) fails :couples_dont_fit
+  expect seat_everyone_or_explain(sketch(:round, "W.W.", "W W ..")) fails :couples_dont_fit
 }
 
 test "tight rooms that have a way" {
@@ -72,27 +72,32 @@ fn promising(take luncheon: Luncheon, promises: [(Int, Int)]) -> Luncheon {
 }
 
 test "promises can split a couple, strand one or use up the wheelchair spaces" {
-  expect first_seating(promising(sketch(:round, "....", ".."), [
+  expect seat_everyone_or_explain(promising(sketch(:round, "....", ".."), [
     (0, 0),
     (1, 2),
   ])) fails :promises_split_couple("G", "G")
-  expect first_seating(promising(sketch(:round, "....", ". . .."), [
+  expect seat_everyone_or_explain(promising(sketch(:round, "....", ". . .."), [
     (0, 0),
     (1, 2),
   ])) fails :promises_dont_fit
-  expect first_seating(promising(sketch(:round, "W...", ".W"), [(0, 2)])) fails :promises_dont_fit
-  expect first_seating(promising(sketch(:round, "W...", ". W"), [(0, 0)])) fails :promises_dont_fit
-  expect first_seating(promising(sketch(:long, "W...", ".. W"), [(0, 1)])) fails :promises_dont_fit
+  expect seat_everyone_or_explain(promising(sketch(:round, "W...", ".W"), [
+    (0, 2),
+  ])) fails :promises_dont_fit
+  expect seat_everyone_or_explain(promising(sketch(:round, "W...", ". W"), [
+    (0, 0),
+  ])) fails :promises_dont_fit
+  expect seat_everyone_or_explain(promising(sketch(:long, "W...", ".. W"), [
+    (0, 1),
+  ])) fails :promises_dont_fit
 }
 
 test "promises aren't blamed if there's no way without them either" {
-  expect first_seating(promising(sketch(:round, "... ...", ".. .. .."), [
+  expect seat_everyone_or_explain(promising(sketch(:round, "... ...", ".. .. .."), [
     (0, 0),
   ])) fails :couples_dont_fit
-  expect first_seating(promising(sketch(:round, "W..", "W W"), [(0, 0)])) fails :too_few_spaces(
-    2,
-    1,
-  )
+  expect seat_everyone_or_explain(promising(sketch(:round, "W..", "W W"), [
+    (0, 0),
+  ])) fails :too_few_spaces(2, 1)
 }
 
 test "a promised guest's partner takes the side that leaves room for the others" {

@@ -5,7 +5,7 @@ import cli
 import io
 import system
 import ./entries { Mistake, read_entries }
-import ./first_seating { NoSeating, first_seating }
+import ./first_seating { NoSeating, seat_everyone_or_explain }
 import ./luncheon { Luncheon }
 import ./old_plan { door_list_title }
 import ./plan { Plan }
@@ -122,7 +122,7 @@ fn main() -> u8 {
   options = cli.read<Options>("luncheon") catch e { return cli.report(e) }
   input = read_all(options.file) catch e { return stop(2, "{e}") }
   saved_plan = options.keep.map(file => read_all(file)) catch e { return stop(2, "{e}") }
-  start = first_seating(read_luncheon(input, saved_plan)) catch e {
+  start = seat_everyone_or_explain(read_luncheon(input, saved_plan)) catch e {
     return match e {
       Mistake(mistake) => stop(1, "line {mistake.line_number}: {mistake.message}")
       BadOldPlan(mistake) =>

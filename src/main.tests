@@ -327,12 +327,12 @@ test "a promise that can't be kept gets no plan" with scenarios {
 
 test "a wheelchair isn't lost in the comment above it, when that ends in a soft line break" {
   list = pair + "# New this month\u{2028}wheelchair: yes"
-  expect first_seating(read_luncheon(list)) fails NoSeating.too_few_spaces(2, 1)
+  expect seat_everyone_or_explain(read_luncheon(list)) fails NoSeating.too_few_spaces(2, 1)
 }
 
 test "an invisible character doesn't make a language into another one" {
   list = pair.replace("French, English", "French, English{each("\u{200b}", "\u{200e}")}")
-  expect first_seating(read_luncheon(list)).left_out() == []
+  expect seat_everyone_or_explain(read_luncheon(list)).left_out() == []
 }
 
 test "two files can be joined, even if each begins with a byte order mark" {
@@ -366,7 +366,7 @@ test "a missing file, a missing argument and help" with scenarios {
 const january: [u8] = embed "../samples/january.txt"
 
 test "in the sample, only the one speaker of Amharic is left out" {
-  plan = improve(first_seating(read_luncheon(january)), 1, 500)
+  plan = improve(seat_everyone_or_explain(read_luncheon(january)), 1, 500)
   expect plan.left_out().map(guest => plan.luncheon.guests[guest].name) == ["Selam Bekele"]
 }
 
@@ -375,7 +375,7 @@ test "a damaged list gets a plan or a message, and never a panic" (position: u32
   var input = copy january
   index = Int(position) % input.size
   if new_byte is some(byte) { input[index] = byte } else { input.truncate(index) }
-  start = first_seating(read_luncheon(input)) catch _ { return }
+  start = seat_everyone_or_explain(read_luncheon(input)) catch _ { return }
   expect report(start).contains("Left out")
 }
 

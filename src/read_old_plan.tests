@@ -1,6 +1,6 @@
 import random
 import ./conversation { Guest }
-import ./first_seating { first_seating }
+import ./first_seating { seat_everyone_or_explain }
 import ./report { report }
 import ./room { Table }
 import ./samples
@@ -111,7 +111,7 @@ test "a printed plan reads back with everyone in their place, whatever their nam
   for at, name in odd_names { guests[at].name = name }
   tables[0].name = odd_names[seed % odd_names.size]
 
-  plan = first_seating(Luncheon(tables, guests)) catch _ { return }
+  plan = seat_everyone_or_explain(Luncheon(tables, guests)) catch _ { return }
   seats: List<OldSeat?> = plan.places.map(place => samples.seat_at(plan.luncheon, place))
   expect read_old_plan(report(plan), plan.luncheon) == OldPlan { seats }
 }
@@ -160,7 +160,7 @@ test "every line of a door list is used, or the first wrong one is named" {
 fn some_plan(edit rng: random.Rng) -> Text {
   title = samples.pick(edit rng, ["Who sits where", "WHO SITS WHERE", "\u{feff} who  sits where "])
   match rng.below(3) {
-    0 => report(first_seating(sample()) catch _ { panic("there's room") })
+    0 => report(seat_everyone_or_explain(sample()) catch _ { panic("there's room") })
     1 => "{title}\nBo  Rose, place {1 + rng.below(2)}\n"
     else => title + samples.pick(edit rng, ["\n", "\r\n=\r\n", "\nBo  Ro\n", "\u{c}Changes\n"])
   }

@@ -1,6 +1,6 @@
 import random
 import ./entries { read_entries }
-import ./first_seating { first_seating }
+import ./first_seating { seat_everyone_or_explain }
 import ./luncheon { Luncheon }
 import ./read_guests { read_guests }
 import ./read_old_plan { read_old_plan }
@@ -97,7 +97,7 @@ test "each guest who is left out is named, with the reason" {
 test "any plan is printed with each guest in their place, and just the silent ones named" (
   seed: u32,
 ) {
-  plan = first_seating(samples.random_luncheon(seed, 24)) catch _ { return }
+  plan = seat_everyone_or_explain(samples.random_luncheon(seed, 24)) catch _ { return }
   words = report(plan).words().list().join(" ") + " "
   (tables, some(lists)) = words.cut_text("Who sits where") else panic("there's no door list")
   (door, some(left_out)) = lists.cut_text("Left out") else panic("there's no left-out list")
@@ -164,7 +164,7 @@ test "changes come last, in alphabetical order, and spelled as in today's list i
 
 test "the changes are just the differences between the two door lists" (seed: u32) {
   var rng = random.new(seed)
-  plan = first_seating(samples.random_luncheon(seed, 24)) catch _ { return }
+  plan = seat_everyone_or_explain(samples.random_luncheon(seed, 24)) catch _ { return }
   var door_lines = "", expected = List<Text>()
   for at, place in plan.places {
     now = "T{place.table_index}, place {place.number}"

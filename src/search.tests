@@ -1,5 +1,5 @@
 import ./conversation { Guest }
-import ./first_seating { first_seating }
+import ./first_seating { seat_everyone_or_explain }
 import ./luncheon { Luncheon }
 import ./old_plan { OldPlan }
 import ./room { Table }
@@ -8,7 +8,7 @@ import ./samples
 fn standing_of(plan: Plan) -> Standing { samples.plain_standing(plan.luncheon, plan.places) }
 
 fn seat(tables: List<Table>, guests: List<Guest>) -> Plan {
-  improve(first_seating(Luncheon(tables, guests)), 1, 1000)
+  improve(seat_everyone_or_explain(Luncheon(tables, guests)), 1, 1000)
 }
 
 fn speakers(languages: Str) -> List<Guest> {
@@ -18,7 +18,7 @@ fn speakers(languages: Str) -> List<Guest> {
 test "in a small room, no seating is better than the one that's found" {
   set_time_limit(120s)
   luncheon = samples.random_luncheon(each(0..100), each(3..=7))
-  found = standing_of(improve(first_seating(luncheon) catch _ { return }, 1, 1000))
+  found = standing_of(improve(seat_everyone_or_explain(luncheon) catch _ { return }, 1, 1000))
   expect not samples.every_plan(luncheon).any(plan => standing_of(plan).is_better_than(found))
 }
 
@@ -26,12 +26,12 @@ test "with promises too, no seating of a small room is better than the one that'
   set_time_limit(120s)
   seed = each(0..100)
   luncheon = samples.with_promises(samples.random_luncheon(seed, each(5..=7)), seed, 0.3)
-  found = standing_of(improve(first_seating(luncheon) catch _ { return }, 1, 1000))
+  found = standing_of(improve(seat_everyone_or_explain(luncheon) catch _ { return }, 1, 1000))
   expect not samples.every_plan(luncheon).any(plan => standing_of(plan).is_better_than(found))
 }
 
 test "even a short search keeps the rules, and makes nothing worse" (seed: u32) {
-  start = first_seating(samples.random_luncheon(seed, 16)) catch _ { return }
+  start = seat_everyone_or_explain(samples.random_luncheon(seed, 16)) catch _ { return }
   expect not standing_of(start).is_better_than(standing_of(improve(start, seed, 5)))
 }
 
@@ -104,7 +104,7 @@ test "in a small room, a table is silent only to spare someone being left out or
   }
 
   luncheon = Luncheon(drawn.tables, guests)
-  found = improve(first_seating(luncheon) catch _ { return }, 1, 1000)
+  found = improve(seat_everyone_or_explain(luncheon) catch _ { return }, 1, 1000)
   expect harms_of(found) == samples.every_plan(luncheon).map(harms_of).min()
 }
 
@@ -113,7 +113,7 @@ test "with an old plan, no seating of a small room is better than the one that's
   seed = each(0..100)
   drawn = samples.with_promises(samples.random_luncheon(seed, each(3..=7)), seed, 0.1)
   luncheon = samples.with_old_plan(drawn, seed)
-  found = standing_of(improve(first_seating(luncheon) catch _ { return }, 1, 1000))
+  found = standing_of(improve(seat_everyone_or_explain(luncheon) catch _ { return }, 1, 1000))
   expect not samples.every_plan(luncheon).any(plan => standing_of(plan).is_better_than(found))
 }
 
@@ -121,12 +121,12 @@ test "however short the search, an old plan that still fits is changed only to h
   seed: u32,
 ) {
   var luncheon = samples.random_luncheon(seed, 16)
-  monday = improve(first_seating(luncheon) catch _ { return }, seed, each(0, 50))
+  monday = improve(seat_everyone_or_explain(luncheon) catch _ { return }, seed, each(0, 50))
   luncheon.old_plan = OldPlan {
     seats: monday.places.map(place => samples.seat_at(luncheon, place)),
   }
 
-  found = improve(first_seating(luncheon), seed, each(0, 50))
+  found = improve(seat_everyone_or_explain(luncheon), seed, each(0, 50))
   expect found.places == monday.places or harms_of(found) < harms_of(monday)
 }
 
@@ -135,7 +135,7 @@ test "with a limit, no seating of a small room is within it and better than the 
   seed = each(0..100)
   drawn = samples.with_promises(samples.random_luncheon(seed, each(4..=7)), seed, 0.1)
   luncheon = samples.with_old_plan(drawn, seed)
-  start = first_seating(luncheon) catch _ { return }
+  start = seat_everyone_or_explain(luncheon) catch _ { return }
   standings = samples.every_plan(luncheon).map(standing_of)
   fewest = standings.map(standing => standing.moved).min() else panic("there's a seating")
   for max_moves in max(fewest - 1, 0)..=fewest + 1 {
@@ -153,7 +153,7 @@ test "however short the search, a limit is kept, and changes nothing if it's met
   seed: u32,
 ) {
   luncheon = samples.with_old_plan(samples.random_luncheon(seed, 16), seed)
-  start = first_seating(luncheon) catch _ { return }
+  start = seat_everyone_or_explain(luncheon) catch _ { return }
   effort = each(0, 20)
   unlimited = improve(start, seed, effort)
   moved = standing_of(unlimited).moved

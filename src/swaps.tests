@@ -1,10 +1,10 @@
-import ./first_seating { first_seating }
+import ./first_seating { seat_everyone_or_explain }
 import ./samples
 
 test "a step keeps the rules, is made of its swaps, and can be undone" {
   seed = each(0..200)
   luncheon = samples.with_promises(samples.random_luncheon(seed, each(5, 20)), seed, each(0.0, 0.2))
-  var swapper = Swapper(luncheon, Floor.of(first_seating(luncheon) catch _ { return }))
+  var swapper = Swapper(luncheon, Floor.of(seat_everyone_or_explain(luncheon) catch _ { return }))
   var rng = random.new(seed)
   for _ in 0..200 {
     before = copy swapper.floor
@@ -37,7 +37,7 @@ test "in a small room, steps reach every seating that keeps the rules" {
   seed = each(0..150)
   drawn = samples.random_luncheon(seed, each(4, 5, 6))
   luncheon = samples.with_promises(drawn, seed, each(0.0, 0.3))
-  var swapper = Swapper(luncheon, Floor.of(first_seating(luncheon) catch _ { return }))
+  var swapper = Swapper(luncheon, Floor.of(seat_everyone_or_explain(luncheon) catch _ { return }))
   var rng = random.new(seed), seen = Set<List<Size>>()
   plan_count = samples.every_plan(luncheon).size
   for _ in 0..200_000 {

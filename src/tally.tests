@@ -1,7 +1,7 @@
 import random
 import ./conversation { Guest }
 import ./fairness { max_company }
-import ./first_seating { first_seating }
+import ./first_seating { seat_everyone_or_explain }
 import ./floor { homes_in }
 import ./room { Shape, Table }
 import ./samples
@@ -12,7 +12,7 @@ test "after any swaps, the tally is the same as a count from scratch" {
   luncheon = each(drawn, samples.with_old_plan(drawn, seed))
   places = luncheon.places()
   acoustics = Acoustics.of(luncheon)
-  var floor = Floor.of(first_seating(luncheon) catch _ { return })
+  var floor = Floor.of(seat_everyone_or_explain(luncheon) catch _ { return })
   var tally = Tally.of(acoustics, homes_in(luncheon), floor), rng = random.new(seed)
   for _ in 0..40 {
     expect tally.standing == samples.plain_standing(luncheon, floor.place_of.map(at => places[at]))
@@ -34,7 +34,7 @@ test "a full table of friends reaches the most company that there can be, and no
 
   luncheon = Luncheon([Table("Rose", 0, shape, size)], guests)
   acoustics = Acoustics.of(luncheon)
-  plan = first_seating(luncheon)
+  plan = seat_everyone_or_explain(luncheon)
   standing = Tally.of(acoustics, homes_in(luncheon), Floor.of(plan)).standing
   expect standing == Standing.of(plan)
   expect standing.guests_with.sum() == size
