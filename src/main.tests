@@ -3,22 +3,9 @@ import random
 import unicode
 import server/scenarios { CommandResult, read_file, run_command, write_file }
 import ./conversation { Guest }
+import ./lists { door_list, guest, pair, round_table, written_out }
 import ./room { Table }
 import ./samples
-
-// There's only one way to seat these two.
-const pair = """
-  table: Rose
-    shape: round
-    places: 2
-    wheelchair spaces: 2
-  guest: Fay
-    languages: English
-    wheelchair: yes
-  guest: Émile
-    languages: French, English
-
-  """
 
 fn with_tool(scene: fn()) {
   scenarios.run(main, autostart: false, files: [("pair", pair)], scene)
@@ -379,62 +366,8 @@ test "a damaged list gets a plan or a message, and never a panic" (position: u32
   expect report(start).contains("Left out")
 }
 
-fn table_entries(written: Table) -> Text {
-  spaces = written.places.filter(place => place.fits_wheelchair).map(place => "{place.number}")
-  var text = """
-    table: {written.name}
-      shape: {written.shape.name}
-      places: {written.places.size}
-      wheelchair spaces: {spaces.join(", ")}
-
-    """
-  for place in written.places.filter(listed => listed.noise > 0) {
-    level = ["mild", "loud"][place.noise - 1]
-    text.add("noise: Fan\nlevel: {level}\nnear: {written.name} place {place.number}\n")
-  }
-
-  text
-}
-
-// Of two friends or partners, the first may name the other, or the second may, or both.
-fn names_the_other(guest: Int, other: Int, seed: Int) -> Bool {
-  var rng = random.stream(seed, guest + other)
-  rng.below(3) != Int(guest < other)
-}
-
-fn guest_entry(guests: [Guest], at: Size, seed: Int) -> Text {
-  guest = guests[at]
-  friends = guest.friends.filter(friend => names_the_other(at, friend, seed))
-  var text = """
-    guest: {guest.name}
-      languages: {guest.languages_as_written.join(", ")}
-      hearing: {guest.hearing.name}
-      listens: {guest.listening.name.replace("_", " ")}
-      wheelchair: {if guest.uses_wheelchair { "yes" } else { "no" }}
-      friends: {friends.map(friend => guests[friend].name).join(", ")}
-
-    """
-  if guest.partner is some(partner) and names_the_other(at, partner, seed) {
-    text.add("sits with: {guests[partner].name}\n")
-  }
-
-  text
-}
-
 fn with_sorted_friends(guests: [Guest]) -> List<Guest> {
   guests.map(guest => Guest { ..guest, friends: guest.friends.sorted() })
-}
-
-fn written_out(luncheon: Luncheon, seed: Int) -> Text {
-  var list = luncheon.tables.map(table_entries).join("")
-  for at in 0..luncheon.guests.size {
-    list.add(guest_entry(luncheon.guests, at, seed))
-    if luncheon.promised[at] is some(place) {
-      list.add("sits at: {luncheon.tables[place.table_index].name} place {place.number}\n")
-    }
-  }
-
-  list
 }
 
 test "a luncheon that's written out reads back the same" (seed: u32) {
@@ -565,16 +498,6 @@ fn changes_of(result: CommandResult) -> List<Text> {
   changes = result.stdout.cut_text("\n\nChanges\n=======\n").1 else panic("there are no changes")
   changes.lines().map(line => Text(line))
 }
-
-fn round_table(name: Str, size: Int, spaces: Str = "") -> Text {
-  "table: {name}\nshape: round\nplaces: {size}\nwheelchair spaces: {spaces}\n"
-}
-
-fn guest(name: Str, details: Str = "", languages: Str = "English") -> Text {
-  "guest: {name}\nlanguages: {languages}\n{details}\n"
-}
-
-fn door_list(lines: [Text]) -> Text { "Who sits where\n==============\n{lines.join("\n")}\n" }
 
 test "one guest cancels and another comes, and nobody else moves" with scenarios {
   list = round_table("Rose", 5, "1")

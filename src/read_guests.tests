@@ -1,8 +1,7 @@
 import random
 import ./entries { read_entries }
+import ./lists { guest }
 import ./samples
-
-fn entry(name: Str, details: Str = "") -> Text { "guest: {name}\nlanguages: English\n{details}\n" }
 
 fn mistake_in(list: Str) -> Text {
   _ = read_guests(read_entries(list)) catch e { return "{e.line_number}: {e.message}" }
@@ -10,36 +9,36 @@ fn mistake_in(list: Str) -> Text {
 }
 
 test "a guest needs only a name and a language" {
-  expect read_guests(read_entries(entry("Ada"))).guests
+  expect read_guests(read_entries(guest("Ada"))).guests
     == [Guest { name: "Ada", languages: ["english"], languages_as_written: ["English"] }]
 }
 
 test "hearing, listening side and wheelchair" {
-  list = entry("Ada", "hearing: poor\nlistens: Left only\nwheelchair: yes")
-    + entry("Ben", "hearing: fair\nlistens: right\nwheelchair: no")
+  list = guest("Ada", "hearing: poor\nlistens: Left only\nwheelchair: yes")
+    + guest("Ben", "hearing: fair\nlistens: right\nwheelchair: no")
   guests = read_guests(read_entries(list)).guests
   expect guests.map(guest => (guest.hearing, guest.listening, guest.uses_wheelchair))
     == [(:poor, :left_only, true), (:fair, :right, false)]
 }
 
 test "a language is the same one whatever its capitals" {
-  list = entry("Ada") + "guest: Luz\nlanguages: Español, ENGLISH, español"
+  list = guest("Ada") + "guest: Luz\nlanguages: Español, ENGLISH, español"
   guests = read_guests(read_entries(list)).guests
   expect guests[0].languages == ["english"] and guests[1].languages == ["español", "english"]
   expect guests[1].languages_as_written == ["Español", "ENGLISH"]
 }
 
 test "friends and couples go both ways, whether one asks or both do" {
-  list = entry("Ada", "friends: Cy, ben\nsits with: Ben")
-    + entry("Ben", each("", "friends: Ada\nsits with: Ada"))
-    + entry("Cy")
+  list = guest("Ada", "friends: Cy, ben\nsits with: Ben")
+    + guest("Ben", each("", "friends: Ada\nsits with: Ada"))
+    + guest("Cy")
   guests = read_guests(read_entries(list)).guests
   expect guests[0].friends == [2, 1] and guests[1].friends == [0] and guests[2].friends == [0]
   expect guests.map(guest => guest.partner) == [1, 0, none]
 }
 
 test "a friend who isn't coming gets a warning" {
-  list = read_guests(read_entries(entry("Ada", "friends: Zoe, Ben") + entry("Ben")))
+  list = read_guests(read_entries(guest("Ada", "friends: Zoe, Ben") + guest("Ben")))
   expect list.guests[0].friends == [1]
   expect list.warnings
     == [Mistake { line_number: 3, message: "the friend \"Zoe\" isn't on the guest list" }]
@@ -48,20 +47,20 @@ test "a friend who isn't coming gets a warning" {
 test "mistakes in a guest" {
   expect mistake_in("guest: Ada") == "1: Ada needs a \"languages:\" line"
   expect mistake_in("guest: Ada\nlanguages: ,") == "2: expected at least one language"
-  expect mistake_in(entry("Ada", "friends: Ada")) == "3: Ada can't be their own friend"
-  expect mistake_in(entry("Ada", "listens: up"))
+  expect mistake_in(guest("Ada", "friends: Ada")) == "3: Ada can't be their own friend"
+  expect mistake_in(guest("Ada", "listens: up"))
     == "3: listens can't be \"up\". The choices are: either, left, right, left only, right only"
 }
 
 test "mistakes in a couple" {
-  expect mistake_in(entry("Ada", "sits with: Ada")) == "3: Ada can't sit with themselves"
-  expect mistake_in(entry("Ada", "sits with: Zoe"))
+  expect mistake_in(guest("Ada", "sits with: Ada")) == "3: Ada can't sit with themselves"
+  expect mistake_in(guest("Ada", "sits with: Zoe"))
     == "3: expected the name of one guest, but \"Zoe\" isn't on the list"
 
-  couple = entry("Ada", "sits with: Ben")
-  expect mistake_in(couple + entry("Ben", "sits with: Cy") + entry("Cy"))
+  couple = guest("Ada", "sits with: Ben")
+  expect mistake_in(couple + guest("Ben", "sits with: Cy") + guest("Cy"))
     == "6: Ben already sits with Ada"
-  expect mistake_in(couple + entry("Ben") + entry("Cy", "sits with: Ben"))
+  expect mistake_in(couple + guest("Ben") + guest("Cy", "sits with: Ben"))
     == "9: Ben already sits with Ada"
 }
 

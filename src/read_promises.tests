@@ -1,4 +1,5 @@
 import ./entries { read_entries }
+import ./lists { guest }
 import ./read_guests { read_guests }
 import ./read_room { read_tables }
 
@@ -11,8 +12,6 @@ const room = """
   shape: long
   places: 1
   """
-
-fn entry(name: Str, details: Str) -> Text { "guest: {name}\nlanguages: English\n{details}\n" }
 
 // Returns the table's index and the number of each guest's promised place.
 fn promises_in(guests: Str) -> List<(Int, Int)?> {
@@ -30,10 +29,10 @@ fn mistake_in(guests: Str) -> Text {
 }
 
 test "a guest may be promised a place, at a table that's listed later" {
-  guests = entry("Ada", "Sits At: ROSE  Place 3")
-    + entry("Bo", "sits at:")
-    + entry("Cy", "sits at: Rose place 1\nwheelchair: yes")
-    + entry("Di", "sits at: Elm Place 2 place 1")
+  guests = guest("Ada", "Sits At: ROSE  Place 3")
+    + guest("Bo", "sits at:")
+    + guest("Cy", "sits at: Rose place 1\nwheelchair: yes")
+    + guest("Di", "sits at: Elm Place 2 place 1")
   expect promises_in(guests) == [(0, 3), none, (0, 1), (1, 1)]
 }
 
@@ -53,16 +52,16 @@ test "a promise has to name one place" {
     ",",
   )
 
-  expect mistake_in(entry("Ada", "sits at: {named}"))
+  expect mistake_in(guest("Ada", "sits at: {named}"))
     == "3: expected one place at a listed table, as in \"Rose place 3\", but found \"{named}\""
 }
 
 test "a promised place has to exist, be free and have room for a wheelchair" {
   number = each(0, 5)
-  expect mistake_in(entry("Ada", "sits at: Rose place {number}"))
+  expect mistake_in(guest("Ada", "sits at: Rose place {number}"))
     == "3: Rose has no place {number}. It has 1 to 4"
-  expect mistake_in(entry("Ada", "sits at: rose place 2") + entry("Bo", "sits at: Rose place 2"))
+  expect mistake_in(guest("Ada", "sits at: rose place 2") + guest("Bo", "sits at: Rose place 2"))
     == "6: Rose place 2 is already promised to Ada"
-  expect mistake_in(entry("Ada", "sits at: Rose place 2\nwheelchair: yes"))
+  expect mistake_in(guest("Ada", "sits at: Rose place 2\nwheelchair: yes"))
     == "3: Rose place 2 has no room for Ada's wheelchair"
 }
