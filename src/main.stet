@@ -4,15 +4,12 @@
 import cli
 import io
 import system
-import ./entries { Mistake, read_entries }
+import ./entries { Mistake }
 import ./first_seating { NoSeating, seat_everyone_or_explain }
-import ./luncheon { Luncheon }
 import ./old_plan { door_list_title }
 import ./plan { Plan }
-import ./read_guests { read_guests }
-import ./read_old_plan { BadOldPlan, read_old_plan }
-import ./read_promises { read_promises }
-import ./read_room { read_tables }
+import ./read_luncheon { NothingToSeat, read_luncheon }
+import ./read_old_plan { BadOldPlan }
 import ./report { names_of_moved, report }
 import ./search { improve, improve_within }
 
@@ -48,26 +45,6 @@ data Options {
 
 Options is cli.Cli {
   file as "FILE", keep as "--keep OLD", max_moves as "--max-moves N"
-}
-
-type NothingToSeat {}
-
-fn read_luncheon(input: [u8], saved_plan: [u8]? = none) -> Luncheon {
-  entries = read_entries(input)
-  tables = read_tables(entries)
-  list = read_guests(entries)
-  if list.guests.is_empty() { fail NothingToSeat {} }
-
-  var luncheon = Luncheon(tables, list.guests)
-  read_promises(entries, edit luncheon)
-  if saved_plan is some(saved) { luncheon.old_plan = read_old_plan(saved, luncheon) }
-  for warning in list.warnings {
-    Log.line(
-      "luncheon: warning: line {warning.line_number}: {system.unquoted_line(warning.message)}"
-    )
-  }
-
-  luncheon
 }
 
 fn explain(reason: NoSeating) -> Text {

@@ -1,11 +1,6 @@
 // These tests run the real main on a simulated machine.
-import random
-import unicode
 import server/scenarios { CommandResult, read_file, run_command, write_file }
-import ./conversation { Guest }
-import ./lists { door_list, guest, pair, round_table, written_out }
-import ./room { Table }
-import ./samples
+import ./lists { door_list, guest, pair, round_table }
 
 fn with_tool(scene: fn()) {
   scenarios.run(main, autostart: false, files: [("pair", pair)], scene)
@@ -312,21 +307,6 @@ test "a promise that can't be kept gets no plan" with scenarios {
   })
 }
 
-test "a wheelchair isn't lost in the comment above it, when that ends in a soft line break" {
-  list = pair + "# New this month\u{2028}wheelchair: yes"
-  expect seat_everyone_or_explain(read_luncheon(list)) fails NoSeating.too_few_spaces(2, 1)
-}
-
-test "an invisible character doesn't make a language into another one" {
-  list = pair.replace("French, English", "French, English{each("\u{200b}", "\u{200e}")}")
-  expect seat_everyone_or_explain(read_luncheon(list)).left_out() == []
-}
-
-test "two files can be joined, even if each begins with a byte order mark" {
-  joined = "\u{feff}" + pair.replace("guest: Fay", "\u{feff}guest: Fay")
-  expect read_luncheon(joined).guests == read_luncheon(pair).guests
-}
-
 test "a seed repeats its plan, and other seeds give others" with scenarios {
   // The first seating puts Fay alone at Lily, and there are many equally good ways to mend that.
   roomy = pair.replace("places: 2", "places: 12").replace("spaces: 2", "spaces: 1-12")
@@ -364,123 +344,6 @@ test "a damaged list gets a plan or a message, and never a panic" (position: u32
   if new_byte is some(byte) { input[index] = byte } else { input.truncate(index) }
   start = seat_everyone_or_explain(read_luncheon(input)) catch _ { return }
   expect report(start).contains("Left out")
-}
-
-fn with_sorted_friends(guests: [Guest]) -> List<Guest> {
-  guests.map(guest => Guest { ..guest, friends: guest.friends.sorted() })
-}
-
-test "a luncheon that's written out reads back the same" (seed: u32) {
-  luncheon = samples.with_promises(samples.random_luncheon(seed, 30), seed, 0.3)
-  read_back = read_luncheon(written_out(luncheon, seed))
-  expect read_back.tables == luncheon.tables and read_back.promised == luncheon.promised
-  expect with_sorted_friends(read_back.guests) == with_sorted_friends(luncheon.guests)
-}
-
-test "a list that gets warnings still gives the search just the luncheon that was written" (
-  seed: u32,
-) {
-  drawn = samples.random_luncheon(seed, 12)
-  var guests = with_sorted_friends(drawn.guests)
-  guests[0].languages.push("thai")
-  guests[0].languages_as_written.push("Thai")
-  luncheon = Luncheon(drawn.tables, guests)
-  list = written_out(luncheon, seed).replace("friends: ", "friends: Zoe, ")
-  expect read_guests(read_entries(list)).warnings.size > guests.size
-
-  read_back = read_luncheon(list)
-  expect read_back.tables == luncheon.tables and with_sorted_friends(read_back.guests) == guests
-}
-
-test "a detail or a remark that strays onto a line of languages is never swallowed" (seed: u32) {
-  var rng = random.new(seed)
-  var lines = written_out(samples.random_luncheon(seed, 12), seed).lines().map(line => Text(line))
-  line_indexes = List.filled_by(lines.size, at => at)
-  at = samples.pick(edit rng, line_indexes.filter(index => lines[index].contains("languages:")))
-  (mark, stray) = if rng.chance(0.5) {
-    (":", samples.pick(edit rng, lines).trim())
-  } else {
-    ("#", samples.pick(edit rng, ["#", "# mostly", "#1, then Czech"]))
-  }
-
-  lines[at] = lines[at] + samples.pick(edit rng, ["", " ", ",", ", "]) + stray
-  _ = read_luncheon(lines.join("\n")) catch Mistake(mistake) {
-    expect mistake.line_number == at + 1
-    expect mistake.message.starts_with("a language can't hold \"{mark}\"")
-    return
-  }
-
-  panic("the list was accepted")
-}
-
-test "a detail or a remark that strays onto any line is refused on that line" (seed: u32) {
-  var rng = random.new(seed)
-  luncheon = samples.with_promises(samples.random_luncheon(seed, 6), seed, 0.3)
-  lines = written_out(luncheon, seed).lines().map(line => Text(line))
-  for at, line in lines {
-    is_remark = rng.chance(0.5)
-
-    // A noise's name is never used, and a table's may be "Table #1".
-    if line.starts_with("noise:") or (is_remark and line.starts_with("table:")) { continue }
-    stray = samples.pick(edit rng, if is_remark { remarks } else { lines }).trim()
-    var damaged = copy lines
-    damaged[at] = line + samples.pick(edit rng, ["", " ", "\t", ",", ", "]) + stray
-    expect line_of_mistake(damaged.join("\n")) == at + 1
-  }
-}
-
-const remarks: List<Text> = ["#", "# not coming", "#1, then G0"]
-
-fn line_of_mistake(list: Str) -> Int? {
-  _ = read_luncheon(list) catch Mistake(mistake) { return mistake.line_number }
-  none
-}
-
-// These are the mandatory breaks of Unicode's line breaking rules (UAX #14).
-const line_endings = ["\n", "\r\n", "\r", "\u{b}", "\u{c}", "\u{85}", "\u{2028}", "\u{2029}"]
-
-test "a list reads the same, with the same line numbers, however each line ends" (seed: u32) {
-  var rng = random.new(seed), plain = "", mixed = ""
-  for line in written_out(samples.random_luncheon(seed, 12), seed).lines() {
-    for written in ["# A remark", line] {
-      plain.add(written + "\n")
-      mixed.add(written + samples.pick(edit rng, line_endings))
-    }
-  }
-
-  expect read_entries(mixed) == read_entries(plain)
-}
-
-// Puts characters that Unicode calls invisible anywhere in the text, even inside words and numbers.
-fn with_invisibles(text: Str, edit rng: random.Rng) -> Text {
-  bounds = unicode.property_ranges("Default_Ignorable_Code_Point") else panic("it's in Unicode")
-  var result = ""
-  for char in text.chars {
-    while rng.chance(0.1) {
-      at = 2 * rng.below(bounds.size / 2)
-      code = bounds[at] + rng.below(bounds[at + 1] - bounds[at] + 1)
-      result.push_char(Char.of(u32(code)) else panic("the ranges hold only characters"))
-    }
-
-    result.push_char(char)
-  }
-
-  result
-}
-
-fn as_seen(name: Str) -> Text {
-  name.char_list()
-    .filter(char => not unicode.is_default_ignorable(char))
-    .map(char => "{char}")
-    .join("")
-}
-
-test "lists that look the same mean the same" (seed: u32) {
-  var rng = random.new(seed)
-  list = "# A remark\n\n" + written_out(samples.random_luncheon(seed, 12), seed)
-  (plain, pasted) = (read_luncheon(list), read_luncheon(with_invisibles(list, edit rng)))
-  expect pasted.tables.map(listed => Table { ..listed, name: as_seen(listed.name) }) == plain.tables
-  expect pasted.guests.map(guest => Guest { ..guest, name: as_seen(guest.name) }) == plain.guests
 }
 
 // Saves the list and the old plan, and keeps that plan.
@@ -912,69 +775,4 @@ test "a guest who is listed again in capitals doesn't get a second chair" with s
     expect run_command("-", input: round_table("Rose", 4) + guest(name) + guest(again))
       == refusal("line 8: {again} is already listed, on line 5")
   })
-}
-
-// Spells a table, a guest and a language one way, and refers to each of them in the other way
-// wherever a list or an old plan can. Returns whether each of those was matched.
-fn matches_of(one: Str, other: Str) -> List<Bool> {
-  list = round_table(one, 2) + guest(one, languages: one)
-  with_bo = list + guest("Bo", "friends: {other}", other)
-  luncheon = read_luncheon(with_bo, door_list(["{other}  {other}, place 1"]).bytes)
-  expect luncheon.guests[0].name == one and luncheon.tables[0].name == one
-  [
-    luncheon.guests[0].shares_language_with(luncheon.guests[1]),
-    luncheon.guests[0].friends == [1],
-    luncheon.old_seat(0) is not none,
-    luncheon.old_seat(0) is some(seat) and seat.is_same_as(luncheon.places()[0]),
-    line_of_mistake(with_bo + "sits with: {other}") is none,
-    line_of_mistake(list + "sits at: {other} place 1") is none,
-    line_of_mistake(list + "noise: Fan\nlevel: mild\nnear: {other}") is none,
-    line_of_mistake(list + guest(other)) is not none,
-    line_of_mistake(list + round_table(other, 2)) is not none,
-  ]
-}
-
-// The ways that people write a letter in capitals or without them. Turkish pairs i with İ and ı
-// with I, and Greek capitals go without their accents.
-fn ways_to_write(letter: Char) -> List<Text> {
-  (upper, lower) = (unicode.upper("{letter}"), unicode.lower("{letter}"))
-  var ways: List<Text> = [upper, lower, unicode.nfd(upper), "{unicode.title_char(letter)}"]
-  ways.push(unicode.upper(unicode.nfd(lower).replace("i", "İ")))
-  ways.push(unicode.lower(unicode.nfd(upper).replace("I", "ı")))
-  if unicode.script(letter) == :greek {
-    ways.push(
-      unicode.nfd(upper).char_list().filter(unicode.is_letter).map(bare => "{bare}").join("")
-    )
-  }
-
-  Set.of(ways).keys()
-}
-
-test "writing any letter in capitals, or without them, never changes what a name matches" {
-  set_time_limit(120s)
-  bounds = unicode.category_ranges("LC") else panic("it's in Unicode")
-  for range in bounds.chunks(2) {
-    for code in range[0]..=range[1] {
-      letter = Char.of(u32(code)) else panic("the ranges hold only characters")
-      for written in ways_to_write(letter).filter(way => way != "{letter}") {
-        expect matches_of("x{letter}x", "X{written}X") == List.filled(9, true)
-      }
-    }
-  }
-}
-
-test "other accents, and other letters, still tell names apart" {
-  (one, other) = each(
-    ("Ines", "Inés"),
-    ("Ines", "Ínes"),
-    ("Ayse", "Ayşe"),
-    ("Zaneta", "Żaneta"),
-    ("Iza", "İża"),
-    ("Андрей", "Андреи"),
-    ("Μαρία Ines", "Μαρία Inés"),
-    ("Μαρία", "Μάρα"),
-    ("कमल", "कमला"),
-  )
-
-  expect matches_of(one, other) == List.filled(9, false)
 }
