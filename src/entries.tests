@@ -1,7 +1,4 @@
-fn mistake_in(input: [u8]) -> Text {
-  _ = Names.of(read_entries(input)) catch e { return "{e.line_number}: {e.message}" }
-  "no mistake"
-}
+import ./read_luncheon { mistake_in }
 
 test "details belong to the entry above them" {
   entries = read_entries("# January\ntable: Rose\n  places: 8\n\nguest: Ada\nfriends: Ben, ,Cy,\n")

@@ -1,12 +1,8 @@
 import random
 import ./entries { read_entries }
 import ./lists { guest }
+import ./read_luncheon { mistake_in }
 import ./samples
-
-fn mistake_in(list: Str) -> Text {
-  _ = read_guests(read_entries(list)) catch e { return "{e.line_number}: {e.message}" }
-  "no mistake"
-}
 
 test "a guest needs only a name and a language" {
   expect read_guests(read_entries(guest("Ada"))).guests

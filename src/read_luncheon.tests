@@ -5,8 +5,23 @@ import ./conversation { Guest }
 import ./entries { Mistake }
 import ./first_seating { NoSeating, seat_everyone_or_explain }
 import ./lists { pair, written_out }
+import ./read_old_plan { BadOldPlan }
 import ./room { Table }
 import ./samples
+
+// Returns the mistake that's reported for a list and any old plan, after its line's number.
+pub fn mistake_in(list: [u8], old_plan: [u8]? = none) -> Text {
+  _ = read_luncheon(list, old_plan) catch e {
+    return match e {
+      Mistake(mistake) => "{mistake.line_number}: {mistake.message}"
+      BadOldPlan(:bad_line(line_number, message)) => "{line_number}: {message}"
+      BadOldPlan(:no_door_list) => "no door list"
+      NothingToSeat(_) => "no guests"
+    }
+  }
+
+  "no mistake"
+}
 
 pub fn line_of_mistake(list: Str) -> Int? {
   _ = read_luncheon(list) catch Mistake(mistake) { return mistake.line_number }

@@ -1,26 +1,17 @@
 import random
-import ./conversation { Guest }
 import ./first_seating { seat_everyone_or_explain }
+import ./lists { guest, round_table }
+import ./read_luncheon { mistake_in, read_luncheon }
 import ./report { report }
-import ./room { Table }
 import ./samples
 
 const heading = "Who sits where\n==============\n"
 
+const list =
+  round_table("Rose", 4) + round_table("Head Table", 2) + guest("Ada Novak") + guest("Bo")
+
 fn sample() -> Luncheon {
-  guests: List<Guest> = ["Ada Novak", "Bo"].map(name => Guest { name, languages: [] })
-  Luncheon([Table("Rose", 0, :round, 4), Table("Head Table", 1, :long, 2)], guests)
-}
-
-fn mistake_in(input: [u8]) -> Text {
-  _ = read_old_plan(input, sample()) catch e {
-    return match e {
-      :no_door_list => "no door list"
-      :bad_line(line_number, message) => "{line_number}: {message}"
-    }
-  }
-
-  "no mistake"
+  read_luncheon(list) catch _ { panic("the list has no mistake") }
 }
 
 const ada_at_head = OldPlan {
@@ -51,7 +42,7 @@ test "only the lines from the heading to the next part count" {
 }
 
 test "an iota that's written under a Greek letter counts, since capitals spell it out" {
-  expect mistake_in(heading + "Θρᾴκη  Rose, place 1\nΘΡΑΙΚΗ  Rose, place 2")
+  expect mistake_in(list, heading + "Θρᾴκη  Rose, place 1\nΘΡΑΙΚΗ  Rose, place 2")
     == "4: ΘΡΑΙΚΗ is already listed, on line 3"
 }
 
@@ -89,17 +80,17 @@ test "a line that can't be read is a mistake" {
     "========",
   )
 
-  expect mistake_in(heading + line)
+  expect mistake_in(list, heading + line)
     == "3: expected a name, two spaces and a place, as in \"Ada  Rose, place 3\""
 }
 
 test "other mistakes in an old plan" {
-  expect mistake_in(each("", "Bo  Rose, place 1")) == "no door list"
-  expect mistake_in(heading + "Cy  Rose, place 1\nCY  Rose, place 2")
+  expect mistake_in(list, each("", "Bo  Rose, place 1")) == "no door list"
+  expect mistake_in(list, heading + "Cy  Rose, place 1\nCY  Rose, place 2")
     == "4: CY is already listed, on line 3"
-  expect mistake_in(heading + "Bo  Lily, place 1\nCy  lily, place 01")
+  expect mistake_in(list, heading + "Bo  Lily, place 1\nCy  lily, place 01")
     == "4: lily, place 1 is already taken, on line 3"
-  expect mistake_in(concat([heading, [u8(0xe9)], "  Rose, place 1"]))
+  expect mistake_in(list, concat([heading, [u8(0xe9)], "  Rose, place 1"]))
     == "3: this isn't UTF-8. Save the plan as UTF-8 text"
 }
 
@@ -150,7 +141,7 @@ test "every line of a door list is used, or the first wrong one is named" {
   }
 
   if wrong_line is some(line_number) {
-    expect mistake_in(text).starts_with("{line_number}: expected a name")
+    expect mistake_in(list, text).starts_with("{line_number}: expected a name")
   } else {
     expect read_old_plan(text, sample()).not_coming.map(absentee => absentee.name) == listed
   }
@@ -171,6 +162,6 @@ test "one plan is never chosen from several, whatever they hold and whatever is 
   plans = List.filled_by(2 + rng.below(2), _ => some_plan(edit rng))
   between = samples.pick(edit rng, gaps + ["", "Thursday\n"])
   above = plans[0] + between + plans[1].lower_ascii().cut_text("sits where").0
-  mistake = mistake_in(plans.join(between))
+  mistake = mistake_in(list, plans.join(between))
   expect mistake.starts_with("{split_lines(above).size}: \"Who sits where\" is already on line")
 }

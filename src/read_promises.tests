@@ -1,6 +1,7 @@
 import ./entries { read_entries }
 import ./lists { guest }
 import ./read_guests { read_guests }
+import ./read_luncheon { mistake_in }
 import ./read_room { read_tables }
 
 const room = """
@@ -11,6 +12,7 @@ const room = """
   table: Elm Place 2
   shape: long
   places: 1
+
   """
 
 // Returns the table's index and the number of each guest's promised place.
@@ -21,11 +23,6 @@ fn promises_in(guests: Str) -> List<(Int, Int)?> {
   luncheon.promised.map(
     promise => promise.map(place => (Int(place.table_index), Int(place.number)))
   )
-}
-
-fn mistake_in(guests: Str) -> Text {
-  _ = promises_in(guests) catch e { return "{e.line_number}: {e.message}" }
-  "no mistake"
 }
 
 test "a guest may be promised a place, at a table that's listed later" {
@@ -52,16 +49,17 @@ test "a promise has to name one place" {
     ",",
   )
 
-  expect mistake_in(guest("Ada", "sits at: {named}"))
-    == "3: expected one place at a listed table, as in \"Rose place 3\", but found \"{named}\""
+  expect mistake_in(room + guest("Ada", "sits at: {named}"))
+    == "10: expected one place at a listed table, as in \"Rose place 3\", but found \"{named}\""
 }
 
 test "a promised place has to exist, be free and have room for a wheelchair" {
   number = each(0, 5)
-  expect mistake_in(guest("Ada", "sits at: Rose place {number}"))
-    == "3: Rose has no place {number}. It has 1 to 4"
-  expect mistake_in(guest("Ada", "sits at: rose place 2") + guest("Bo", "sits at: Rose place 2"))
-    == "6: Rose place 2 is already promised to Ada"
-  expect mistake_in(guest("Ada", "sits at: Rose place 2\nwheelchair: yes"))
-    == "3: Rose place 2 has no room for Ada's wheelchair"
+  expect mistake_in(room + guest("Ada", "sits at: Rose place {number}"))
+    == "10: Rose has no place {number}. It has 1 to 4"
+  expect mistake_in(
+    room + guest("Ada", "sits at: rose place 2") + guest("Bo", "sits at: Rose place 2")
+  ) == "13: Rose place 2 is already promised to Ada"
+  expect mistake_in(room + guest("Ada", "sits at: Rose place 2\nwheelchair: yes"))
+    == "10: Rose place 2 has no room for Ada's wheelchair"
 }

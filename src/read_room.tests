@@ -1,13 +1,9 @@
 import random
 import ./entries { read_entries }
+import ./read_luncheon { mistake_in }
 import ./samples
 
 const rose = "table: Rose\nshape: round\nplaces: 6\n"
-
-fn mistake_in(list: Str) -> Text {
-  _ = read_tables(read_entries(list)) catch e { return "{e.line_number}: {e.message}" }
-  "no mistake"
-}
 
 test "a table has a shape, places and wheelchair spaces" {
   list = rose + "table: Long One\nshape: Long\nplaces: 5\nwheelchair spaces: 1, 4 - 5"
