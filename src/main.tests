@@ -346,11 +346,12 @@ test "a damaged list gets a plan or a message, and never a panic" (position: u32
   expect report(start).contains("Left out")
 }
 
-// Saves the list and the old plan, and keeps that plan.
-fn keep(list: Str, old_plan: Str) -> CommandResult {
+// Saves the list and the old plan, and keeps that plan, within any limit. It mustn't be written to.
+fn keep(list: Str, old_plan: Str, max_moves: Str? = none) -> CommandResult {
   write_file("list", list)
   write_file("monday", old_plan)
-  result = run_command("list --keep monday")
+  limit = if max_moves is some(typed) { " --max-moves {typed}" } else { "" }
+  result = run_command("list --keep monday{limit}")
   expect read_file("monday") == old_plan
   result
 }
@@ -497,13 +498,6 @@ test "either file may be standard input, but not both, and the old plan has to b
   })
 }
 
-// Like `keep`, with a limit on moves.
-fn keep_within(max_moves: Str, list: Str, old_plan: Str) -> CommandResult {
-  write_file("list", list)
-  write_file("monday", old_plan)
-  run_command("list --keep monday --max-moves {max_moves}")
-}
-
 fn left_out_of(result: CommandResult) -> List<Text> {
   rest = result.stdout.cut_text("\n\nLeft out\n========\n").1 else panic("there's no such list")
   rest.cut_text("\n\n").0.lines().map(line => Text(line))
@@ -534,7 +528,7 @@ test "each move that's allowed helps those it can, up to the plan that has no li
   ])
 
   with_tool(() => {
-    as_it_stands = keep_within("0", list, monday)
+    as_it_stands = keep(list, monday, max_moves: "0")
     expect as_it_stands.stdout.contains(monday) and changes_of(as_it_stands) == ["None."]
     expect left_out_of(as_it_stands) == [
       "Bo (Lily, place 3): from this place, can't hear anyone who speaks English or Spanish.",
@@ -543,12 +537,12 @@ test "each move that's allowed helps those it can, up to the plan that has no li
       "Flo (Rose, place 2): nobody else at this table speaks Spanish.",
     ]
 
-    one = keep_within("1", list, monday)
+    one = keep(list, monday, max_moves: "1")
     expect changes_of(one) == ["Cy: moves from Rose, place 3 to Lily, place 2"]
     expect left_out_of(one) == ["Flo (Rose, place 2): nobody else at this table speaks Spanish."]
 
     // A later --keep can read it.
-    expect keep_within("0", list, one.stdout).stdout
+    expect keep(list, one.stdout, max_moves: "0").stdout
       == one.stdout.cut_text("Changes").0 + "Changes\n=======\nNone.\n"
 
     unlimited = keep(list, monday)
@@ -559,7 +553,7 @@ test "each move that's allowed helps those it can, up to the plan that has no li
     ]
 
     for limit in ["3", "50", "9".repeat(30)] {
-      expect keep_within(limit, list, monday) == unlimited
+      expect keep(list, monday, max_moves: limit) == unlimited
     }
   })
 }
@@ -582,7 +576,7 @@ test "if one move does as much as two, one guest moves" with scenarios {
   ])
 
   with_tool(() => {
-    result = keep_within("2", list, monday)
+    result = keep(list, monday, max_moves: "2")
     expect changes_of(result) == ["Flo: moves from Rose, place 5 to Lily, place 2"]
     expect left_out_of(result)
       == ["Ada (Rose, place 4): from this noisy place, can't hear anyone who speaks Czech."]
@@ -607,7 +601,7 @@ test "guests who are new or aren't coming don't count toward the limit" with sce
   ])
 
   with_tool(() => {
-    result = keep_within("0", list, monday)
+    result = keep(list, monday, max_moves: "0")
     expect changes_of(result)
       == ["Flo: new, at Lily, place 1", "Hal: not coming, was at Rose, place 2"]
     expect left_out_of(result)
@@ -624,17 +618,17 @@ test "a limit that the rules don't allow gets no plan, and the message names one
     + guest("Ada")
   with_tool(() => {
     for limit in ["0", "1"] {
-      expect keep_within(limit, list, monday) == refusal(
+      expect keep(list, monday, max_moves: limit) == refusal(
         "found no plan within --max-moves {limit}. Some guests have to move because a place is "
           + "gone, or for a wheelchair, a couple or a promise. The closest plan that was found "
           + "needs --max-moves 2, and moves Ada, Cy"
       )
     }
 
-    expect changes_of(keep_within("2", list, monday)).size == 2
+    expect changes_of(keep(list, monday, max_moves: "2")).size == 2
 
     // The limit isn't blamed if there's no way without it either.
-    expect keep_within("0", list + guest("Di"), monday)
+    expect keep(list + guest("Di"), monday, max_moves: "0")
       == refusal("can't seat everyone: the list has 4 guests and 3 places")
   })
 }
@@ -646,7 +640,7 @@ test "--max-moves needs --keep, and a whole number from 0 up" with scenarios {
 
     monday = run_command("pair").stdout
     for limit in ["-1", "1.5", "two", "1e3", ""] {
-      wrong = keep_within(limit, pair, monday)
+      wrong = keep(pair, monday, max_moves: limit)
       expect wrong.exit_code == 2 and wrong.stdout == ""
       expect wrong.stderr.lines()[0].contains("--max-moves")
     }
@@ -694,10 +688,10 @@ test "an old plan may have names that the list can't, and they match none of tod
   ])
 
   with_tool(() => {
-    expect changes_of(keep_within("0", list, monday))
+    expect changes_of(keep(list, monday, max_moves: "0"))
       == ["Cy # not coming: not coming, was at Table #1, place 3"]
     expect changes_of(
-      keep_within("0", list + guest("Cy"), monday + "Bo: late  Table #1: A, place 1")
+      keep(list + guest("Cy"), monday + "Bo: late  Table #1: A, place 1", max_moves: "0")
     )
       == [
         "Bo: late: not coming, was at Table #1: A, place 1",
@@ -724,7 +718,7 @@ test "the guests below a blank line or a page break in the door list stay too" w
   monday = "Who sits where\n==============\n\nAda  Rose, place 1\nBo  Rose, place 2\n\n"
     + "Cy  Rose, place 3\n\u{c}Di  Rose, place 4\n\nCHANGES\n=======\nDi: new, at Rose, place 4\n"
   with_tool(() => {
-    kept = keep_within("0", two_languages(), monday)
+    kept = keep(two_languages(), monday, max_moves: "0")
     expect kept.stdout.contains(door_list(in_order)) and changes_of(kept) == ["None."]
     expect left_out_of(kept) == [
       "Ada (Rose, place 1): can hear Cy, but can't be heard in return.",
@@ -736,7 +730,7 @@ test "the guests below a blank line or a page break in the door list stay too" w
 test "a wrong line below a blank one in the door list gets no plan" with scenarios {
   monday = door_list([in_order[0], in_order[1], "", in_order[2], "Di Rose 4"])
   with_tool(() => {
-    expect keep_within("0", two_languages(), monday) == refusal(
+    expect keep(two_languages(), monday, max_moves: "0") == refusal(
       "monday: line 7: expected a name, two spaces and a place, as in \"Ada  Rose, place 3\""
     )
   })
@@ -745,8 +739,8 @@ test "a wrong line below a blank one in the door list gets no plan" with scenari
 test "a file with two plans in it gets no plan, even if they agree" with scenarios {
   with_tool(() => {
     first = run_command("-", input: two_languages()).stdout
-    second = each(first, keep_within("0", two_languages(), door_list(in_order)).stdout)
-    expect keep_within("0", two_languages(), first + second) == refusal(
+    second = each(first, keep(two_languages(), door_list(in_order), max_moves: "0").stdout)
+    expect keep(two_languages(), first + second, max_moves: "0") == refusal(
       "monday: line 47: \"Who sits where\" is already on line 19. Save each plan in a file of its own"
     )
   })
@@ -761,7 +755,7 @@ test "Turkish and Greek names and languages match in capitals, and print as the 
     + guest("Μαρία", languages: "Ελληνικά")
   monday = door_list(in_order[..2] + ["Ayşe YILMAZ  Rose, place 3", "ΜΑΡΙΑ  Rose, place 4"])
   with_tool(() => {
-    kept = keep_within("0", list, monday)
+    kept = keep(list, monday, max_moves: "0")
     expect changes_of(kept) == ["None."] and kept.stderr == ""
     expect kept.stdout.contains("    1  Ada          Bo, Μαρία\n")
     expect left_out_of(kept)

@@ -15,19 +15,23 @@ fn speakers(languages: Str) -> List<Guest> {
   languages.words().map(language => Guest { name: "G", languages: [language] })
 }
 
+// Compares the plan that's found with every seating of a small room, if it has any.
+fn expect_no_seating_is_better(luncheon: Luncheon) {
+  found = standing_of(improve(seat_everyone_or_explain(luncheon) catch _ { return }, 1, 1000))
+  expect not samples.every_plan(luncheon).any(plan => standing_of(plan).is_better_than(found))
+}
+
 test "in a small room, no seating is better than the one that's found" {
   set_time_limit(120s)
   luncheon = samples.random_luncheon(each(0..100), each(3..=7))
-  found = standing_of(improve(seat_everyone_or_explain(luncheon) catch _ { return }, 1, 1000))
-  expect not samples.every_plan(luncheon).any(plan => standing_of(plan).is_better_than(found))
+  expect_no_seating_is_better(luncheon)
 }
 
 test "with promises too, no seating of a small room is better than the one that's found" {
   set_time_limit(120s)
   seed = each(0..100)
   luncheon = samples.with_promises(samples.random_luncheon(seed, each(5..=7)), seed, 0.3)
-  found = standing_of(improve(seat_everyone_or_explain(luncheon) catch _ { return }, 1, 1000))
-  expect not samples.every_plan(luncheon).any(plan => standing_of(plan).is_better_than(found))
+  expect_no_seating_is_better(luncheon)
 }
 
 test "even a short search keeps the rules, and makes nothing worse" (seed: u32) {
@@ -113,8 +117,7 @@ test "with an old plan, no seating of a small room is better than the one that's
   seed = each(0..100)
   drawn = samples.with_promises(samples.random_luncheon(seed, each(3..=7)), seed, 0.1)
   luncheon = samples.with_old_plan(drawn, seed)
-  found = standing_of(improve(seat_everyone_or_explain(luncheon) catch _ { return }, 1, 1000))
-  expect not samples.every_plan(luncheon).any(plan => standing_of(plan).is_better_than(found))
+  expect_no_seating_is_better(luncheon)
 }
 
 test "however short the search, an old plan that still fits is changed only to help someone" (
