@@ -1,7 +1,7 @@
 // Runs of the command for a fresh plan. The main_*.tests files have its other jobs.
 import server/scenarios { CommandResult, run_command }
 import ./command { french_warning, with_tool }
-import ./lists { pair }
+import ./lists { guest, pair }
 
 test "prints the plan for a file, or for standard input" with scenarios {
   stdout = """
@@ -199,6 +199,53 @@ test "a promise is kept, even if that leaves the guest out" with scenarios {
     """
   with_tool(() => {
     expect run_command("-", input: list).stdout.ends_with(ending)
+  })
+}
+
+test "two noises add up at a promised place, at a long table with an odd number of places"
+    with scenarios {
+  list = "table: Window\nshape: long\nplaces: 5\nwheelchair spaces: 1\n"
+    + "noise: Door\nlevel: loud\nnear: Window place 3\n"
+    + "noise: Fan\nlevel: mild\nnear: Window place 3\n"
+    + guest("Ada", "hearing: poor\nwheelchair: yes\nfriends: Zoe")
+    + guest("Bo", "sits with: Ada")
+    + guest("Cy", "hearing: fair\nsits at: Window place 4")
+    + guest("Di", "hearing: poor")
+    + guest("Eve", "sits at: Window place 3")
+  stdout = """
+    [W] wheelchair: take the chair away   ~ noisy   ~~ noisier   * friend
+
+    Window (long table for 5)
+    =========================
+           +-----------+
+           |           | 1 Ada [W]
+      Di 5 |           | 2 Bo
+      Cy 4 |           | 3 Eve ~~~
+           +-----------+
+
+    Place  Guest  Can talk with
+        1  Ada    Bo
+        2  Bo     Ada, Cy, Di
+        3  Eve    nobody
+        4  Cy     Bo, Di
+        5  Di     Bo, Cy
+
+    Who sits where
+    ==============
+    Ada  Window, place 1
+    Bo   Window, place 2
+    Cy   Window, place 4
+    Di   Window, place 5
+    Eve  Window, place 3
+
+    Left out
+    ========
+    Eve (Window, place 3): from this noisy place, can't hear anyone who speaks English.
+
+    """
+  stderr = "luncheon: warning: line 15: the friend \"Zoe\" isn't on the guest list\n"
+  with_tool(() => {
+    expect run_command("-", input: list) == CommandResult { stdout, stderr }
   })
 }
 

@@ -109,6 +109,33 @@ test "nobody is moved just to join a friend, but a promise outranks the old plan
   })
 }
 
+test "guests whose table or place is gone are moved, and count toward a limit" with scenarios {
+  list = round_table("Rose", 4, "4")
+    + guest("Ada")
+    + guest("Bo")
+    + guest("Cy")
+    + guest("Di", "wheelchair: yes")
+  monday = door_list([
+    "Ada  Rose, place 1",
+    "Bo   Rose, place 2",
+    "Cy   Lily, place 1",
+    "Di   Rose, place 6",
+    "Eve  Lily, place 2",
+  ])
+
+  with_tool(() => {
+    expect changes_of(keep(list, monday)) == [
+      "Cy: moves from Lily, place 1 to Rose, place 3",
+      "Di: moves from Rose, place 6 to Rose, place 4",
+      "Eve: not coming, was at Lily, place 2",
+    ]
+
+    refused = keep(list, monday, max_moves: "1")
+    expect refused.exit_code == 1 and refused.stdout == ""
+    expect refused.stderr.ends_with("needs --max-moves 2, and moves Cy, Di\n")
+  })
+}
+
 test "either file may be standard input, but not both, and the old plan has to be there"
     with scenarios {
   with_tool(() => {
@@ -220,5 +247,14 @@ test "Turkish and Greek names and languages match in capitals, and print as the 
     expect kept.stdout.contains("    1  Ada          Bo, Μαρία\n")
     expect left_out_of(kept)
       == ["Ayşe Yılmaz (Rose, place 3): from this place, can't hear anyone who speaks ingilizce."]
+  })
+}
+
+test "a table with an iota under a letter matches the capitals that spell it out" with scenarios {
+  list = round_table("Θρᾴκη", 2) + guest("Ada") + guest("Bo")
+  with_tool(() => {
+    kept = keep(list, door_list(["Ada  ΘΡΑΙΚΗ, place 2", "Bo   ΘΡΑΙΚΗ, place 1"]))
+    expect kept.stdout.contains(door_list(["Ada  Θρᾴκη, place 2", "Bo   Θρᾴκη, place 1"]))
+    expect changes_of(kept) == ["None."]
   })
 }

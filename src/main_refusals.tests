@@ -32,6 +32,17 @@ test "a list with a mistake, or that can't be seated, gets no plan" with scenari
   })
 }
 
+test "two wheelchair spaces across a long table aren't side by side" with scenarios {
+  list = "table: Rose\nshape: long\nplaces: 4\nwheelchair spaces: 2, 3\n"
+    + guest("Ada", "wheelchair: yes")
+    + guest("Bo", "wheelchair: yes\nsits with: Ada")
+  with_tool(() => {
+    expect run_command("-", input: list) == refusal(
+      "can't seat everyone: Ada and Bo need two wheelchair spaces side by side, and no table has them"
+    )
+  })
+}
+
 test "a promise that can't be kept gets no plan" with scenarios {
   rose = "table: Rose\nshape: round\nplaces: 4\nwheelchair spaces: 1\n"
   ada = "guest: Ada\nlanguages: English\n"
