@@ -1,5 +1,6 @@
 // The layout of the committee's list. Each line is `label: value`. A line labeled table, noise or
 // guest begins an entry, and the lines after it are that entry's details.
+import ./names { refuse_strays }
 import ./spelling
 
 // Something in the list that the committee should look at.
@@ -20,13 +21,6 @@ pub fn Line.mistake(self, message: Str) -> Mistake { Mistake { line_number: @num
 // Returns the items of a value that's a list with commas.
 pub fn Line.items(self) -> List<Str> {
   @value.split(',').map(item => item.trim()).filter(item => not item.is_empty())
-}
-
-// A colon or a hash shows that another detail, or a remark, has strayed into this part of the line.
-pub fn Line.refuse_marks(self, marks: [Char], what: Str, text: Str) {
-  if text.char_list().first_where(char => marks.has(char)) is some(mark) {
-    fail @mistake("{what} can't hold \"{mark}\", but found \"{text}\"")
-  }
 }
 
 // Returns the choice whose word is this line's value.
@@ -75,17 +69,6 @@ fn read_line(number: Int, typed: Str) -> Line? {
   Line { number, label: spelling.key_of(label), value: value.trim() }
 }
 
-// This can't wait for the lines below, which would be blamed if a heading had strayed from them.
-fn check_names(line: Line) {
-  match line.label {
-    "table" => line.refuse_marks([':'], "a table's name", line.value)
-    "guest" | "friends" | "sits with" => for name in line.items() {
-      line.refuse_marks([':', '#'], "a guest's name", name)
-    }
-    else => {}
-  }
-}
-
 // Text that's pasted from other programs can end a line with any of these. CR LF has to come before
 // CR, so that it counts once.
 const other_line_breaks = ["\r\n", "\r", "\u{b}", "\u{c}", "\u{85}", "\u{2028}", "\u{2029}"]
@@ -105,7 +88,7 @@ pub fn read_entries(input: [u8]) -> List<Entry> {
     }
 
     line = read_line(index + 1, typed) else continue
-    check_names(line)
+    refuse_strays(line)
     if Kind.from_name(line.label) is some(kind) {
       if line.value.is_empty() { fail line.mistake("this {kind.name} needs a name") }
       typed_name = typed.cut(':').1 else panic("the line has a label")
@@ -120,33 +103,3 @@ pub fn read_entries(input: [u8]) -> List<Entry> {
 
   entries
 }
-
-// Finds tables or guests by name, whatever the capitals.
-pub type Names { positions: Map<Text, Size> }
-
-pub fn Names.of(entries: [Entry]) -> Names {
-  claim if succeeds {
-    every key, position in result.positions {
-      position < entries.size and key == spelling.key_of(entries[position].name())
-    }
-  }
-
-  var positions = Map<Text, Size>()
-  for position, entry in entries {
-    if entry.name().contains(",") {
-      fail entry.heading.mistake("a name can't have a comma, since commas separate names")
-    }
-
-    key = spelling.key_of(entry.name())
-    if positions.get(key) is some(earlier) {
-      line_number = entries[earlier].heading.number
-      fail entry.heading.mistake("{entry.name()} is already listed, on line {line_number}")
-    }
-
-    positions[key] = position
-  }
-
-  Names { positions }
-}
-
-pub fn Names.find(self, name: Str) -> Size? { @positions.get(spelling.key_of(name)) }

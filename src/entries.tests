@@ -1,3 +1,4 @@
+import ./names { Names }
 import ./read_luncheon { mistake_in }
 
 test "details belong to the entry above them" {
@@ -11,7 +12,7 @@ test "capitals, spacing, blanks and Windows text files make no difference" {
   entries = read_entries("\u{feff}Guest :  Ada\u{a0} Novak\r\n\tSits  With:Emil\r\nhearing:\r\n")
   expect entries[0].name() == "Ada Novak"
   expect entries[0].details == [Line { number: 2, label: "sits with", value: "Emil" }]
-  expect Names.of(entries).find("ADA NOVAK") == 0
+  expect Names.of_entries(entries).find("ADA NOVAK") == 0
 }
 
 test "labels and choices may be typed in Turkish capitals" {
@@ -53,4 +54,9 @@ test "each mistake is reported with its line" {
   expect mistake_in("guest: Ada\nguest: Ada\u{200d}") == "2: Ada is already listed, on line 1"
   expect mistake_in("guest: Al, Jr.") == "1: a name can't have a comma, since commas separate names"
   expect mistake_in(['\n', 0xe9]) == "2: this isn't UTF-8. Save the list as UTF-8 text"
+}
+
+test "a stray mark is reported as its line is read, and a comma only after all the lines are" {
+  expect mistake_in("guest: Al # Jr.\nBo").starts_with("1: a guest's name can't hold")
+  expect mistake_in("guest: Al, Jr.\nBo").starts_with("2: expected a label")
 }

@@ -1,7 +1,8 @@
 // Reads the guests, with their languages, friends and partners.
 import ./conversation { Guest, Hearing, Listening }
-import ./entries { Entry, Line, Mistake, Names }
+import ./entries { Entry, Line, Mistake }
 import ./luncheon { friends_go_both_ways, partners_go_both_ways }
+import ./names { Names, refuse_strays_in_languages }
 import ./spelling
 
 // A warning is about a mistake that doesn't stop the seating. They're in the order of the list.
@@ -19,11 +20,9 @@ spec fn GuestList.keeps_couples_of(self, earlier: GuestList) -> Bool {
 
 // Maps the key of each language to its first spelling on this line.
 fn read_languages(line: Line) -> Map<Text, Text> {
+  refuse_strays_in_languages(line)
   var languages = Map<Text, Text>()
-  for item in line.items() {
-    line.refuse_marks([':', '#'], "a language", item)
-    _ = languages.get_or_insert(spelling.key_of(item), item)
-  }
+  for item in line.items() { _ = languages.get_or_insert(spelling.key_of(item), item) }
 
   if languages.is_empty() { fail line.mistake("expected at least one language") }
   languages
@@ -131,7 +130,7 @@ pub fn read_guests(entries: [Entry]) -> GuestList {
   }
 
   guest_entries = entries.filter(entry => entry.kind == :guest)
-  names = Names.of(guest_entries)
+  names = Names.of_entries(guest_entries)
   var list = GuestList { guests: [], warnings: [] }
   for entry in guest_entries { list.guests.push(read_guest(entry)) }
   for guest, entry in guest_entries {

@@ -2,19 +2,13 @@
 import unicode
 import ./entries { split_lines }
 import ./luncheon { Luncheon }
+import ./names { Names }
 import ./old_plan { Absentee, OldPlan, OldSeat, changes_title, door_list_title, left_out_title }
 import ./spelling { key_of }
 
 pub type BadOldPlan = no_door_list | bad_line(line_number: Int, message: Text)
 
 data Listing { name: Text, table_name: Text, number: Int }
-
-// Maps the key of each name to its position.
-fn positions_of(names: [Text]) -> Map<Text, Size> {
-  var positions = Map<Text, Size>()
-  for at, name in names { positions[key_of(name)] = at }
-  positions
-}
 
 // Splits at each tab, and wherever there are two or more spaces.
 fn columns_of(text: Str) -> List<Text> {
@@ -27,7 +21,7 @@ fn columns_of(text: Str) -> List<Text> {
 }
 
 // Reads "Ada  Rose, place 3". Neither kind of name can hold a comma.
-fn read_listing(line: Str, tables: Map<Text, Size>) -> Listing? {
+fn read_listing(line: Str, tables: Names) -> Listing? {
   (names, some(place)) = line.cut(',') else return none
   number = try (try key_of(place).strip_prefix("place ")).parse_digits(10)
   columns = columns_of(names)
@@ -36,7 +30,7 @@ fn read_listing(line: Str, tables: Map<Text, Size>) -> Listing? {
   var listings = List<Listing>()
   for at in 1..columns.size {
     table_name = columns[at..].join(" ")
-    if columns.size == 2 or tables.has(key_of(table_name)) {
+    if columns.size == 2 or tables.find(table_name) is not none {
       listings.push(Listing {
         name: columns[..at].join(" "),
         table_name,
@@ -74,7 +68,7 @@ fn find_door_list(lines: [List<u8>]) -> List<Int> {
   if is_underlined { indexes[1..] } else { indexes }
 }
 
-fn read_door_list(input: [u8], tables: Map<Text, Size>) -> List<Listing> {
+fn read_door_list(input: [u8], tables: Names) -> List<Listing> {
   lines = split_lines(input)
   var listings = List<Listing>()
   var guest_lines = Map<Text, Int>()
@@ -108,14 +102,14 @@ fn read_door_list(input: [u8], tables: Map<Text, Size>) -> List<Listing> {
 }
 
 pub fn read_old_plan(input: [u8], luncheon: Luncheon) -> OldPlan {
-  tables = positions_of(luncheon.tables.map(listed => listed.name))
-  guests = positions_of(luncheon.guests.map(guest => guest.name))
+  tables = Names.of(luncheon.tables.map(listed => listed.name))
+  guests = Names.of(luncheon.guests.map(guest => guest.name))
   var old_plan = OldPlan { seats: List.filled(luncheon.guests.size, none) }
   for listing in read_door_list(input, tables) {
-    table_index = tables.get(key_of(listing.table_name))
+    table_index = tables.find(listing.table_name)
     table_name = table_index.map(index => luncheon.tables[index].name) else listing.table_name
     seat = OldSeat { table_name, table_index, number: listing.number }
-    if guests.get(key_of(listing.name)) is some(guest) {
+    if guests.find(listing.name) is some(guest) {
       old_plan.seats[guest] = seat
     } else {
       old_plan.not_coming.push(Absentee { name: listing.name, seat })

@@ -1,6 +1,7 @@
 // Reads the places that guests have been promised.
-import ./entries { Entry, Names }
+import ./entries { Entry }
 import ./luncheon { Luncheon }
+import ./names { Names }
 import ./read_room { read_place }
 
 // `luncheon` has the tables and guests of these entries, and no promises yet.
@@ -12,7 +13,7 @@ pub fn read_promises(entries: [Entry], edit luncheon: Luncheon) {
     }
   }
 
-  table_names = Names.of(entries.filter(entry => entry.kind == :table))
+  table_names = Names.of_entries(entries.filter(entry => entry.kind == :table))
   for guest, entry in entries.filter(entry => entry.kind == :guest) {
     line = entry.detail("sits at") else continue
     place = read_place(line, luncheon.tables, table_names)

@@ -1,7 +1,8 @@
 // Reads the tables and the noisy spots.
 import unicode
-import ./entries { Entry, Line, Names }
+import ./entries { Entry, Line }
 import ./luncheon { is_laid_out, places_match_tables }
+import ./names { Names }
 import ./room { Place, Shape, Table, TableSize, max_table_size }
 import ./spelling
 
@@ -131,7 +132,7 @@ pub fn read_tables(entries: [Entry]) -> List<Table> {
   claim if succeeds { places_match_tables(result) }
 
   table_entries = entries.filter(entry => entry.kind == :table)
-  names = Names.of(table_entries)
+  names = Names.of_entries(table_entries)
   var tables = List<Table>()
   for index, entry in table_entries { tables.push(read_table(entry, index)) }
   for entry in entries {

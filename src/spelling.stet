@@ -1,5 +1,8 @@
-// Cleans up typed or pasted text. It gets single spaces between its words, and nothing that could
-// upset a terminal.
+// Decides when two spellings match, and cleans up typed or pasted text.
+//
+// Every name, language, label, choice and heading is matched by `key_of`, in the list and in an old
+// plan alike. Cleaned text has single spaces between its words, and nothing that could upset a
+// terminal.
 import printf
 import unicode
 
