@@ -3,8 +3,10 @@
 import ./names { refuse_strays }
 import ./spelling
 
-// Something in the list that the committee should look at.
+// Something in the list, or in an old plan, that the committee should look at.
 pub data Mistake { line_number: Int, message: Text }
+
+pub fn Mistake.describe(self) -> Text { "line {@line_number}: {@message}" }
 
 pub table Kind | labels: List<Text> {
   table        | ["shape", "places", "wheelchair spaces"]

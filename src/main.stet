@@ -73,11 +73,11 @@ fn explain(reason: NoSeating) -> Text {
   }
 }
 
-fn explain_old_plan(file: cli.FileOrDash, mistake: BadOldPlan) -> Text {
+fn explain_old_plan(file: cli.FileOrDash, problem: BadOldPlan) -> Text {
   name = if file.path() is none { "standard input" } else { file.text() }
-  match mistake {
+  match problem {
     :no_door_list => "{name}: expected a saved plan, with the heading \"{door_list_title}\""
-    :bad_line(line_number, message) => "{name}: line {line_number}: {message}"
+    :bad_line(mistake) => "{name}: {mistake.describe()}"
   }
 }
 
@@ -101,9 +101,9 @@ fn main() -> u8 {
   saved_plan = options.keep.map(file => read_all(file)) catch e { return stop(2, "{e}") }
   start = seat_everyone_or_explain(read_luncheon(input, saved_plan)) catch e {
     return match e {
-      Mistake(mistake) => stop(1, "line {mistake.line_number}: {mistake.message}")
-      BadOldPlan(mistake) =>
-        stop(1, explain_old_plan(options.keep else panic("it was read"), mistake))
+      Mistake(mistake) => stop(1, mistake.describe())
+      BadOldPlan(problem) =>
+        stop(1, explain_old_plan(options.keep else panic("it was read"), problem))
       NothingToSeat(_) => stop(1, "the list has no guests")
       NoSeating(reason) => stop(1, "can't seat everyone: {explain(reason)}")
     }

@@ -19,9 +19,7 @@ pub fn read_luncheon(input: [u8], saved_plan: [u8]? = none) -> Luncheon {
   read_promises(entries, edit luncheon)
   if saved_plan is some(saved) { luncheon.old_plan = read_old_plan(saved, luncheon) }
   for warning in list.warnings {
-    Log.line(
-      "luncheon: warning: line {warning.line_number}: {system.unquoted_line(warning.message)}"
-    )
+    Log.line("luncheon: warning: {system.unquoted_line(warning.describe())}")
   }
 
   luncheon

@@ -13,8 +13,8 @@ import ./samples
 pub fn mistake_in(list: [u8], old_plan: [u8]? = none) -> Text {
   _ = read_luncheon(list, old_plan) catch e {
     return match e {
-      Mistake(mistake) => "{mistake.line_number}: {mistake.message}"
-      BadOldPlan(:bad_line(line_number, message)) => "{line_number}: {message}"
+      Mistake(mistake) | BadOldPlan(:bad_line(mistake)) =>
+        "{mistake.line_number}: {mistake.message}"
       BadOldPlan(:no_door_list) => "no door list"
       NothingToSeat(_) => "no guests"
     }

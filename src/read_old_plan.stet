@@ -1,12 +1,19 @@
 // Reads the door list of a saved plan, which may have been edited by hand.
 import unicode
-import ./entries { split_lines }
+import ./entries { Mistake, split_lines }
 import ./luncheon { Luncheon }
 import ./names { Names }
 import ./old_plan { Absentee, OldPlan, OldSeat, changes_title, door_list_title, left_out_title }
 import ./spelling { key_of }
 
-pub type BadOldPlan = no_door_list | bad_line(line_number: Int, message: Text)
+pub type BadOldPlan = no_door_list | bad_line(Mistake)
+
+// `key` is for comparing the whole line with a heading.
+data SavedLine { number: Int, bytes: List<u8>, key: Text }
+
+fn SavedLine.mistake(self, message: Str) -> BadOldPlan {
+  :bad_line(Mistake { line_number: @number, message })
+}
 
 data Listing { name: Text, table_name: Text, number: Int }
 
@@ -42,59 +49,61 @@ fn read_listing(line: Str, tables: Names) -> Listing? {
   if number > 0 and listings is [listing] { listing } else { none }
 }
 
-// Returns the heading's index. With two plans in the file, there's no telling which one is wanted.
-fn find_heading(keys: [Text]) -> Int {
+// With two plans in the file, there's no telling which one is wanted.
+fn find_heading(lines: [SavedLine]) -> SavedLine {
   title = key_of(door_list_title)
-  heading = keys.find(title) else fail BadOldPlan.no_door_list
-  between = keys[heading + 1..].find(title) else return heading
-  fail BadOldPlan.bad_line(
-    heading + between + 2,
-    "\"{door_list_title}\" is already on line {heading + 1}. Save each plan in a file of its own",
-  )
+  match lines.filter(line => line.key == title) {
+    [] => fail BadOldPlan.no_door_list
+    [heading] => heading
+    [first, second, ..] => fail second.mistake(
+      "\"{door_list_title}\" is already on line {first.number}. Save each plan in a file of its own"
+    )
+  }
 }
 
-// Returns the indexes of the door list's lines, without its underline or the blank ones.
-fn find_door_list(lines: [List<u8>]) -> List<Int> {
-  keys = lines.map(line => key_of(line.utf8_lossy()))
-  heading = find_heading(keys)
-  endings = [key_of(left_out_title), key_of(changes_title)]
-  var indexes = List<Int>()
-  for index in heading + 1..keys.size {
-    if endings.has(keys[index]) { break }
-    if not keys[index].is_empty() { indexes.push(index) }
+// Returns the door list's lines, without its underline or the blank ones.
+fn find_door_list(input: [u8]) -> List<SavedLine> {
+  var lines = List<SavedLine>()
+  for index, bytes in split_lines(input) {
+    lines.push(SavedLine { number: index + 1, bytes, key: key_of(bytes.utf8_lossy()) })
   }
 
-  is_underlined = indexes.first() is some(first) and keys[first].bytes.all(mark => mark == '=')
-  if is_underlined { indexes[1..] } else { indexes }
+  heading = find_heading(lines)
+  endings = [key_of(left_out_title), key_of(changes_title)]
+  var listed = List<SavedLine>()
+  for line in lines {
+    if line.number <= heading.number or line.key.is_empty() { continue }
+    if endings.has(line.key) { break }
+    listed.push(line)
+  }
+
+  is_underlined = listed.first() is some(first) and first.key.bytes.all(mark => mark == '=')
+  if is_underlined { listed[1..] } else { listed }
 }
 
 fn read_door_list(input: [u8], tables: Names) -> List<Listing> {
-  lines = split_lines(input)
   var listings = List<Listing>()
   var guest_lines = Map<Text, Int>()
   var place_lines = Map<(Text, Int), Int>()
-  for index in find_door_list(lines) {
-    line_number = index + 1
-    line = lines[index].utf8()
-      else fail BadOldPlan.bad_line(line_number, "this isn't UTF-8. Save the plan as UTF-8 text")
-    listing = read_listing(line, tables) else fail BadOldPlan.bad_line(
-      line_number,
-      "expected a name, two spaces and a place, as in \"Ada  Rose, place 3\"",
+  for line in find_door_list(input) {
+    text = line.bytes.utf8() else fail line.mistake("this isn't UTF-8. Save the plan as UTF-8 text")
+    listing = read_listing(text, tables) else fail line.mistake(
+      "expected a name, two spaces and a place, as in \"Ada  Rose, place 3\""
     )
 
     guest = key_of(listing.name)
     if guest_lines.get(guest) is some(earlier) {
-      fail BadOldPlan.bad_line(line_number, "{listing.name} is already listed, on line {earlier}")
+      fail line.mistake("{listing.name} is already listed, on line {earlier}")
     }
 
     place = (key_of(listing.table_name), listing.number)
     if place_lines.get(place) is some(earlier) {
       message = "{listing.table_name}, place {listing.number} is already taken, on line {earlier}"
-      fail BadOldPlan.bad_line(line_number, message)
+      fail line.mistake(message)
     }
 
-    guest_lines[guest] = line_number
-    place_lines[place] = line_number
+    guest_lines[guest] = line.number
+    place_lines[place] = line.number
     listings.push(listing)
   }
 
