@@ -105,3 +105,19 @@ pub fn read_entries(input: [u8]) -> List<Entry> {
 
   entries
 }
+
+// The entries of each kind, in the order of the list.
+pub data EntriesByKind { tables: List<Entry>, noises: List<Entry>, guests: List<Entry> }
+
+pub fn by_kind(entries: [Entry]) -> EntriesByKind {
+  // No entry is lost.
+  claim result.tables == entries.filter(entry => entry.kind == :table)
+  claim result.noises == entries.filter(entry => entry.kind == :noise)
+  claim result.guests == entries.filter(entry => entry.kind == :guest)
+
+  EntriesByKind {
+    tables: entries.filter(entry => entry.kind == :table),
+    noises: entries.filter(entry => entry.kind == :noise),
+    guests: entries.filter(entry => entry.kind == :guest),
+  }
+}

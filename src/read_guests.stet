@@ -1,6 +1,6 @@
 // Reads the guests, with their languages, friends and partners.
 import ./conversation { Guest, Hearing, Listening }
-import ./entries { Entry, Line, Mistake }
+import ./entries { EntriesByKind, Entry, Line, Mistake }
 import ./luncheon { friends_go_both_ways, partners_go_both_ways }
 import ./names { Names, refuse_strays_in_languages }
 import ./spelling
@@ -115,12 +115,12 @@ fn language_warnings(guests: [Guest], entries: [Entry]) -> List<Mistake> {
   warnings
 }
 
-pub fn read_guests(entries: [Entry]) -> GuestList {
+pub fn read_guests(entries: EntriesByKind) -> GuestList {
   claim if succeeds { result.goes_both_ways() }
 
   // No guest is lost, and nor is anyone's request to sit together.
   claim if succeeds {
-    listed = entries.filter(entry => entry.kind == :guest)
+    listed = entries.guests
     result.guests.size == listed.size and every at, entry in listed {
       if entry.detail("sits with") is some(line) {
         result.guests[at].partner is some(partner)
@@ -129,14 +129,13 @@ pub fn read_guests(entries: [Entry]) -> GuestList {
     }
   }
 
-  guest_entries = entries.filter(entry => entry.kind == :guest)
-  names = Names.of_entries(guest_entries)
+  names = Names.of_entries(entries.guests)
   var list = GuestList { guests: [], warnings: [] }
-  for entry in guest_entries { list.guests.push(read_guest(entry)) }
-  for guest, entry in guest_entries {
+  for entry in entries.guests { list.guests.push(read_guest(entry)) }
+  for guest, entry in entries.guests {
     // Each request so far has been recorded.
-    invariant list.guests.size == guest_entries.size and every done in 0..guest {
-      if guest_entries[done].detail("sits with") is some(asked) {
+    invariant list.guests.size == entries.guests.size and every done in 0..guest {
+      if entries.guests[done].detail("sits with") is some(asked) {
         names.find(asked.value) is some(named) and list.guests[done].partner == named
       }
     }
@@ -145,7 +144,7 @@ pub fn read_guests(entries: [Entry]) -> GuestList {
     if entry.detail("sits with") is some(line) { list.add_couple(guest, line, names) }
   }
 
-  list.warnings += language_warnings(list.guests, guest_entries)
+  list.warnings += language_warnings(list.guests, entries.guests)
   list.warnings.sort_by(warning => warning.line_number)
   list
 }

@@ -1,25 +1,27 @@
 import random
-import ./entries { read_entries }
+import ./entries { by_kind, read_entries }
 import ./lists { guest }
 import ./read_luncheon { mistake_in }
 import ./samples
 
+fn guest_list(list: Str) -> GuestList { read_guests(by_kind(read_entries(list))) }
+
 test "a guest needs only a name and a language" {
-  expect read_guests(read_entries(guest("Ada"))).guests
+  expect guest_list(guest("Ada")).guests
     == [Guest { name: "Ada", languages: ["english"], languages_as_written: ["English"] }]
 }
 
 test "hearing, listening side and wheelchair" {
   list = guest("Ada", "hearing: poor\nlistens: Left only\nwheelchair: yes")
     + guest("Ben", "hearing: fair\nlistens: right\nwheelchair: no")
-  guests = read_guests(read_entries(list)).guests
+  guests = guest_list(list).guests
   expect guests.map(guest => (guest.hearing, guest.listening, guest.uses_wheelchair))
     == [(:poor, :left_only, true), (:fair, :right, false)]
 }
 
 test "a language is the same one whatever its capitals" {
   list = guest("Ada") + "guest: Luz\nlanguages: Español, ENGLISH, español"
-  guests = read_guests(read_entries(list)).guests
+  guests = guest_list(list).guests
   expect guests[0].languages == ["english"] and guests[1].languages == ["español", "english"]
   expect guests[1].languages_as_written == ["Español", "ENGLISH"]
 }
@@ -28,13 +30,13 @@ test "friends and couples go both ways, whether one asks or both do" {
   list = guest("Ada", "friends: Cy, ben\nsits with: Ben")
     + guest("Ben", each("", "friends: Ada\nsits with: Ada"))
     + guest("Cy")
-  guests = read_guests(read_entries(list)).guests
+  guests = guest_list(list).guests
   expect guests[0].friends == [2, 1] and guests[1].friends == [0] and guests[2].friends == [0]
   expect guests.map(guest => guest.partner) == [1, 0, none]
 }
 
 test "a friend who isn't coming gets a warning" {
-  list = read_guests(read_entries(guest("Ada", "friends: Zoe, Ben") + guest("Ben")))
+  list = guest_list(guest("Ada", "friends: Zoe, Ben") + guest("Ben"))
   expect list.guests[0].friends == [1]
   expect list.warnings
     == [Mistake { line_number: 3, message: "the friend \"Zoe\" isn't on the guest list" }]
@@ -78,16 +80,14 @@ test "a language that only one guest lists gets one warning, in the order of the
     guest: Cy
     languages: English and Spanish
     """
-  expect read_guests(read_entries(list)).warnings
-      .map(found => "{found.line_number}: {found.message}")
-    == [
-      "2: the friend \"Zoe\" isn't on the guest list",
-      "3: only Ada lists the language \"Espanol\"",
-      "3: only Ada lists the language \"Czech\"",
-      "5: only Bo lists the language \"Español\"",
-      "6: the friend \"Yan\" isn't on the guest list",
-      "8: only Cy lists the language \"English and Spanish\"",
-    ]
+  expect guest_list(list).warnings.map(found => "{found.line_number}: {found.message}") == [
+    "2: the friend \"Zoe\" isn't on the guest list",
+    "3: only Ada lists the language \"Espanol\"",
+    "3: only Ada lists the language \"Czech\"",
+    "5: only Bo lists the language \"Español\"",
+    "6: the friend \"Yan\" isn't on the guest list",
+    "8: only Cy lists the language \"English and Spanish\"",
+  ]
 }
 
 test "just the languages that nobody shares are warned of, and every one is kept" (seed: u32) {
@@ -119,7 +119,7 @@ test "just the languages that nobody shares are warned of, and every one is kept
     }
   }
 
-  found = read_guests(read_entries(list))
+  found = guest_list(list)
   expect found.warnings == expected
   expect found.guests.map(guest => guest.languages.size) == spoken.map(rows => Set.of(rows).size)
 }

@@ -48,7 +48,7 @@ test "a list that gets warnings still gives the search just the luncheon that wa
   guests[0].languages_as_written.push("Thai")
   luncheon = Luncheon(drawn.tables, guests)
   list = written_out(luncheon, seed).replace("friends: ", "friends: Zoe, ")
-  expect read_guests(read_entries(list)).warnings.size > guests.size
+  expect read_guests(by_kind(read_entries(list))).warnings.size > guests.size
 
   read_back = read_luncheon(list)
   expect read_back.tables == luncheon.tables and with_sorted_friends(read_back.guests) == guests

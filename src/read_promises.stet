@@ -1,20 +1,19 @@
 // Reads the places that guests have been promised.
-import ./entries { Entry }
+import ./entries { EntriesByKind }
 import ./luncheon { Luncheon }
 import ./names { Names }
 import ./read_room { read_place }
 
 // `luncheon` has the tables and guests of these entries, and no promises yet.
-pub fn read_promises(entries: [Entry], edit luncheon: Luncheon) {
+pub fn read_promises(entries: EntriesByKind, table_names: Names, edit luncheon: Luncheon) {
   // No promise is lost.
   claim if succeeds {
-    every at, entry in entries.filter(entry => entry.kind == :guest) {
+    every at, entry in entries.guests {
       entry.detail("sits at") is none or luncheon.promised.get(at) is some(some(_))
     }
   }
 
-  table_names = Names.of_entries(entries.filter(entry => entry.kind == :table))
-  for guest, entry in entries.filter(entry => entry.kind == :guest) {
+  for guest, entry in entries.guests {
     line = entry.detail("sits at") else continue
     place = read_place(line, luncheon.tables, table_names)
     luncheon.promise(guest, place) catch problem {

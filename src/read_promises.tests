@@ -1,8 +1,5 @@
-import ./entries { read_entries }
 import ./lists { guest }
-import ./read_guests { read_guests }
-import ./read_luncheon { mistake_in }
-import ./read_room { read_tables }
+import ./read_luncheon { mistake_in, read_luncheon }
 
 const room = """
   table: Rose
@@ -17,9 +14,7 @@ const room = """
 
 // Returns the table's index and the number of each guest's promised place.
 fn promises_in(guests: Str) -> List<(Int, Int)?> {
-  entries = read_entries(guests + room)
-  var luncheon = Luncheon(read_tables(entries), read_guests(entries).guests)
-  read_promises(entries, edit luncheon)
+  luncheon = read_luncheon(guests + room)
   luncheon.promised.map(
     promise => promise.map(place => (Int(place.table_index), Int(place.number)))
   )

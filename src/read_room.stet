@@ -1,10 +1,12 @@
 // Reads the tables and the noisy spots.
 import unicode
-import ./entries { Entry, Line }
+import ./entries { EntriesByKind, Entry, Line }
 import ./luncheon { is_laid_out, places_match_tables }
 import ./names { Names }
 import ./room { Place, Shape, Table, TableSize, max_table_size }
 import ./spelling
+
+pub data TableList { tables: List<Table>, names: Names }
 
 // `loss` is how many steps a noise takes off the reach of those who sit near it.
 table Level | loss: Size {
@@ -128,16 +130,12 @@ fn add_noise(edit tables: [Table], names: Names, entry: Entry) {
   }
 }
 
-pub fn read_tables(entries: [Entry]) -> List<Table> {
-  claim if succeeds { places_match_tables(result) }
+pub fn read_tables(entries: EntriesByKind) -> TableList {
+  claim if succeeds { places_match_tables(result.tables) }
 
-  table_entries = entries.filter(entry => entry.kind == :table)
-  names = Names.of_entries(table_entries)
+  names = Names.of_entries(entries.tables)
   var tables = List<Table>()
-  for index, entry in table_entries { tables.push(read_table(entry, index)) }
-  for entry in entries {
-    if entry.kind == :noise { add_noise(edit tables, names, entry) }
-  }
-
-  tables
+  for index, entry in entries.tables { tables.push(read_table(entry, index)) }
+  for entry in entries.noises { add_noise(edit tables, names, entry) }
+  TableList { tables, names }
 }

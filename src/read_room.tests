@@ -1,13 +1,15 @@
 import random
-import ./entries { read_entries }
+import ./entries { by_kind, read_entries }
 import ./read_luncheon { mistake_in }
 import ./samples
 
 const rose = "table: Rose\nshape: round\nplaces: 6\n"
 
+fn tables_in(list: Str) -> List<Table> { read_tables(by_kind(read_entries(list))).tables }
+
 test "a table has a shape, places and wheelchair spaces" {
   list = rose + "table: Long One\nshape: Long\nplaces: 5\nwheelchair spaces: 1, 4 - 5"
-  tables = read_tables(read_entries(list))
+  tables = tables_in(list)
   expect tables[0] == Table("Rose", 0, :round, 6)
   expect tables[1].name == "Long One" and tables[1].shape == :long
   expect tables[1].places.map(place => place.fits_wheelchair) == [true, false, false, true, true]
@@ -26,7 +28,7 @@ test "noises add up, and may be listed before their tables" {
     places: 2
     {rose}
     """
-  noise = read_tables(read_entries(list)).map(read => read.places.map(place => place.noise))
+  noise = tables_in(list).map(read => read.places.map(place => place.noise))
   expect noise[0] == [0, 1] and noise[1] == [1, 3, 3, 1, 1, 3]
 }
 
@@ -72,7 +74,7 @@ test "a numbered table can come first, and places can each name their table" {
     ("1 place 2, 1 place 3", [0, 1, 1, 0, 0, 0, 0, 0]),
   )
 
-  tables = read_tables(read_entries(with_fan_near(spots)))
+  tables = tables_in(with_fan_near(spots))
   expect tables.flat_map(listed => listed.places).map(place => Int(place.noise)) == expected
 }
 
@@ -123,7 +125,7 @@ test "a noise reaches just the places that were meant, or the list is refused" {
     return
   }
 
-  for place in read_tables(read_entries(list)).flat_map(listed => listed.places) {
+  for place in tables_in(list).flat_map(listed => listed.places) {
     expect place.noise == Int(meant.has((place.table_index, place.number)))
   }
 }

@@ -1,16 +1,12 @@
 import random
-import ./entries { read_entries }
 import ./first_seating { seat_everyone_or_explain }
-import ./luncheon { Luncheon }
-import ./read_guests { read_guests }
+import ./read_luncheon { read_luncheon }
 import ./read_old_plan { read_old_plan }
-import ./read_room { read_tables }
 import ./samples
 
 // Seats the guests at these places, which are counted from 1 through the whole room.
 fn plan_for(list: Str, numbers: [Int]) -> Plan {
-  entries = read_entries(list)
-  luncheon = Luncheon(read_tables(entries), read_guests(entries).guests)
+  luncheon = read_luncheon(list)
   places = luncheon.places()
   Plan.of(luncheon, numbers.map(number => places[number - 1])) else panic("a rule is broken")
 }
