@@ -1,5 +1,6 @@
 // Who can hear whom, and who can talk with whom.
 import ./room { Direction, Place }
+import ./spelling
 
 // `reach` is how many steps away a guest can follow a speaker, in a quiet spot.
 pub table Hearing | reach: Int {
@@ -13,11 +14,17 @@ pub type Listening = either | left | right | left_only | right_only
 
 const weak_side_loss = 2
 
+// Two guests speak the same language if the keys are equal, however each of them wrote it.
+pub type Language { pub readonly key: Text, pub readonly as_written: Text }
+
+pub fn Language.new(as_written: Str) -> Language {
+  Language { key: spelling.key_of(as_written), as_written }
+}
+
 // `friends` and `partner` are positions in the list of guests.
 pub data Guest {
   name: Text,
-  languages: List<Text>,                  // their keys, which are the same however they're written
-  languages_as_written: List<Text> = [],  // the same ones, for printing
+  languages: List<Language>,
   hearing: Hearing = :good,
   listening: Listening = :either,
   uses_wheelchair: Bool = false,
@@ -61,12 +68,14 @@ pub fn Guest.hears(self, here: Place, there: Place) -> Bool {
 }
 
 pub fn Guest.shares_language_with(self, other: Guest) -> Bool {
-  @languages.any(language => other.languages.has(language))
+  @languages.any(own => other.languages.any(theirs => theirs.key == own.key))
 }
 
 pub fn can_talk(a: Guest, a_place: Place, b: Guest, b_place: Place) -> Bool {
   claim result
-    == ((any language in a.languages { b.languages.has(language) })
+    == ((any one in a.languages {
+      any other in b.languages { one.key == other.key }
+    })
       and can_hear(a.hearing, a.listening, a_place, b_place)
       and can_hear(b.hearing, b.listening, b_place, a_place))
 

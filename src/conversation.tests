@@ -31,9 +31,9 @@ test "noise shortens the reach" {
 
 test "talking needs a shared language, and hearing in both directions" {
   places = Table("Rose", 0, :round, 8).places
-  ada = Guest { name: "Ada", languages: ["Czech", "English"] }
-  ben = Guest { name: "Ben", languages: ["English"], hearing: :poor }
-  mei = Guest { name: "Mei", languages: ["Cantonese"] }
+  ada = Guest { name: "Ada", languages: [Language("Czech"), Language("English")] }
+  ben = Guest { name: "Ben", languages: [Language("English")], hearing: :poor }
+  mei = Guest { name: "Mei", languages: [Language("Cantonese")] }
 
   expect can_talk(ada, places[0], ben, places[1])
   expect not can_talk(ada, places[0], mei, places[1])

@@ -36,7 +36,10 @@ pub spec fn is_at_silent_table(plan: Plan, guest: Int) -> Bool {
 // Returns what `other`, who is at `other_index` in the guest list, adds to this guest's company
 // when each can hear the other.
 pub fn company_from(guest: Guest, other: Guest, other_index: Size) -> u8 {
-  claim (result > 0) == any language in guest.languages { other.languages.has(language) }
+  claim (result > 0) == any own in guest.languages {
+    any theirs in other.languages { own.key == theirs.key }
+  }
+
   claim if result > 0 { result == 1 + Int(guest.friends.has(other_index)) }
 
   if not guest.shares_language_with(other) { return 0 }

@@ -56,7 +56,7 @@ fn guest_entry(guests: [Guest], at: Size, seed: Int) -> Text {
   friends = listed.friends.filter(friend => names_the_other(at, friend, seed))
   var text = """
     guest: {listed.name}
-      languages: {listed.languages_as_written.join(", ")}
+      languages: {listed.languages.map(language => language.as_written).join(", ")}
       hearing: {listed.hearing.name}
       listens: {listed.listening.name.replace("_", " ")}
       wheelchair: {if listed.uses_wheelchair { "yes" } else { "no" }}

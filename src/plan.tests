@@ -1,3 +1,4 @@
+import ./conversation { Language }
 import ./room { Table }
 
 // Ada and Ben are a couple, Cy uses a wheelchair, and Mei speaks only Cantonese.
@@ -5,10 +6,10 @@ fn sample() -> Luncheon {
   var rose = Table("Rose", 0, :long, 6)
   rose.places[3].fits_wheelchair = true
   guests: List<Guest> = [
-    Guest { name: "Ada", languages: ["English"], partner: 1 },
-    Guest { name: "Ben", languages: ["English"], partner: 0, hearing: :poor },
-    Guest { name: "Cy", languages: ["English"], uses_wheelchair: true },
-    Guest { name: "Mei", languages: ["Cantonese"] },
+    Guest { name: "Ada", languages: [Language("English")], partner: 1 },
+    Guest { name: "Ben", languages: [Language("English")], partner: 0, hearing: :poor },
+    Guest { name: "Cy", languages: [Language("English")], uses_wheelchair: true },
+    Guest { name: "Mei", languages: [Language("Cantonese")] },
   ]
 
   Luncheon([rose], guests)

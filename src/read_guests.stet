@@ -1,5 +1,5 @@
 // Reads the guests, with their languages, friends and partners.
-import ./conversation { Guest, Hearing, Listening }
+import ./conversation { Guest, Hearing, Language, Listening }
 import ./entries { EntriesByKind, Entry, Line, Mistake }
 import ./luncheon { friends_go_both_ways, partners_go_both_ways }
 import ./names { Names, refuse_strays_in_languages }
@@ -18,26 +18,24 @@ spec fn GuestList.keeps_couples_of(self, earlier: GuestList) -> Bool {
   }
 }
 
-// Maps the key of each language to its first spelling on this line.
-fn read_languages(line: Line) -> Map<Text, Text> {
+// A language that's on the line twice keeps its first spelling.
+fn read_languages(line: Line) -> List<Language> {
   refuse_strays_in_languages(line)
-  var languages = Map<Text, Text>()
-  for item in line.items() { _ = languages.get_or_insert(spelling.key_of(item), item) }
+  var by_key = Map<Text, Language>()
+  for item in line.items() {
+    language = Language(item)
+    _ = by_key.get_or_insert(language.key, language)
+  }
 
-  if languages.is_empty() { fail line.mistake("expected at least one language") }
-  languages
+  if by_key.is_empty() { fail line.mistake("expected at least one language") }
+  by_key.values()
 }
 
 fn read_guest(entry: Entry) -> Guest {
   claim if succeeds { result.friends.is_empty() and result.partner is none }
 
   languages = read_languages(entry.required("languages"))
-  var guest = Guest {
-    name: entry.printed_name,
-    languages: languages.keys(),
-    languages_as_written: languages.values(),
-  }
-
+  var guest = Guest { name: entry.printed_name, languages }
   if entry.detail("hearing") is some(line) {
     guest.hearing = line.choice(Hearing.all, choice => choice.name)
   }
@@ -100,14 +98,16 @@ fn GuestList.add_couple(edit self, guest: Size, line: Line, names: Names) {
 fn language_warnings(guests: [Guest], entries: [Entry]) -> List<Mistake> {
   var speaker_counts = Map<Text, Int>(), warnings = List<Mistake>()
   for guest in guests {
-    for language in guest.languages { speaker_counts.increment(language) }
+    for language in guest.languages { speaker_counts.increment(language.key) }
   }
 
   for at, guest in guests {
     line = entries[at].required("languages")
-    for index, language in guest.languages_as_written {
-      if speaker_counts.get(guest.languages[index]) == 1 {
-        warnings.push(line.mistake("only {guest.name} lists the language \"{language}\""))
+    for language in guest.languages {
+      if speaker_counts.get(language.key) == 1 {
+        warnings.push(
+          line.mistake("only {guest.name} lists the language \"{language.as_written}\"")
+        )
       }
     }
   }

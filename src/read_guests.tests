@@ -8,7 +8,7 @@ fn guest_list(list: Str) -> GuestList { read_guests(by_kind(read_entries(list)))
 
 test "a guest needs only a name and a language" {
   expect guest_list(guest("Ada")).guests
-    == [Guest { name: "Ada", languages: ["english"], languages_as_written: ["English"] }]
+    == [Guest { name: "Ada", languages: [Language("English")] }]
 }
 
 test "hearing, listening side and wheelchair" {
@@ -22,8 +22,8 @@ test "hearing, listening side and wheelchair" {
 test "a language is the same one whatever its capitals" {
   list = guest("Ada") + "guest: Luz\nlanguages: Español, ENGLISH, español"
   guests = guest_list(list).guests
-  expect guests[0].languages == ["english"] and guests[1].languages == ["español", "english"]
-  expect guests[1].languages_as_written == ["Español", "ENGLISH"]
+  expect guests.map(guest => guest.languages.map(language => (language.key, language.as_written)))
+    == [[("english", "English")], [("español", "Español"), ("english", "ENGLISH")]]
 }
 
 test "friends and couples go both ways, whether one asks or both do" {

@@ -1,7 +1,7 @@
 // What holds of reading any list. Each kind of entry has its own tests, beside its reader.
 import random
 import unicode
-import ./conversation { Guest }
+import ./conversation { Guest, Language }
 import ./entries { Mistake }
 import ./first_seating { NoSeating, seat_everyone_or_explain }
 import ./lists { pair, written_out }
@@ -44,8 +44,7 @@ test "a list that gets warnings still gives the search just the luncheon that wa
 ) {
   drawn = samples.random_luncheon(seed, 12)
   var guests = with_sorted_friends(drawn.guests)
-  guests[0].languages.push("thai")
-  guests[0].languages_as_written.push("Thai")
+  guests[0].languages.push(Language("Thai"))
   luncheon = Luncheon(drawn.tables, guests)
   list = written_out(luncheon, seed).replace("friends: ", "friends: Zoe, ")
   expect read_guests(by_kind(read_entries(list))).warnings.size > guests.size

@@ -73,7 +73,7 @@ fn why_left_out(plan: Plan, at: Size) -> Text {
   guests = plan.luncheon.guests
   guest = guests[at]
   place = plan.places[at]
-  languages = guest.languages_as_written.join(" or ")
+  languages = guest.languages.map(language => language.as_written).join(" or ")
 
   speakers =
     everyone(plan).filter(other => other != at and guest.shares_language_with(guests[other]))

@@ -1,6 +1,6 @@
 // Luncheons for the tests, and a slow search that tries every seating.
 import random
-import ./conversation { Guest, Hearing, Listening, can_talk }
+import ./conversation { Guest, Hearing, Language, Listening, can_talk }
 import ./fairness { Standing }
 import ./luncheon { Luncheon }
 import ./old_plan { OldPlan, OldSeat }
@@ -27,11 +27,10 @@ pub fn random_tables(edit rng: random.Rng, place_count: Int) -> List<Table> {
 }
 
 fn random_guest(edit rng: random.Rng, name: Str) -> Guest {
-  languages = pick(edit rng, ["a", "a", "a", "b", "a b", "c"]).words().map(word => Text(word))
+  languages = pick(edit rng, ["a", "a", "a", "b", "a b", "c"]).words().map(word => Language(word))
   Guest {
     name,
     languages,
-    languages_as_written: languages,
     hearing: pick(edit rng, Hearing.all),
     listening: if rng.chance(0.5) { :either } else { pick(edit rng, Listening.all) },
     uses_wheelchair: rng.chance(0.25),

@@ -1,4 +1,4 @@
-import ./conversation { Guest }
+import ./conversation { Guest, Language }
 import ./first_seating { seat_everyone_or_explain }
 import ./luncheon { Luncheon }
 import ./old_plan { OldPlan }
@@ -12,7 +12,7 @@ fn seat(tables: List<Table>, guests: List<Guest>) -> Plan {
 }
 
 fn speakers(languages: Str) -> List<Guest> {
-  languages.words().map(language => Guest { name: "G", languages: [language] })
+  languages.words().map(language => Guest { name: "G", languages: [Language(language)] })
 }
 
 // Compares the plan that's found with every seating of a small room, if it has any.
@@ -64,8 +64,8 @@ test "friends are put in earshot, but not if that leaves someone out" {
   guests[3].friends = [0]
   expect seat(tables, guests).companions(0) == [3]
 
-  guests[0].languages = ["a", "b"]
-  guests[1].languages = ["b"]
+  guests[0].languages = [Language("a"), Language("b")]
+  guests[1].languages = [Language("b")]
   expect seat(tables, guests).companions(0) == [1]
 }
 
@@ -104,7 +104,7 @@ test "in a small room, a table is silent only to spare someone being left out or
   drawn = samples.random_luncheon(seed, each(5..=7))
   var guests = copy drawn.guests, rng = random.new(seed)
   for at, edit guest in guests {
-    guest.languages = [if rng.chance(0.4) { "only {at}" } else { "English" }]
+    guest.languages = [Language(if rng.chance(0.4) { "only {at}" } else { "English" })]
   }
 
   luncheon = Luncheon(drawn.tables, guests)

@@ -29,7 +29,7 @@ pub type Swapper {
   fits_wheelchair: List<Bool>,        // for each place
   wheelchair_spaces: List<Size>,
   promised: List<Size?>,            // for each guest
-  speakers: Map<Text, List<Size>>,  // for each language
+  speakers: Map<Text, List<Size>>,  // for each language's key
   pub readonly floor: Floor,
   pub readonly swaps: List<(Size, Size)> = [],  // the latest step
 }
@@ -52,7 +52,7 @@ pub fn Swapper.new(luncheon: Luncheon, take floor: Floor) -> Swapper {
 
   var speakers = Map<Text, List<Size>>()
   for at, guest in luncheon.guests {
-    for language in guest.languages { speakers.get_or_insert(language, []).push(at) }
+    for language in guest.languages { speakers.get_or_insert(language.key, []).push(at) }
   }
 
   places = luncheon.places()
@@ -82,8 +82,10 @@ pub fn Swapper.undo(edit self) {
 
 // Picks someone who speaks one of this guest's languages. It may be the guest.
 pub fn Swapper.any_speaker(self, guest: Size, edit rng: random.Rng) -> Size? {
-  language = try rng.choice(@luncheon.guests[guest].languages)
-  rng.choice(@speakers.get(language) else panic("every guest's languages were listed"))
+  languages = @luncheon.guests[guest].languages
+  if languages.is_empty() { return none }
+  language = languages[rng.below(languages.size)]
+  rng.choice(@speakers.get(language.key) else panic("every guest's languages were listed"))
 }
 
 // Picks the guest, a friend of theirs or someone who speaks their language.

@@ -1,5 +1,5 @@
 import random
-import ./conversation { Guest }
+import ./conversation { Guest, Language }
 import ./fairness { max_company }
 import ./first_seating { seat_everyone_or_explain }
 import ./floor { homes_in }
@@ -29,7 +29,11 @@ test "a full table of friends reaches the most company that there can be, and no
   size = each(1..=30)
   everyone = List.filled_by(size, at => Size(at))
   guests = everyone.map(at => {
-    Guest { name: "G", languages: ["English"], friends: everyone.filter(other => other != at) }
+    Guest {
+      name: "G",
+      languages: [Language("English")],
+      friends: everyone.filter(other => other != at),
+    }
   })
 
   luncheon = Luncheon([Table("Rose", 0, shape, size)], guests)
