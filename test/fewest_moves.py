@@ -2,13 +2,13 @@
 """Runs the built program, $PROGRAM, on full rooms of 40 to 120 guests where late changes force some
 to move. An exact model works out how few will do. That limit has to get a plan, and one less has to
 be refused. Two arguments set a range of seeds to try."""
-import os
 import random
 import re
-import subprocess
 import sys
 from dataclasses import dataclass
 from typing import Optional
+
+from harness import Plan, door_list, guest_entry, run, table_entry
 
 
 @dataclass
@@ -43,12 +43,12 @@ class Room:
         name, start, half = f"T{len(self.tables)}", len(self.places), (size + 1) // 2
         spaces = [at for at in range(size) if self.rng.random() < 0.2]
         listed = ", ".join(str(at + 1) for at in spaces)
-        self.tables.append(f"table: {name}\nshape: {shape}\nplaces: {size}\nwheelchair spaces: {listed}\n")
+        self.tables.append(table_entry(name, size, shape, listed))
         for at in range(size):
             near = [at - 1, at + 1]
             if shape == "long":
                 near = [other for other in near if 0 <= other < size and (other < half) == (at < half)]
-            self.places.append(f"{name}, place {at + 1}")
+            self.places.append((name, at + 1))
             self.beside.append([start + other % size for other in near])
             self.is_space.append(at in spaces)
 
@@ -77,23 +77,24 @@ class Room:
                 pair = [new_name, new_name + 1]
             self.join(*pair)
 
-    def save(self):
+    def entries(self):
         """Many guests are left out, which mustn't distract the search."""
         languages = self.rng.choice([1, 3, 8])
-        with open("list.txt", "w") as listed, open("monday.txt", "w") as monday:
-            listed.write("".join(self.tables))
-            monday.write("Who sits where\n")
-            for name, guest in self.guests.items():
-                listed.write(f"guest: G{name}\nlanguages: L{self.rng.randrange(languages)}\n")
-                listed.write(f"hearing: {self.rng.choice(['good', 'fair', 'poor'])}\n")
-                if guest.wheelchair:
-                    listed.write("wheelchair: yes\n")
-                if guest.partner is not None:
-                    listed.write(f"sits with: G{guest.partner}\n")
-                if guest.promised is not None:
-                    listed.write(f"sits at: {self.places[guest.promised].replace(',', '')}\n")
-                if guest.home is not None:
-                    monday.write(f"G{name}  {self.places[guest.home]}\n")
+        return self.tables + [
+            guest_entry(
+                f"G{name}",
+                f"L{self.rng.randrange(languages)}",
+                hearing=self.rng.choice(["good", "fair", "poor"]),
+                wheelchair=guest.wheelchair,
+                sits_with=None if guest.partner is None else f"G{guest.partner}",
+                sits_at=None if guest.promised is None else self.places[guest.promised],
+            )
+            for name, guest in self.guests.items()
+        ]
+
+    def old_plan(self):
+        homes = {f"G{name}": guest.home for name, guest in self.guests.items()}
+        return door_list({name: self.places[home] for name, home in homes.items() if home is not None})
 
 
 def fewest_moves(room, most):
@@ -159,23 +160,17 @@ def fewest_moves(room, most):
     return min((moves for state, moves in states.items() if not any(state[0])), default=None)
 
 
-def run(max_moves):
-    command = [os.environ["PROGRAM"], "list.txt", "--keep", "monday.txt", "--max-moves", str(max_moves)]
-    return subprocess.run(command, capture_output=True, text=True)
-
-
 # In these rooms, a search that also minds who is left out misses the fewest moves.
 seeds = range(*map(int, sys.argv[1:])) if sys.argv[1:] else [103, 115, 229, 238, 243, 383]
 for seed in seeds:
     room = Room(seed)
-    room.save()
+    entries, monday = room.entries(), room.old_plan()
     fewest = fewest_moves(room, 10)
     if fewest is None:
-        assert sys.argv[1:] and run(10).returncode == 1, seed
+        assert sys.argv[1:] and run(entries, monday, 10).returncode == 1, seed
         continue
-    plan = run(fewest)
-    assert plan.returncode == 0 and plan.stdout.count(": moves from ") == fewest, (seed, plan.stderr)
+    assert len(Plan(run(entries, monday, fewest)).moves) == fewest, seed
     if fewest > 0:
-        refusal = run(fewest - 1)
+        refusal = run(entries, monday, fewest - 1)
         assert refusal.returncode == 1 and refusal.stdout == "", seed
         assert re.search(rf"needs --max-moves {fewest},", refusal.stderr), (seed, refusal.stderr)

@@ -1,16 +1,15 @@
 #!/usr/bin/env python3
 """Keeps Monday's plan for rooms of 40 to 120 guests with the built program, $PROGRAM. Each is built so
 that it's known how few guests have to move, and to change tables, and "Changes" has to match that."""
-import os
 import random
-import re
-import subprocess
+
+from harness import Plan, door_list, guest_entry, run, table_entry
 
 
 class Room:
     def __init__(self, seed):
         self.rng = random.Random(seed)
-        self.tables, self.guests, self.door_list = [], [], []
+        self.tables, self.guests, self.old_seats = [], [], {}
         self.names = self.languages = 0
         self.unshared = 0  # guests whom nobody can talk with
         self.moves = self.changes_of_table = 0  # the fewest that will do
@@ -22,23 +21,21 @@ class Room:
     def table(self, size, spaces=""):
         """Returns the table's places."""
         name = f"T{len(self.tables)}"
-        self.tables.append(
-            f"table: {name}\nshape: round\nplaces: {size}\nwheelchair spaces: {spaces}\n"
-        )
-        return [f"{name}, place {number}" for number in range(1, size + 1)]
+        self.tables.append(table_entry(name, size, spaces=spaces))
+        return [(name, number) for number in range(1, size + 1)]
 
-    def guest(self, was_at, languages, details=""):
+    def guest(self, was_at, languages, **details):
         """A guest who wasn't anywhere is new, and one with no languages isn't coming."""
         self.names += 1
         name = f"G{self.names}"
         if was_at:
-            self.door_list.append(f"{name}  {was_at}\n")
+            self.old_seats[name] = was_at
         if languages:
-            self.guests.append(f"guest: {name}\nlanguages: {languages}\n{details}\n")
+            self.guests.append(guest_entry(name, languages, **details))
         return name
 
     def couple(self, places, language):
-        self.guest(places[1], language, f"sits with: {self.guest(places[0], language)}")
+        self.guest(places[1], language, sits_with=self.guest(places[0], language))
 
     def fill(self, guest_count):
         """Adds full tables where nothing changes, and where some have friends at other tables."""
@@ -47,7 +44,7 @@ class Room:
             for place in self.table(max(2, min(self.rng.choice([6, 8]), guest_count - len(self.guests)))):
                 friend = self.rng.choice(self.guests).split()[1]
                 hearing = self.rng.choice(["good", "fair", "poor"])
-                self.guest(place, language, f"friends: {friend}\nhearing: {hearing}")
+                self.guest(place, language, friends=friend, hearing=hearing)
 
     def needs(self, moves, changes_of_table):
         self.moves += moves
@@ -90,7 +87,7 @@ def a_wheelchair_displaces_a_couple(room):
     language, places = room.language(), room.table(8, "1")
     room.couple(places[:2], language)
     for at in range(2, 8):
-        room.guest(places[at], language, "wheelchair: yes" if at == 5 else "")
+        room.guest(places[at], language, wheelchair=at == 5)
     room.needs(3, 0)
 
 
@@ -98,12 +95,12 @@ def a_companion_cancels(room):
     """The guest who is left can hear only one neighbor, and swaps with someone at another table."""
     shared, own = room.language(), room.language()
     first, second = room.table(6), room.table(6)
-    room.guest(first[0], own, "hearing: poor\nlistens: left only")
+    room.guest(first[0], own, hearing="poor", listens="left only")
     room.guest(first[1], None)
     room.guest(second[0], f"{shared}, {own}")
     for place in first[2:] + second[1:]:
         room.guest(place, shared)
-    room.guest(None, shared, f"sits at: {first[1].replace(',', '')}")
+    room.guest(None, shared, sits_at=first[1])
     room.needs(2, 2)
 
 
@@ -122,7 +119,7 @@ def a_table_falls_silent(room):
 
 def the_host_is_promised_a_place(room):
     language, places = room.language(), room.table(6)
-    room.guest(places[0], language, f"sits at: {places[3].replace(',', '')}")
+    room.guest(places[0], language, sits_at=places[3])
     for place in places[1:]:
         room.guest(place, language)
     room.needs(2, 0)
@@ -130,19 +127,13 @@ def the_host_is_promised_a_place(room):
 
 def outcome_of(room):
     room.rng.shuffle(room.guests)
-    with open("monday.txt", "w") as monday:
-        monday.write("Who sits where\n==============\n" + "".join(room.door_list))
-    command = [os.environ["PROGRAM"], "-", "--keep", "monday.txt"]
-    listed = "".join(room.tables + room.guests)
-    plan = subprocess.run(command, input=listed, capture_output=True, text=True, check=True).stdout
-    tables = plan.split("Who sits where")[0].split("Can talk with")[1:]
-    parties = [re.findall(r"^ +\d+  G\d+ +(\S.*)$", table, re.M) for table in tables]
-    moves = re.findall(r"^G\d+: moves from (T\d+), place \d+ to (T\d+),", plan, re.M)
+    plan = Plan(run(room.tables + room.guests, keep=door_list(room.old_seats)))
+    harms = plan.harms()
     return {
-        "left out": sum(party.count("nobody") for party in parties),
-        "silent tables": sum(set(party) == {"nobody"} for party in parties),
-        "moves": len(moves),
-        "changes of table": sum(before != after for before, after in moves),
+        "left out": harms["left out"],
+        "in silence": harms["in silence"],
+        "moves": len(plan.moves),
+        "changes of table": sum(before != after for before, after in plan.moves),
     }
 
 
@@ -162,7 +153,7 @@ for changes in [
         found = outcome_of(room)
         best = {
             "left out": room.unshared,
-            "silent tables": 0,
+            "in silence": 0,
             "moves": room.moves,
             "changes of table": room.changes_of_table,
         }

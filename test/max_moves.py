@@ -2,23 +2,23 @@
 """Runs the built program, $PROGRAM, with limits of 1 to 5 moves in rooms of 40 to 120 guests. Each
 room has more tables in trouble than the limit can help, and the best choice among them is known."""
 import itertools
-import os
 import random
-import subprocess
+
+from harness import Plan, door_list, guest_entry, run, table_entry
 
 
 class Room:
     def __init__(self):
-        self.entries, self.door_list = [], []
+        self.entries, self.old_seats = [], {}
         self.remedies = []  # how many moves each takes, and how many guests it helps
 
     def table(self, speakers, empty_places=0):
         """Everyone at a round table of up to 7 can hear everyone else."""
         name = f"T{len(self.entries)}"
-        self.entries.append(f"table: {name}\nshape: round\nplaces: {len(speakers) + empty_places}\n")
+        self.entries.append(table_entry(name, len(speakers) + empty_places))
         for number, languages in enumerate(speakers, 1):
-            self.entries.append(f"guest: {name}G{number}\nlanguages: {languages}\n")
-            self.door_list.append(f"{name}G{number}  {name}, place {number}\n")
+            self.entries.append(guest_entry(f"{name}G{number}", languages))
+            self.old_seats[f"{name}G{number}"] = (name, number)
 
     def add_strangers(self, count, moves):
         """Seats some guests who can talk only with an interpreter, who is at another table. One move
@@ -44,12 +44,8 @@ class Room:
 
 
 def outcome_of(room, max_moves):
-    with open("monday.txt", "w") as monday:
-        monday.write("Who sits where\n" + "".join(room.door_list))
-    command = [os.environ["PROGRAM"], "-", "--keep", "monday.txt", "--max-moves", str(max_moves)]
-    listed = "".join(room.entries)
-    plan = subprocess.run(command, input=listed, capture_output=True, text=True, check=True).stdout
-    return plan.split("\nLeft out\n")[1].count("): "), plan.count(": moves from ")
+    plan = Plan(run(room.entries, keep=door_list(room.old_seats), max_moves=max_moves))
+    return len(plan.left_out), len(plan.moves)
 
 
 rng = random.Random(1)
@@ -64,8 +60,8 @@ for guest_count, remedies in [
     room = Room()
     for moves, count in rng.sample(remedies, len(remedies)):
         room.add_strangers(count, moves)
-    while len(room.door_list) < guest_count:
-        room.table(["English"] * max(2, min(7, guest_count - len(room.door_list))))
+    while len(room.old_seats) < guest_count:
+        room.table(["English"] * max(2, min(7, guest_count - len(room.old_seats))))
     for max_moves in range(1, 6):
         found, best = outcome_of(room, max_moves), room.best_within(max_moves)
         assert found == best, f"{guest_count} guests, {max_moves} moves: {found}, not {best}"

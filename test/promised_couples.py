@@ -1,48 +1,45 @@
 #!/usr/bin/env python3
 """Times --keep with the built program, $PROGRAM, in a room of 300 where one of a couple at each table
 is promised a place after Monday. Any arguments are seeds, for rooms where some guests use wheelchairs."""
-import os
 import random
 import resource
-import subprocess
 import sys
+
+from harness import Plan, guest_entry, run, table_entry
 
 # README.md says about twice. This leaves room for a busy machine, where the same run's time varies.
 MOST_TIMES_AS_LONG = 3
 
 
-def run(listed, *options):
+def timed_run(entries, **options):
     """Returns the result, and its processor time, which other scripts disturb less than the clock's."""
     before = resource.getrusage(resource.RUSAGE_CHILDREN).ru_utime
-    command = [os.environ["PROGRAM"], "-", *options]
-    result = subprocess.run(command, input=listed, capture_output=True, text=True)
+    result = run(entries, **options)
     return result, resource.getrusage(resource.RUSAGE_CHILDREN).ru_utime - before
 
 
 def room(spaces, wheelchairs, promised_place=None):
-    lines = []
-    for table in range(1, 31):
-        lines += [f"table: T{table}", "shape: round", "places: 10", f"wheelchair spaces: {spaces}"]
-    for guest in range(1, 301):
-        lines += [f"guest: G{guest}", "languages: English"]
-        if guest in wheelchairs:
-            lines += ["wheelchair: yes"]
-        if guest in range(1, 200, 2):
-            lines += [f"sits with: G{guest + 1}"]
-        if guest in range(1, 60, 2) and promised_place:
-            lines += [f"sits at: T{guest // 2 + 1} place {promised_place}"]
-    return "\n".join(lines)
+    tables = [table_entry(f"T{table}", 10, spaces=spaces) for table in range(1, 31)]
+    promised = range(1, 60, 2) if promised_place else []
+    return tables + [
+        guest_entry(
+            f"G{guest}",
+            "English",
+            wheelchair=guest in wheelchairs,
+            sits_with=f"G{guest + 1}" if guest in range(1, 200, 2) else None,
+            sits_at=(f"T{guest // 2 + 1}", promised_place) if guest in promised else None,
+        )
+        for guest in range(1, 301)
+    ]
 
 
 def moves_after_promises(spaces, wheelchairs, promised_place):
-    with open("monday.txt", "w") as monday:
-        monday.write(run(room(spaces, wheelchairs))[0].stdout)
-    listed = room(spaces, wheelchairs, promised_place)
-    fresh, fresh_time = run(listed)
-    kept, keep_time = run(listed, "--keep", "monday.txt")
-    limited, limit_time = run(listed, "--keep", "monday.txt", "--max-moves", "5")
-    moves = kept.stdout.count(": moves from ")
-    print(f"fresh {fresh_time:.0f} s, --keep {keep_time:.0f} s, limit {limit_time:.0f} s, {moves} moves")
+    monday = run(room(spaces, wheelchairs)).stdout
+    entries = room(spaces, wheelchairs, promised_place)
+    fresh, fresh_time = timed_run(entries)
+    kept, keep_time = timed_run(entries, keep=monday)
+    limited, limit_time = timed_run(entries, keep=monday, max_moves=5)
+    print(f"fresh {fresh_time:.0f} s, --keep {keep_time:.0f} s, limit {limit_time:.0f} s")
 
     # The promises may take every pair of spaces that a couple with two wheelchairs could have.
     two_wheelchairs = any({guest, guest + 1} <= set(wheelchairs) for guest in range(61, 200, 2))
@@ -56,7 +53,7 @@ def moves_after_promises(spaces, wheelchairs, promised_place):
     assert limited.returncode == 1 and "found no plan within --max-moves 5" in limited.stderr
     assert keep_time <= MOST_TIMES_AS_LONG * fresh_time, "--keep is slow"
     assert limit_time <= MOST_TIMES_AS_LONG * keep_time, "a limit is slow"
-    return moves
+    return len(Plan(kept).moves)
 
 
 seeds = sys.argv[1:]

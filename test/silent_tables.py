@@ -1,10 +1,9 @@
 #!/usr/bin/env python3
 """Seats rooms of 40 to 120 guests with the built program, $PROGRAM. Each is built so that it's known
 how few guests can be left out, alone and at silent tables, and the printed plan has to match that."""
-import os
 import random
-import re
-import subprocess
+
+from harness import Plan, guest_entry, run, table_entry
 
 
 class Room:
@@ -16,23 +15,18 @@ class Room:
 
     def add_table(self, size, spaces=""):
         shape = self.rng.choice(["round", "long"])
-        self.tables.append(
-            f"table: T{len(self.tables)}\nshape: {shape}\nplaces: {size}\n"
-            f"wheelchair spaces: {spaces}\n"
-        )
+        self.tables.append(table_entry(f"T{len(self.tables)}", size, shape, spaces))
 
-    def add_guests(self, count, language=None, wheelchair="no"):
+    def add_guests(self, count, language=None, wheelchair=False):
         """With no language, each guest has one that nobody shares."""
         for _ in range(count):
             name = f"G{len(self.guests)}"
-            self.guests.append(
-                f"guest: {name}\nlanguages: {language or name}\nwheelchair: {wheelchair}\n"
-            )
+            self.guests.append(guest_entry(name, language or name, wheelchair))
             self.unshared += language is None
 
-    def listed(self):
+    def entries(self):
         self.rng.shuffle(self.guests)
-        return "".join(self.tables + self.guests)
+        return self.tables + self.guests
 
 
 def a_spare_table(room, guest_count):
@@ -59,7 +53,7 @@ def add_wheelchairs_and_a_table_for_one(room):
     """A pair could join the wheelchairs only if one of those went to the table for one."""
     room.add_table(7, "1-6")
     room.add_table(1, "1")
-    room.add_guests(6, wheelchair="yes")
+    room.add_guests(6, wheelchair=True)
     room.in_silence = 6
 
 
@@ -80,22 +74,12 @@ def alone_is_hard_to_undo(room, guest_count):
 def left_out_is_too_high_a_price(room, guest_count):
     """A pair could join the wheelchairs only by leaving the third who speaks their language."""
     room.add_table(8, "1-6")
-    room.add_guests(6, wheelchair="yes")
+    room.add_guests(6, wheelchair=True)
     room.in_silence = 6
     while len(room.guests) < guest_count:
         room.add_table(6)
         for side in "ab":
             room.add_guests(3, f"L{len(room.tables)}{side}")
-
-
-def harms_in(plan):
-    tables = plan.split("Who sits where")[0].split("Can talk with")[1:]
-    parties = [re.findall(r"^ +\d+  G\d+ +(\S.*)$", table, re.M) for table in tables]
-    return {
-        "left out": sum(party.count("nobody") for party in parties),
-        "alone": sum(len(party) == 1 for party in parties),
-        "in silence": sum(len(party) for party in parties if set(party) == {"nobody"}),
-    }
 
 
 for build in [
@@ -108,8 +92,6 @@ for build in [
     for guest_count in range(48, 121, 12):
         room = Room(guest_count)
         build(room, guest_count)
-        command = [os.environ["PROGRAM"], "-"]
-        run = subprocess.run(command, input=room.listed(), capture_output=True, text=True, check=True)
-        found = harms_in(run.stdout)
+        found = Plan(run(room.entries())).harms()
         best = {"left out": room.unshared, "alone": 0, "in silence": room.in_silence}
         assert found == best, f"{build.__name__}, {len(room.guests)} guests: {found}, not {best}"
