@@ -1,11 +1,43 @@
 # Luncheon Seats for Conversation
 
-Gives each guest at a senior luncheon a chair or a wheelchair space, so that the loneliest guest has
-as much company as it can manage. It prints a diagram of each table, who can talk with whom, a list
-for the door, and anyone who is still left out, with the reason.
+At a senior center's luncheon, a bad chair can mean two hours of silence. This program gives each guest
+a chair or a wheelchair space, so that the loneliest guest has as much company as it can manage. You
+list the tables, the noisy spots and the guests, with their languages and hearing. It prints a diagram
+of each table, who can talk with whom, a list for the door, and anyone who is still left out.
+
+## Making a plan
+From the project's folder, build the program and run it on the sample list of 20 guests.
 
     stet build -o tmp/luncheon
     tmp/luncheon samples/january.txt
+
+It warns that only one guest lists Italian, and only one Amharic, in case those are misspelled. Then it
+prints the plan. Here is one of its three tables, where `[W]` marks a wheelchair and `*` a friend.
+
+    Lily (round table for 6)
+    ========================
+                  1 Olga Petrova
+                     .-------.
+                    /         \
+       Sam Levin 6 |           | 2 Ivan Sokol
+      Ruth Klein 5 |           | 3 Ada Novak
+                    \         /
+                     '-------'
+                 4 Emil Novak [W]
+
+    Place  Guest         Can talk with
+        1  Olga Petrova  Ivan Sokol, Sam Levin
+        2  Ivan Sokol    Olga Petrova, Emil Novak
+        3  Ada Novak     Emil Novak, Ruth Klein*
+        4  Emil Novak    Ivan Sokol, Ada Novak
+        5  Ruth Klein    Ada Novak*, Sam Levin*
+        6  Sam Levin     Olga Petrova, Ruth Klein*
+
+The plan ends by naming anyone who has nobody to talk with, and giving a reason.
+
+    Left out
+    ========
+    Selam Bekele (Rose, place 4): no other guest speaks Amharic.
 
 The same list always gives the same plan. `--seed 2` searches afresh, and `--effort 10` searches ten
 times as long. On four cores, 40 guests take about a second, 300 take ten and 1,000 take forty.
@@ -87,23 +119,28 @@ table has no places at its ends.
          3            4 | | 3
 
 ## Late changes
-1. On Monday, save the plan that you print.
+1. On Monday, save the plan that you print. This example works on a copy of the sample list.
 
-       tmp/luncheon list.txt > monday.txt
+       cp samples/january.txt tmp/list.txt
+       tmp/luncheon tmp/list.txt > tmp/monday.txt
 
-2. When someone cancels or brings a sister, change `list.txt`.
+2. When someone cancels or brings a guest, change the list in any text editor. Here, a command adds
+   Selam's sister.
+
+       printf 'guest: Hana Bekele\nlanguages: Amharic\nhearing: poor\n' >> tmp/list.txt
+
 3. Make the new plan with `--keep`, and save it under a new name.
 
-       tmp/luncheon list.txt --keep monday.txt > thursday.txt
+       tmp/luncheon tmp/list.txt --keep tmp/monday.txt > tmp/thursday.txt
 
-4. Rewrite the place cards of the guests under "Changes", at the end. If more changes come, keep
-   `thursday.txt` in the same way.
+4. Rewrite the place cards of the guests under "Changes", at the end of `tmp/thursday.txt`. If more
+   changes come, keep that plan in the same way.
 
        Changes
        =======
-       Ada: moves from Rose, place 3 to Lily, place 1
-       Bo: new, at Rose, place 4
-       Cy: not coming, was at Rose, place 2
+       Hana Bekele: new, at Rose, place 2
+       Inés Ruiz: moves from Rose, place 2 to Rose, place 4
+       Selam Bekele: moves from Rose, place 4 to Rose, place 3
 
 **Never save the new plan over the old one in the same command,** as in
 `--keep monday.txt > monday.txt`. The terminal empties the file before the program can read it, and
@@ -121,7 +158,7 @@ out on Monday. It takes up to about twice as long as a fresh plan.
 
 If there's time to rewrite only a few place cards, set a limit:
 
-    tmp/luncheon list.txt --keep monday.txt --max-moves 2 > thursday.txt
+    tmp/luncheon tmp/list.txt --keep tmp/monday.txt --max-moves 2 > tmp/thursday.txt
 
 That moves at most 2 guests, and anyone who still has nobody is under "Left out". Guests who are new
 or aren't coming don't count. It moves fewer if that does as much good, and if the plan without a limit
