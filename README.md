@@ -206,76 +206,35 @@ plans within the limit. The search is random, so in a large room a better plan m
   takes over three minutes, whether the plan is fresh or kept.
 
 ## How sure it is
-**Checked on every run.** A plan is printed only if each guest has exactly one of the room's places,
-no place is shared, each wheelchair has room, each couple is side by side, and each guest who was
-promised a place has it. That check is proved to accept just the plans that keep those rules.
+**Every plan is checked before it's printed.** Each guest has to have exactly one of the room's places,
+with no place shared, room for each wheelchair, each couple side by side and each promise kept. That
+check is proved to accept just the plans that keep those rules.
 
-**Proved,** for rooms of any size.
-- *Who can talk.* Two guests count as able to talk exactly when they share a language and each can
-  hear the other, by the reaches above. At every table, steps are the shortest walk from chair to
-  chair, or across a long table. Going clockwise, everyone before the point straight across is on the
-  left, and everyone after it is on the right.
-- *Who is left out.* The guests found to be left out are exactly those who can talk with nobody.
-- *The order of plans.* Any two plans are compared in just the order above, so no company for the
-  others makes up for one more guest left out, alone or at a silent table.
-- *The search.* Without `--max-moves`, it never ends with a worse plan than it started from. That it
-  finds a good plan, or moves as few guests as it could, is only tested.
-- *Keeping a plan.* If nobody is new and the old plan still keeps the rules, guests move only for a
-  plan that does better on those left out, alone or at silent tables. That holds with a limit too. If
-  someone is new or has to move, it's only tested that nobody else moves just for company.
-- *Changes.* The changes that are found are exactly the guests who have moved, are new or aren't coming.
-- *A limit on moves.* The plan moves no more guests than the limit. If the plan without a limit is
-  within it, you get that very plan. If nobody has to move, no limit is refused. If someone does, a
-  limit may be refused even though a plan within it exists.
-- *Refusals.* You're told "can't seat everyone" only if no seating keeps the rules and the promises.
-  Which reason you're given is only tested.
-- *Reading the list.* No guest entry, "sits with" or "sits at" is lost, and "sits with" makes a couple
-  with the guest of that name. Friends and partners go both ways, and are other guests on the list.
-  Each table's places are numbered from 1, and agree with its shape and size.
+**These things are proved,** for rooms of any size.
+- Two guests count as able to talk exactly when the rules under "Who can talk" say so, and the guests
+  found to be left out are exactly those who can talk with nobody.
+- Any two plans are compared in the order under "Which plan is chosen". Without `--max-moves`, the
+  search never ends with a worse plan than it started from.
+- If nobody is new and the old plan still keeps the rules, guests move only for a plan that does better
+  on those left out, alone or at silent tables. The changes that are found are exactly the guests who
+  have moved, are new or aren't coming.
+- A plan moves no more guests than `--max-moves` allows, and is the plan without a limit if that one is
+  within it. If nobody has to move, no limit is refused.
+- You're told "can't seat everyone" only if no seating keeps the rules and the promises.
+- Once the list is split into entries, no guest, "sits with" or "sits at" is lost. Friends and partners
+  go both ways, and each table's places agree with its shape and size.
 
-**Where the check and the proofs stop.** They're about the list, the old plan and the options as they
-were read. The rest of reading is only tested, such as splitting the text into entries, matching names
-and languages, and which place a "sits at" names. So is printing the plan.
+The check and the proofs are about the list, the old plan and the options as they were read. No proof
+rules out stopping with an internal error, as the program would if a seating that it had built failed
+the check.
 
-No proof rules out stopping with an internal error, as the program would if a seating that it had
-built failed the check.
-
-**Only tested.**
-- A list that has a seating gets one, with no internal error. That's compared with trying every
-  seating in rooms of up to 7 places, and with an exact model in rooms of 24 and 40. It's also tried
-  on full rooms of up to 150 places that are known to have a seating. With promises, it's tried on the
-  smallest rooms and on full ones of up to 100.
-- The search finds the best plan in a room of up to 7 places, compared with trying every seating, with
-  or without promises and an old plan.
-- After a handful of changes, the search moves the fewest guests, and the fewest to another table, in
-  18 rooms of 40 to 120 guests, which are built so that those numbers are known.
-- With a limit, the search finds the best plan within it in a room of up to 7 places, and refuses only
-  if there's none. With limits of 1 to 5, it leaves the fewest guests out, with the fewest moves, in
-  three rooms of 40 to 120 guests, which are built so that those numbers are known.
-- In six crowded rooms of 40 to 120 guests, the smallest limit that gets a plan is the one that an
-  exact model gives. That isn't certain in every room, so a refusal says only that no plan was found.
-  The limit that it names has to get a plan.
-- The search finds the fewest guests left out, alone and at silent tables in 35 rooms of 40 to 120
-  guests, which are built so that those numbers are known.
-- With 300 guests, and one of a couple at each table newly promised a place, `--keep` uses at most
-  three times the processor time of a fresh plan, and a limit at most three times that. With
-  `$PROGRAM` set, `slow/promised_couples.sh` tries such rooms with wheelchairs too.
-- The quick answer to whether more guests can stay in their old places, which is compared with the
-  exact search in the rooms of the first point above.
-- The running counts that guide the search, which are compared with counting from scratch, and that
-  nobody's company can be more than the 22 that the counts have room for.
-- Reading the list: generated luncheons are written out, and have to read back the same,
-  whatever their line breaks and invisible characters. A generated `near` has to reach just the
-  places that were meant, or be refused if it's unclear or empty.
-- Matching: each letter that has a capital is tried in both forms, in the Turkish and Greek ways too,
-  wherever a guest, a table or a language is matched.
-- Reading an old plan: a printed plan has to read back with everyone in their place, and "Changes" has
-  to be just the differences between the two door lists. In generated door lists with gaps and stray
-  lines, every line has to be used, or the first wrong one named. A file with several plans has to be
-  refused at the second heading.
-- Warnings: just the languages that one guest lists get one, and a list that gets warnings is still
-  read as it was written.
-- A detail or a comment that strays onto another line is refused, with that line's number. The
-  exceptions are a noise's name, and a comment after a table's name, which becomes part of it.
-- Drawing and printing the plan, including that steps and sides at a long table match its drawing. A
-  printed plan for 300 guests is checked against a separate copy of the rules.
+**The rest is only tested.**
+- It's only tested that the search finds a good plan, or moves as few guests as it could when someone is
+  new or has to move. It's compared with trying every seating in rooms of up to 7 places, and with
+  answers that are known for some rooms of 40 to 120 guests. So a better plan may exist, and a limit may
+  be refused even though a plan within it exists.
+- It's only tested that a list that has a seating gets one, and that a refusal gives the right reason.
+  The same goes for the quick answer that `--keep` uses, to whether more guests can stay in place.
+- The rest of reading is only tested, such as splitting the text into entries, matching names and
+  languages, finding the place that a "sits at" names, giving warnings and reading the old plan.
+- Drawing and printing the plan are only tested, and so is how long `--keep` and a limit take.
